@@ -1,0 +1,34 @@
+# Notes
+
+## Open questions
+The brief leaves these open. Each has the answer that the app gives today.
+
+- **May the helper see readings while the study is open?** No. They handle the specimens in front of the measurers, and could give a value away. They see only how far each person has got.
+- **Does "exactly once" forbid mending a typing slip?** No. Until the session ends, a measurer may replace a reading, without seeing it. Only the last one counts, and the results say that it was re-entered.
+- **Is a code new for each measurer, or for each session?** For each session, since a specimen wears one label at a time. Each measurer gets the codes in an order of their own.
+- **May someone join late?** Yes, until the study is closed. The sessions that they missed count as missing readings.
+
+## Rules that always hold
+Whoever starts a study is its **helper**. Whoever accepts its invitation is a **measurer**. To anyone else, including the site's staff and admins, the study doesn't exist.
+
+Who sees what:
+1. While a study is open, only its helper sees which code is which specimen, or what the specimens are called.
+2. While a study is open, nobody sees a reading, not even the person who entered it.
+3. Once it's closed, its helper and its measurers see everything, decoded.
+
+Who does what:
+
+4. Only the helper changes a study. All that anyone else can do to it is join it.
+5. A study's helper never changes, and never measures in it.
+6. A measurer enters only their own readings, and only for the session that's being measured.
+7. Nobody who has answered for a code is removed from the study.
+
+What's measured:
+
+8. In each session, every specimen has exactly one code, and no code is used twice in a study.
+9. Each measurer gets each specimen exactly once per session, in a shuffled order, and can't jump ahead in it.
+10. Once measuring has begun, the specimens and the unit never change, and nor do the codes of a session that has been opened.
+11. A missing reading never counts as zero, and a reading of zero never counts as missing.
+12. A closed study never changes, and never reopens.
+
+## Other rules that a user would notice
