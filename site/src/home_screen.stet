@@ -1,0 +1,33 @@
+// The studies that someone takes part in.
+import icons { Icon }
+import locale
+import ../../src/studies { ListedStudy }
+import ./layout { MemberLayout }
+import ./welcome { HowItWorks }
+
+view HomeScreen() at "/" in MemberLayout {
+  live listed = await Server.studies.mine()
+
+  <header>
+    <h1>"Your studies"</h1>
+    <a class="button primary" href="/new"><Icon name={icons.plus}/>"Start a study"</a>
+  </header>
+  if @listed.is_empty() {
+    <p class="empty">
+      "You aren't in a study yet. Start one as its helper, or ask a helper to invite you."
+    </p>
+  } else {
+    <ul class="studies">
+      for study in @listed { <StudyCard study={study}/> }
+    </ul>
+  }
+  <HowItWorks/>
+}
+
+view StudyCard(study: ListedStudy) {
+  <li class="card study">
+    <h2><a href="/studies/{study.id}">{study.details.title}</a></h2>
+    <p>"{study.details.quantity}, in {study.details.unit}"</p>
+    <small class="muted">{locale.moment_date(study.created_at)}</small>
+  </li>
+}
