@@ -5,8 +5,10 @@ import ./account
 import ./account_mail
 import ./people
 import ./reset
+import ./specimens
 import ./state { database }
 import ./studies
+import ./study_page
 
 // To keep one user from filling the server, add `calls_per_tenant` (`stet doc OVERLOAD`).
 pub fn config() -> http.Config {
@@ -20,7 +22,9 @@ pub fn add(edit router: backend.Router) {
   account.add_routes(edit router)
   people.add_routes(edit router)
   reset.add_routes(edit router)
+  specimens.add_routes(edit router)
   studies.add_routes(edit router)
+  study_page.add_routes(edit router)
   backend.add_sign_out(edit router, database)
   router.background(() => account_mail.send_codes(database))
   router.background(() => account_mail.send_links(database))

@@ -11,6 +11,13 @@ pub type UnitName = Text
 
 pub type Method = Text where it.char_count() <= 1_000, "Keep the method to 1,000 characters."
 
+pub type SpecimenName = Text where not it.is_blank() and it.char_count() <= 40
+
 pub data Details { title: Title, quantity: Quantity, unit: UnitName, method: Method }
 
-pub data Study { helper_id: Text, details: Details, created_at: Moment }
+pub data Study {
+  helper_id: Text,
+  details: Details,
+  created_at: Moment,
+  specimens: List<SpecimenName> = [],
+}

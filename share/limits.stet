@@ -1,0 +1,5 @@
+// How large a study can be. These keep the charts readable, and leave codes to spare.
+pub const max_specimens = 100
+
+// It takes two specimens to see a difference between them.
+pub const min_specimens = 2

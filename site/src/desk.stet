@@ -1,0 +1,9 @@
+// The helper's side of an open study.
+import ../../src/desk { Desk }
+import ./specimen_list { SpecimenList }
+
+pub view HelpersDesk(id: Text, desk: Desk) {
+  <div class="columns">
+    <section class="wide"><SpecimenList id={id} names={desk.specimens}/></section>
+  </div>
+}

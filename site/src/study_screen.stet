@@ -1,0 +1,20 @@
+// One study, as the person who is looking may see it.
+import ../../src/study_page
+import ./desk { HelpersDesk }
+import ./layout { MemberLayout }
+
+view StudyScreen(id: Text) at "/studies/{id}" in MemberLayout {
+  live study = await Server.study_page.open(id)
+  live details = @study.details
+
+  <title>{@details.title}</title>
+  <header>
+    <hgroup>
+      <h1>{@details.title}</h1>
+      <p>"{@details.quantity}, in {@details.unit} · Helper: {@study.helper_name}"</p>
+    </hgroup>
+  </header>
+  match @study.content {
+    :desk(desk) => <HelpersDesk id={id} desk={desk}/>
+  }
+}
