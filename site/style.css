@@ -13,6 +13,9 @@ h2 { font-size: 1.25rem }
 .brand { font-family: var(--font-heading); font-size: 1.15rem }
 main > form.card { max-width: 40rem }
 
+/* A card that has the screen to itself. */
+.notice { width: 100%; max-width: 34rem; margin-inline: auto; padding: 2.5rem 1.5rem; align-items: center; justify-items: center; text-align: center }
+
 .sign-in { width: 100%; max-width: 24rem; margin-inline: auto }
 .signed-out { visibility: hidden }
 .sign-in-again { width: 26rem; border: 0; background: none; box-shadow: none }

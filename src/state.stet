@@ -3,6 +3,7 @@
 import server/members
 import server/saved_state
 import server/store
+import ./changes
 import ./roles { Role }
 import ./study { Study }
 
@@ -10,10 +11,14 @@ import ./study { Study }
 pub type UserName = Text
   where not it.is_blank() and it.char_count() <= 100, "Enter a name of up to 100 characters."
 
-pub data StudyIndexes { member: store.Index<Text> }
+pub data StudyIndexes { member: store.Index<Text>, invitation: store.Index<Text> }
 
 pub StudyIndexes is store.Indexes<Text, Study> {
-  fn add_keys(edit self, _id: Text, study: Study) { @member.add(study.helper_id) }
+  fn add_keys(edit self, _id: Text, study: Study) {
+    @member.add(study.helper_id)
+    for id in study.measurer_ids { @member.add(id) }
+    @invitation.add_unique(study.invitation)
+  }
 }
 
 pub type State {
@@ -54,11 +59,27 @@ pub State is saved_state.Stored {
       only_own_name or tx.role >= Role.staff.rank(),
     )
 
-    same_helper = studies.all_changes(before.studies, (_, was, now) => {
-      now is none or now?.helper_id == (was?.helper_id else tx.user_id)
-    })
-
+    same_helper = studies.all_changes(
+      before.studies,
+      (_, was, now) => changes.keeps_helper(tx.user_id, was, now),
+    )
     kept_helper = tx.keeps_rule("a study's helper is whoever started it", same_helper)
     proved require kept_helper
+
+    by_helper = studies.all_changes(
+      before.studies,
+      (_, was, now) => changes.is_by_helper_or_joining(tx.user_id, was, now),
+    )
+    kept_by_helper =
+      tx.keeps_rule("only the helper changes a study, but others may join", by_helper)
+    proved require kept_by_helper
+
+    apart = studies.all_new_values(
+      before.studies,
+      study => study.measurer_ids.has(study.helper_id),
+      measures => not measures,
+    )
+    kept_apart = tx.keeps_rule("the helper never measures", apart)
+    proved require kept_apart
   }
 }

@@ -3,7 +3,13 @@
 import ./studies { leaves }
 
 fn hals_study() -> Study {
-  Study { helper_id: "hal", details: leaves(), created_at: Moment.epoch() }
+  Study {
+    helper_id: "hal",
+    details: leaves(),
+    created_at: Moment.epoch(),
+    invitation: "OAK",
+    measurer_ids: ["ann"],
+  }
 }
 
 // Returns whether the rules let `user_id` make this edit, starting from Hal's study.
@@ -22,10 +28,25 @@ test "only staff can set someone else's name" {
   expect is_allowed("bo", Role.staff.rank(), current => current.names.put("ann", "Ann"))
 }
 
-test "a study's helper is whoever started it" {
-  expect is_allowed("hal", db => db.studies.put("elm", hals_study()))
-  expect not is_allowed("ann", db => db.studies.put("elm", hals_study()))
+fn may_edit(user_id: Str, make_edit: fn(edit Study)) -> Bool {
+  is_allowed(user_id, db => { _ = db.studies.update("oak", make_edit) })
+}
 
-  handed_over = Study { ..hals_study(), helper_id: "cy" }
-  expect not is_allowed(each("hal", "cy"), db => db.studies.put("oak", handed_over))
+test "a study's helper is whoever started it" {
+  another = Study { ..hals_study(), invitation: "ELM" }
+  expect is_allowed("hal", db => db.studies.put("elm", another))
+  expect not is_allowed("ann", db => db.studies.put("elm", another))
+  expect not may_edit(each("hal", "cy"), study => { study.helper_id = "cy" })
+}
+
+test "only the helper changes a study, but others may join" {
+  expect may_edit("hal", study => { study.details.title = "Elms" })
+  expect may_edit("cy", study => study.measurer_ids.push("cy"))
+  expect not may_edit("ann", study => { study.details.title = "Elms" })
+  expect not may_edit("ann", study => study.measurer_ids.push("cy"))
+  expect not is_allowed("ann", db => db.studies.remove("oak"))
+}
+
+test "the helper never measures" {
+  expect not may_edit("hal", study => study.measurer_ids.push("hal"))
 }

@@ -1,20 +1,40 @@
 // Listing studies and starting one.
-import server/backend { Tx, User }
+import server/backend { After, Tx, User }
 import ./access
+import ./invitations
 import ./state { State }
 import ./study { Details, Study }
 
-pub data ListedStudy { key id: Text, details: Details, created_at: Moment }
+pub data ListedStudy { key id: Text, details: Details, created_at: Moment, is_helper: Bool }
 
 // Newest first.
 export query mine(user: User, db: State) -> List<ListedStudy> {
-  access.own_studies(db, user)
-    .reversed()
-    .map(((id, study)) => ListedStudy { id, details: study.details, created_at: study.created_at })
+  access.own_studies(db, user).reversed().map(((id, study)) => ListedStudy {
+    id,
+    details: study.details,
+    created_at: study.created_at,
+    is_helper: access.part_in(study, user) == :helper,
+  })
 }
 
-export mutation create(user: User, edit db: State, edit tx: Tx, details: Details) -> Text {
-  id = tx.new_id()
-  db.studies.insert(id, Study { helper_id: user.id, details, created_at: tx.now })
-  id
+// Returns the new study's id.
+export mutation create(_user: User, details: Details) -> After<NewStudy, Text> {
+  After(NewStudy { details, invitation: invitations.draw() })
+}
+
+data NewStudy { details: Details, invitation: Text }
+
+NewStudy is backend.Change {
+  fn save(self, user: User, edit db: State, edit tx: Tx) -> Text {
+    id = tx.new_id()
+    study = Study {
+      helper_id: user.id,
+      details: @details,
+      created_at: tx.now,
+      invitation: @invitation,
+    }
+
+    db.studies.insert(id, study)
+    id
+  }
 }

@@ -19,5 +19,7 @@ pub data Study {
   helper_id: Text,
   details: Details,
   created_at: Moment,
+  invitation: Text,
+  measurer_ids: List<Text> = [],  // in the order that they joined
   specimens: List<SpecimenName> = [],
 }

@@ -8,13 +8,17 @@ import ./study { Details }
 
 pub data StudyPage { details: Details, helper_name: Text, content: Content }
 
-pub type Content = desk(Desk)
+pub type Content = desk(Desk) | waiting
 
 export query open(user: User, db: State, id: Text) -> StudyPage {
   study = access.study(db, user, id)
   StudyPage {
     details: study.details,
     helper_name: account.name_of(db, study.helper_id),
-    content: :desk(desk.of(db, user, id)),
+    content: if access.part_in(study, user) == :helper {
+      :desk(desk.of(db, user, id))
+    } else {
+      :waiting
+    },
   }
 }

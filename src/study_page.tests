@@ -4,9 +4,8 @@ import ./main { play }
 import ./studies { leaves }
 
 pub fn desk_of(client: TestClient, id: Str) -> Desk {
-  match client.send(Server.study_page.open(id)).content {
-    :desk(shown) => shown
-  }
+  :desk(shown) = client.send(Server.study_page.open(id)).content else panic("they have no desk")
+  shown
 }
 
 test "to a stranger, and even to an admin, a study doesn't exist" with scenarios {

@@ -10,3 +10,5 @@
 
 /* The title's link covers its whole card. */
 .study a::after { content: ""; position: absolute; inset: 0 }
+
+.join { max-width: 24rem }

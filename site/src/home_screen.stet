@@ -1,7 +1,9 @@
 // The studies that someone takes part in.
 import icons { Icon }
 import locale
+import router
 import ../../src/studies { ListedStudy }
+import ../../src/team
 import ./layout { MemberLayout }
 import ./welcome { HowItWorks }
 
@@ -21,13 +23,39 @@ view HomeScreen() at "/" in MemberLayout {
       for study in @listed { <StudyCard study={study}/> }
     </ul>
   }
+  <JoinForm/>
   <HowItWorks/>
+}
+
+view JoinForm() {
+  <form
+    class="row join"
+    key={1}
+    on.submit={
+      id = await Server.team.accept(form)
+      router.push("/studies/{id}")
+    }
+  >
+    <div>
+      <input
+        name="invitation"
+        aria-label="Invitation"
+        placeholder="Type an invitation"
+        autocomplete="off"
+        required
+      />
+    </div>
+    <button>"Join a study"</button>
+  </form>
 }
 
 view StudyCard(study: ListedStudy) {
   <li class="card study">
     <h2><a href="/studies/{study.id}">{study.details.title}</a></h2>
     <p>"{study.details.quantity}, in {study.details.unit}"</p>
-    <small class="muted">{locale.moment_date(study.created_at)}</small>
+    <small class="muted">
+      if study.is_helper { "You're the helper" } else { "You measure" }
+      " · Started {locale.moment_date(study.created_at)}"
+    </small>
   </li>
 }

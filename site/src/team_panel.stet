@@ -1,0 +1,68 @@
+// The helper's list of measurers, and the invitation that adds to it.
+import avatar { Avatar }
+import browser
+import icons { Icon }
+import widgets/dialog
+import widgets/toasts
+import ../../src/desk { Desk, Measurer }
+import ../../src/team
+
+pub view TeamPanel(id: Text, desk: Desk) {
+  <h2>"Measurers " <span class="badge">"{desk.measurers.size}"</span></h2>
+  if desk.measurers.is_empty() {
+    <p class="muted">
+      "Nobody has joined yet. It takes two to see who reads high and who reads low."
+    </p>
+  } else {
+    <ul class="list team" tabindex="-1">
+      for measurer in desk.measurers { <MeasurerRow id={id} measurer={measurer}/> }
+    </ul>
+  }
+  <InvitationCard invitation={desk.invitation}/>
+}
+
+view MeasurerRow(id: Text, measurer: Measurer) {
+  fn remove() {
+    detail = "The invitation will be replaced, so that they can't use it again."
+    if await dialog.confirm(
+      "Remove {measurer.name}?",
+      detail,
+      accept: "Remove",
+      is_destructive: true,
+    ) {
+      await Server.team.remove(id, measurer.id)
+    }
+  }
+
+  <li>
+    <Avatar name={measurer.name}/>
+    <div><b>{measurer.name}</b></div>
+    <button class="ghost icon small" aria-label="Remove {measurer.name}" on.click={await remove()}>
+      <Icon name={icons.x}/>
+    </button>
+  </li>
+}
+
+view InvitationCard(invitation: Text) {
+  fn copy_link() {
+    if await Clipboard.write("{window.origin}/join/{invitation}") {
+      toasts.show("The link is copied.", kind: :success)
+    } else {
+      toasts.show(
+        "This browser wouldn't copy the link. Read out the invitation instead.",
+        kind: :warning,
+      )
+    }
+  }
+
+  <div class="card stack invitation">
+    <h3>"Invitation"</h3>
+    <p class="spelled">{in_fours(invitation)}</p>
+    <p class="muted">"Partners can type this on their home screen, or open its link."</p>
+    <button on.click={await copy_link()}><Icon name={icons.link}/>"Copy link"</button>
+  </div>
+}
+
+fn in_fours(text: Str) -> Text {
+  text.bytes.chunks(4).map(part => part.utf8_lossy()).join("-")
+}

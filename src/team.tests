@@ -1,0 +1,88 @@
+import tasks
+import test_tabs { css, open_tab }
+import server/scenarios { TestClient, becomes_true, wait }
+import ./account { join_by_form, joined }
+import ./main { play }
+import ./specimens
+import ./studies { leaves }
+import ./study_page { desk_of }
+
+pub data Lab { id: Text, hal: TestClient, ann: TestClient, bo: TestClient }
+
+// Hal is the helper of a study of three leaves, which Ann and Bo have joined.
+pub fn new_lab() -> Lab {
+  (hal, ann, bo) = (joined("hal"), joined("ann"), joined("bo"))
+  id = hal.send(Server.studies.create(leaves()))
+  hal.send(Server.specimens.add(id, "Torn\nSpotted\nCurled"))
+  invitation = desk_of(hal, id).invitation
+  _ = ann.send(Server.team.accept(invitation))
+  _ = bo.send(Server.team.accept(invitation))
+  Lab { id, hal, ann, bo }
+}
+
+test "a newcomer follows the link, makes an account and joins" with scenarios, test_tabs {
+  play(() => {
+    lab = new_lab()
+    helper = lab.hal.open_tab("/studies/{lab.id}")
+    helper.click("Copy link")
+    link = "/join/{desk_of(lab.hal, lab.id).invitation}"
+    expect helper.copied()?.ends_with(link) == true
+
+    cy = open_tab(link, browser: "phone")
+    join_by_form(cy, "cy")
+    expect cy.is_visible("hal invites you to measure: Blade length, in mm.")
+    cy.click("Join as a measurer")
+    expect cy.address() == "/studies/{lab.id}"
+    expect becomes_true(2s, () => helper.texts(css(".team b")) == ["ann", "bo", "cy"])
+  })
+}
+
+test "an invitation can be typed as it's shown" with scenarios, test_tabs {
+  play(() => {
+    lab = new_lab()
+    shown = lab.hal.open_tab("/studies/{lab.id}").texts(css(".spelled"))
+    cy = joined("cy").open_tab("/")
+    cy.type("Invitation", "nonsense")
+    cy.click("Join a study")
+    expect cy.is_visible("That invitation isn't valid. Ask the helper for the current one.")
+    cy.type("Invitation", shown[0].lower_ascii())
+    cy.click("Join a study")
+    expect cy.address() == "/studies/{lab.id}"
+  })
+}
+
+test "someone who is removed can't see the study, or come back" with scenarios, test_tabs {
+  play(() => {
+    Lab { id, hal, bo, .. } = new_lab()
+    (invitation, tab) = (desk_of(hal, id).invitation, hal.open_tab("/studies/{id}"))
+    tab.click("Remove bo")
+    tab.click("Remove")
+    expect tab.texts(css(".team b")) == ["ann"]
+    expect bo.send(Server.study_page.open(id)) fails e and e.kind is :not_found
+    expect bo.send(Server.team.accept(invitation)) fails e and e.kind is :not_found
+  })
+}
+
+test "the helper can't join, a measurer joins once, and only the helper manages" with scenarios {
+  play(() => {
+    Lab { id, hal, ann, .. } = new_lab()
+    desk = desk_of(hal, id)
+    expect hal.send(Server.team.accept(desk.invitation)) fails e and e.kind is :forbidden
+    _ = ann.send(Server.team.accept(desk.invitation))
+    expect ann.send(Server.team.remove(id, desk.measurers[1].id)) fails e and e.kind is :forbidden
+    expect ann.send(Server.specimens.add(id, "Mine")) fails e and e.kind is :forbidden
+    expect ann.send(Server.specimens.remove(id, "Torn")) fails e and e.kind is :forbidden
+    expect desk_of(hal, id) == desk
+  })
+}
+
+test "twelve people race for ten places, and ten get in" with scenarios {
+  play(() => {
+    lab = new_lab()
+    invitation = desk_of(lab.hal, lab.id).invitation
+    crowd = List.filled_by(12, i => joined("student{i}"))
+    replies = tasks.map_index(crowd.size, i => crowd[i].post_call(Server.team.accept(invitation)))
+    expect replies.count(reply => reply.contains("This study is full")) == 2
+    expect desk_of(lab.hal, lab.id).measurers.size == 12
+  })
+}
