@@ -2,9 +2,10 @@
 // test the user themselves.
 import calls
 import server/backend { User }
+import server/private_rows
 import ./invitations
 import ./state { State }
-import ./study { Study }
+import ./study { Session, Study }
 
 pub type Part = helper | measurer
 
@@ -37,4 +38,13 @@ pub fn study_to_manage(db: State, user: User, id: Str) -> Study {
 pub fn invited_study(db: State, typed: Str) -> (Text, Study) {
   db.studies.find(it => it.invitation, invitations.from_typed(typed))
     else fail calls.not_found("That invitation isn't valid. Ask the helper for the current one.")
+}
+
+// Which code is which specimen. There's no other way to look inside a key (see main.stet).
+pub fn key(db: State, user: User, session: Session) -> List<Text> {
+  claim if succeeds { db.studies.row(session.key.owner)?.helper_id == user.id }
+
+  id = session.key.owner
+  _ = study_to_manage(db, user, id)
+  session.key.read(private_rows.read_as(id)) else panic("the reader is its owner's")
 }

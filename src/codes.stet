@@ -48,6 +48,6 @@ pub fn draw(count: Size, used: [Text], seed: Str) -> List<Text>? {
   if drawn.size == count { drawn } else { none }
 }
 
-pub spec fn are_fresh(codes: [Text], used: [Text]) -> Bool {
+pub fn are_fresh(codes: [Text], used: [Text]) -> Bool {
   every i, code in codes { not used.has(code) and not codes[..i].has(code) }
 }

@@ -2,17 +2,48 @@
 import server/backend { User }
 import ./access
 import ./account
+import ./sessions { Standing }
 import ./state { State }
+import ./study { Study }
 
-pub data Desk { specimens: List<Text>, measurers: List<Measurer>, invitation: Text }
+pub data Desk {
+  standing: Standing,
+  session_number: Int,
+  why_not_draw: Text?,
+  labels: List<Label>,
+  measurers: List<Measurer>,
+  invitation: Text,
+}
+
+// While the helper relabels, `old_code` is the one that the specimen still wears.
+pub data Label { specimen: Text, key code: Text, old_code: Text? }
 
 pub data Measurer { key id: Text, name: Text }
 
 pub fn of(db: State, user: User, id: Str) -> Desk {
   study = access.study_to_manage(db, user, id)
   Desk {
-    specimens: study.specimens.map(name => Text(name)),
+    standing: Standing(id, study),
+    session_number: study.session_number(),
+    why_not_draw: sessions.why_not_draw(study),
+    labels: labels(db, user, study),
     measurers: study.measurer_ids.map(it => Measurer { id: it, name: account.name_of(db, it) }),
     invitation: study.invitation,
   }
+}
+
+fn labels(db: State, user: User, study: Study) -> List<Label> {
+  session = study.latest_session() else return []
+  key = access.key(db, user, session)
+  old_key = if study.stage() is :labeling and study.sessions.last() is some(ended) {
+    access.key(db, user, ended)
+  } else {
+    []
+  }
+
+  List.filled_by(key.size, i => Label {
+    specimen: study.specimens[i],
+    code: key[i],
+    old_code: old_key.get(i),
+  })
 }

@@ -5,6 +5,7 @@ import ./account
 import ./account_mail
 import ./people
 import ./reset
+import ./sessions
 import ./specimens
 import ./state { database }
 import ./studies
@@ -23,6 +24,7 @@ pub fn add(edit router: backend.Router) {
   account.add_routes(edit router)
   people.add_routes(edit router)
   reset.add_routes(edit router)
+  sessions.add_routes(edit router)
   specimens.add_routes(edit router)
   studies.add_routes(edit router)
   study_page.add_routes(edit router)

@@ -5,11 +5,11 @@ import server/backend { User }
 import ../share/limits { max_specimens }
 import ./access
 import ./state { State }
-import ./study { SpecimenName }
+import ./study { SpecimenName, Study }
 
 // Adds a specimen for each line that isn't blank. If one is refused, none is added.
 export mutation add(user: User, edit db: State, id: Text, names: Text) {
-  var study = access.study_to_manage(db, user, id)
+  var study = study_to_list(db, user, id)
   for line in names.lines() {
     typed = unicode.trim(line)
     if not typed.is_empty() { study.specimens.push(new_name(typed, study.specimens)) }
@@ -38,7 +38,16 @@ fn new_name(typed: Str, listed: [SpecimenName]) -> SpecimenName {
 }
 
 export mutation remove(user: User, edit db: State, id: Text, name: Text) {
-  var study = access.study_to_manage(db, user, id)
+  var study = study_to_list(db, user, id)
   study.specimens.retain(other => other != name)
   db.studies.put(id, study)
+}
+
+fn study_to_list(db: State, user: User, id: Str) -> Study {
+  study = access.study_to_manage(db, user, id)
+  if study.stage() is not :listing {
+    fail calls.invalid("The specimens have codes now, so the list can't change.")
+  }
+
+  study
 }

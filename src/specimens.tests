@@ -35,6 +35,6 @@ test "a long name is refused, and so is a specimen over the limit" with scenario
     hal.send(Server.specimens.add(id, List.filled_by(100, i => "Leaf {i}").join("\n")))
     expect hal.send(Server.specimens.add(id, "One more")) fails e
       and e.message.contains("up to 100")
-    expect desk_of(hal, id).specimens.size == 100
+    expect desk_of(hal, id).standing.specimens.size == 100
   })
 }

@@ -81,5 +81,13 @@ pub State is saved_state.Stored {
     )
     kept_apart = tx.keeps_rule("the helper never measures", apart)
     proved require kept_apart
+
+    fresh = studies.all_changes(before.studies, (_, was, now) => changes.has_fresh_codes(was, now))
+    kept_fresh = tx.keeps_rule("each session gives each specimen one new code", fresh)
+    proved require kept_fresh
+
+    fixed = studies.all_changes(before.studies, (_, was, now) => changes.keeps_sessions(was, now))
+    kept_fixed = tx.keeps_rule("what's being measured is fixed once measuring begins", fixed)
+    proved require kept_fixed
   }
 }

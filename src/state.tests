@@ -1,6 +1,7 @@
 // These tests break each rule in `State.rules` on purpose. The mutations never do, so nothing else
 // would notice if a rule were weakened or removed.
 import ./studies { leaves }
+import ./study { Session }
 
 fn hals_study() -> Study {
   Study {
@@ -9,6 +10,8 @@ fn hals_study() -> Study {
     created_at: Moment.epoch(),
     invitation: "OAK",
     measurer_ids: ["ann"],
+    specimens: ["Torn", "Spotted"],
+    sessions: [Session("oak", ["B", "A"]), Session("oak", ["C", "D"])],
   }
 }
 
@@ -33,7 +36,7 @@ fn may_edit(user_id: Str, make_edit: fn(edit Study)) -> Bool {
 }
 
 test "a study's helper is whoever started it" {
-  another = Study { ..hals_study(), invitation: "ELM" }
+  another = Study { ..hals_study(), invitation: "ELM", sessions: [] }
   expect is_allowed("hal", db => db.studies.put("elm", another))
   expect not is_allowed("ann", db => db.studies.put("elm", another))
   expect not may_edit(each("hal", "cy"), study => { study.helper_id = "cy" })
@@ -49,4 +52,23 @@ test "only the helper changes a study, but others may join" {
 
 test "the helper never measures" {
   expect not may_edit("hal", study => study.measurer_ids.push("hal"))
+}
+
+fn may_draw(key: List<Text>) -> Bool {
+  may_edit("hal", study => { study.upcoming = Session("oak", key) })
+}
+
+test "each session gives each specimen one new code" {
+  expect may_draw(["F", "E"])
+  expect not may_draw(["E"]) and not may_draw(["E", "F", "G"])
+  expect not may_draw(["E", "E"]) and not may_draw(["E", "A"])
+}
+
+test "what's being measured is fixed once measuring begins" {
+  expect not may_edit("hal", study => study.specimens.reverse())
+  expect not may_edit("hal", study => { study.details.unit = "cm" })
+  expect not may_edit("hal", study => { study.sessions[0] = Session("oak", ["A", "B"]) })
+  expect not may_edit("hal", study => study.sessions.push(Session("oak", ["A", "B"])))
+  expect not may_edit("hal", study => study.sessions.clear())
+  expect not is_allowed("hal", db => db.studies.remove("oak"))
 }

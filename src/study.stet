@@ -1,4 +1,6 @@
 // A study, as it's saved. A form shows the message that follows each `where`.
+import server/private_rows { Private }
+import server/store
 
 pub type Title = Text
   where not it.is_blank() and it.char_count() <= 80, "Enter a title of up to 80 characters."
@@ -15,6 +17,19 @@ pub type SpecimenName = Text where not it.is_blank() and it.char_count() <= 40
 
 pub data Details { title: Title, quantity: Quantity, unit: UnitName, method: Method }
 
+// The key has a code for each of the study's specimens, in their order. `codes` has the same ones
+// in alphabetical order, which gives nothing away, and is all that a measurer's screen is made
+// from.
+pub type Session { pub readonly codes: List<Text>, pub readonly key: Private<List<Text>> }
+
+pub Session is store.Row
+
+pub fn Session.new(study_id: Str, key: List<Text>) -> Session {
+  claim is_permutation(result.codes, key) and result.codes.is_sorted()
+
+  Session { codes: key.sorted(), key: Private(study_id, key) }
+}
+
 pub data Study {
   helper_id: Text,
   details: Details,
@@ -22,4 +37,25 @@ pub data Study {
   invitation: Text,
   measurer_ids: List<Text> = [],  // in the order that they joined
   specimens: List<SpecimenName> = [],
+  sessions: List<Session> = [],  // those that have been opened to the measurers
+  upcoming: Session? = none,     // the one that the helper is labeling for
 }
+
+pub type Stage = listing | labeling | measuring
+
+pub fn Study.stage(self) -> Stage {
+  if @upcoming is not none { return :labeling }
+  if @sessions.is_empty() { :listing } else { :measuring }
+}
+
+// The session that's being labeled for or measured.
+pub fn Study.latest_session(self) -> Session? {
+  if @upcoming is not none { @upcoming } else { @sessions.last() }
+}
+
+// The latest session's number. The first is 1.
+pub fn Study.session_number(self) -> Int {
+  if @upcoming is none { @sessions.size } else { @sessions.size + 1 }
+}
+
+pub fn Study.used_codes(self) -> List<Text> { @sessions.flat_map(session => session.codes) }

@@ -5,7 +5,7 @@ import ./team_panel { TeamPanel }
 
 pub view HelpersDesk(id: Text, desk: Desk) {
   <div class="columns">
-    <section class="wide"><SpecimenList id={id} names={desk.specimens}/></section>
+    <section class="wide"><SpecimenList id={id} names={desk.standing.specimens}/></section>
     <section><TeamPanel id={id} desk={desk}/></section>
   </div>
 }

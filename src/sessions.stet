@@ -1,0 +1,87 @@
+// How the helper moves a study on: drawing a session's codes, and opening it once they're on.
+import calls { Seen }
+import codec
+import server/backend { After, Tx, User }
+import ../share/limits { max_sessions, min_specimens }
+import ./access
+import ./codes
+import ./state { State }
+import ./study { Session, Stage, Study }
+
+// Where a study stood when the helper decided to move it on. Their screen may be out of date, and a
+// second "next session" mustn't end the one that has only just begun.
+pub data Standing { study_id: Text, stage: Stage, specimens: List<Text>, codes: List<Text> }
+
+pub fn Standing.new(study_id: Str, study: Study) -> Standing {
+  Standing {
+    study_id,
+    stage: study.stage(),
+    specimens: study.specimens.map(name => Text(name)),
+    codes: study.latest_session()?.codes else [],
+  }
+}
+
+fn study_as_seen(db: State, user: User, seen: Seen<Standing>) -> Study {
+  id = seen.value.study_id
+  study = access.study_to_manage(db, user, id)
+  seen.check_unchanged(
+    Standing(id, study),
+    message: "The study has moved on since you saw it. Look again first.",
+  )
+  study
+}
+
+// Ends the session that's being measured, if there is one, and draws the next one's codes.
+export mutation draw_codes(_user: User, seen: Seen<Standing>) -> After<Draw, ()> {
+  After(Draw { seen, seed: codec.hex(Random.bytes(32)) })
+}
+
+data Draw { seen: Seen<Standing>, seed: Text }
+
+Draw is backend.Change {
+  fn save(self, user: User, edit db: State, edit _tx: Tx) {
+    id = @seen.value.study_id
+    var study = study_as_seen(db, user, @seen)
+    if why_not_draw(study) is some(reason) { fail calls.invalid(reason) }
+    key = codes.draw(study.specimens.size, study.used_codes(), @seed)
+      else panic("the limits leave codes to spare")
+    study.upcoming = Session(id, key)
+    db.studies.put(id, study)
+  }
+}
+
+// The helper's desk asks this too, so it offers only what the server would allow.
+pub fn why_not_draw(study: Study) -> Text? {
+  if study.stage() is :labeling { return "The next session has its codes already." }
+  if study.specimens.size < min_specimens {
+    return "List at least {min_specimens} specimens first."
+  }
+
+  if study.sessions.size >= max_sessions {
+    return "A study can have up to {max_sessions} sessions."
+  }
+
+  none
+}
+
+// Throws away the first session's codes, which no measurer has seen, so that the list can change.
+export mutation discard_codes(user: User, edit db: State, seen: Seen<Standing>) {
+  var study = study_as_seen(db, user, seen)
+  if not study.sessions.is_empty() {
+    fail calls.invalid("The specimens can't change once measuring has begun.")
+  }
+
+  study.upcoming = none
+  db.studies.put(seen.value.study_id, study)
+}
+
+export mutation open(user: User, edit db: State, seen: Seen<Standing>) {
+  var study = study_as_seen(db, user, seen)
+  labeled = study.upcoming.take() else fail calls.invalid("Draw the session's codes first.")
+  if study.measurer_ids.is_empty() {
+    fail calls.invalid("Nobody has joined yet. Share the invitation first.")
+  }
+
+  study.sessions.push(labeled)
+  db.studies.put(seen.value.study_id, study)
+}

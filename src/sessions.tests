@@ -1,0 +1,95 @@
+import tasks
+import server/scenarios { kill, start }
+import ./account { joined }
+import ./main { play }
+import ./specimens
+import ./studies { leaves }
+import ./study_page { desk_of }
+import ./team { Lab, new_lab }
+
+pub fn as_it_stands(lab: Lab) -> Seen<Standing> { Seen.of(desk_of(lab.hal, lab.id).standing) }
+
+pub fn open_next_session(lab: Lab) {
+  lab.hal.send(Server.sessions.draw_codes(as_it_stands(lab)))
+  lab.hal.send(Server.sessions.open(as_it_stands(lab)))
+}
+
+test "each of ten sessions gives every specimen a new code, and there's no eleventh"
+    with scenarios {
+  play(() => {
+    lab = new_lab()
+    var seen_codes = Set<Text>()
+    for number in 1..=10 {
+      open_next_session(lab)
+      desk = desk_of(lab.hal, lab.id)
+      expect desk.session_number == number
+      expect desk.labels.map(label => label.specimen) == ["Torn", "Spotted", "Curled"]
+      for label in desk.labels { expect seen_codes.add(label.code) }
+    }
+
+    expect lab.hal.send(Server.sessions.draw_codes(as_it_stands(lab))) fails e
+      and e.message == "A study can have up to 10 sessions."
+  })
+}
+
+test "a session needs two specimens, its codes and a measurer" with scenarios {
+  play(() => {
+    hal = joined("hal")
+    id = hal.send(Server.studies.create(leaves()))
+    hal.send(Server.specimens.add(id, "Torn"))
+    seen = Seen.of(desk_of(hal, id).standing)
+    expect hal.send(Server.sessions.draw_codes(seen)) fails e and e.message.contains("at least 2")
+    expect hal.send(Server.sessions.open(seen)) fails e and e.message.contains("codes first")
+
+    hal.send(Server.specimens.add(id, "Spotted"))
+    hal.send(Server.sessions.draw_codes(Seen.of(desk_of(hal, id).standing)))
+    drawn = Seen.of(desk_of(hal, id).standing)
+    expect hal.send(Server.sessions.draw_codes(drawn)) fails e and e.message.contains("already")
+    expect hal.send(Server.sessions.open(drawn)) fails e and e.message.contains("Nobody has joined")
+  })
+}
+
+test "the list can change again if its codes are discarded, until measuring begins" with scenarios {
+  play(() => {
+    lab = new_lab()
+    lab.hal.send(Server.sessions.draw_codes(as_it_stands(lab)))
+    expect lab.hal.send(Server.specimens.add(lab.id, "Late")) fails e
+      and e.message.contains("have codes")
+    lab.hal.send(Server.sessions.discard_codes(as_it_stands(lab)))
+    lab.hal.send(Server.specimens.add(lab.id, "Late"))
+
+    open_next_session(lab)
+    expect desk_of(lab.hal, lab.id).labels.size == 4
+    expect lab.hal.send(Server.specimens.remove(lab.id, "Late")) fails e
+      and e.message.contains("have codes")
+    expect lab.hal.send(Server.sessions.discard_codes(as_it_stands(lab))) fails e
+      and e.message.contains("has begun")
+  })
+}
+
+test "two devices that draw at once get one set of codes, which outlasts a restart" with scenarios {
+  play(() => {
+    lab = new_lab()
+    seen = as_it_stands(lab)
+    replies = tasks.map_index(2, _ => lab.hal.post_call(Server.sessions.draw_codes(seen)))
+    expect replies.count(reply => reply.contains("has moved on")) == 1
+    desk = desk_of(lab.hal, lab.id)
+    kill()
+    start([])
+    expect desk_of(lab.hal, lab.id) == desk
+  })
+}
+
+test "a screen that's a session behind can't end the current one, and nor can a measurer"
+    with scenarios {
+  play(() => {
+    lab = new_lab()
+    open_next_session(lab)
+    behind = as_it_stands(lab)
+    open_next_session(lab)
+    expect lab.hal.send(Server.sessions.draw_codes(behind)) fails e
+      and e.message.contains("has moved on")
+    expect lab.ann.send(Server.sessions.draw_codes(as_it_stands(lab))) fails e
+      and e.kind is :forbidden
+  })
+}
