@@ -13,6 +13,23 @@ h2 { font-size: 1.25rem }
 .brand { font-family: var(--font-heading); font-size: 1.15rem }
 main > form.card { max-width: 40rem }
 
+/* A specimen's code, drawn as its manila tag. */
+.code {
+  display: inline-block;
+  padding: 0.1em 0.55em 0.1em 1.25em;
+  background: radial-gradient(circle at 0.62em 50%, var(--background) 0.11em, transparent 0.125em), #f3e2b3;
+  clip-path: polygon(0.55em 0, 100% 0, 100% 100%, 0.55em 100%, 0 70%, 0 30%);
+  color: #33290f;
+  font-family: var(--font-code);
+  font-weight: 700;
+  letter-spacing: 0.08em;
+}
+.old-code { color: var(--muted-foreground); font-family: var(--font-code); letter-spacing: 0.08em }
+
+@media print {
+  .screen-only { display: none }
+}
+
 /* A card that has the screen to itself. */
 .notice { width: 100%; max-width: 34rem; margin-inline: auto; padding: 2.5rem 1.5rem; align-items: center; justify-items: center; text-align: center }
 

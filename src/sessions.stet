@@ -85,3 +85,7 @@ export mutation open(user: User, edit db: State, seen: Seen<Standing>) {
   study.sessions.push(labeled)
   db.studies.put(seen.value.study_id, study)
 }
+
+export query codes_to_print(user: User, db: State, id: Text) -> List<Text> {
+  access.study_to_manage(db, user, id).latest_session()?.codes else []
+}

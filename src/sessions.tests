@@ -1,4 +1,5 @@
 import tasks
+import test_tabs { css }
 import server/scenarios { kill, start }
 import ./account { joined }
 import ./main { play }
@@ -91,5 +92,39 @@ test "a screen that's a session behind can't end the current one, and nor can a 
       and e.message.contains("has moved on")
     expect lab.ann.send(Server.sessions.draw_codes(as_it_stands(lab))) fails e
       and e.kind is :forbidden
+  })
+}
+
+// ## Through the page
+
+test "the helper draws codes, prints them, opens the session and relabels"
+    with scenarios, test_tabs {
+  play(() => {
+    lab = new_lab()
+    tab = lab.hal.open_tab("/studies/{lab.id}")
+    tab.click("Draw codes for session 1")
+    tab.click("Change the list")
+    tab.click("Discard the codes")
+    tab.click("Draw codes for session 1")
+    first = desk_of(lab.hal, lab.id).labels.map(label => label.code)
+    expect tab.texts(css("td .specimen")) == ["Torn", "Spotted", "Curled"]
+    expect tab.texts(css("td .code")) == first
+
+    tab.click("Labels to print")
+    expect tab.texts(css(".labels li")) == first.sorted()
+    expect lab.ann.send(Server.sessions.codes_to_print(lab.id)) fails e and e.kind is :forbidden
+    tab.click("Back to the key")
+
+    tab.click("Open session 1")
+    expect tab.count(css(".code")) == 0
+    tab.click("Show the key")
+    expect tab.texts(css("td .code")) == first
+
+    tab.click("Next session")
+    tab.click("End it and draw codes")
+    expect tab.texts(css(".old-code")) == first
+    expect tab.texts(css("td .code")) == desk_of(lab.hal, lab.id).labels.map(label => label.code)
+    tab.click("Open session 2")
+    expect tab.count(css(".code")) == 0
   })
 }

@@ -6,6 +6,7 @@ import ./layout { VisitorLayout }
 import ./account_screen
 import ./home_screen
 import ./join_screen
+import ./labels_screen
 import ./new_study_screen
 import ./people_screen
 import ./reset_screens

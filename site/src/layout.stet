@@ -32,7 +32,7 @@ pub view MemberLayout(children: view()) in Layout {
   // Lab partners work side by side, so each screen follows what the others do.
   task live { await Server.follow_changes() }
 
-  <header>
+  <header class="screen-only">
     <Brand/>
     <div class="row end">
       <a href="/account" class="button ghost" aria-label="Your account">

@@ -1,0 +1,92 @@
+// Tells the helper what to do now, with the buttons that move the study on.
+import calls
+import widgets/dialog
+import ../../src/desk { Desk }
+import ../../src/sessions
+
+pub view NextStep(desk: Desk) {
+  <div class="card next-step" tabindex="-1">
+    match desk.standing.stage {
+      :listing => <Listing desk={desk}/>
+      :labeling => <Labeling desk={desk}/>
+      :measuring => <Measuring desk={desk}/>
+    }
+  </div>
+}
+
+view Listing(desk: Desk) {
+  live decision = calls.deciding_on(desk.standing)
+
+  <div>
+    <h2>"List the specimens, and invite the measurers"</h2>
+    <p>
+      {desk.why_not_draw else "About ten specimens that cover the usual range give a good picture."}
+    </p>
+  </div>
+  <button
+    class="primary"
+    disabled={desk.why_not_draw is not none}
+    on.click={await Server.sessions.draw_codes(@decision.seen)}
+  >
+    "Draw codes for session 1"
+  </button>
+}
+
+view Labeling(desk: Desk) {
+  live decision = calls.deciding_on(desk.standing)
+
+  fn discard() {
+    detail = "These codes will be thrown away, and you'll label with new ones."
+    if await dialog.confirm("Go back to the list?", detail, accept: "Discard the codes") {
+      await Server.sessions.discard_codes(@decision.seen)
+    }
+  }
+
+  <div>
+    <h2>"Label the specimens for session {desk.session_number}"</h2>
+    <p>
+      "Work out of the measurers' sight. "
+      if desk.session_number > 1 { "Take off each old label as you put on the new one. " }
+      "Then mix the specimens up."
+    </p>
+  </div>
+  <div class="row">
+    if desk.session_number == 1 {
+      <button on.click={await discard()}>"Change the list"</button>
+    }
+    <button class="primary" on.click={await Server.sessions.open(@decision.seen)}>
+      "Open session {desk.session_number}"
+    </button>
+  </div>
+}
+
+view Measuring(desk: Desk) {
+  live decision = calls.deciding_on(desk.standing)
+
+  fn end_session() {
+    detail = "Nobody can add to it afterward."
+    if await dialog.confirm(
+      "End session {desk.session_number}?",
+      detail,
+      accept: "End it and draw codes",
+    ) {
+      await Server.sessions.draw_codes(@decision.seen)
+    }
+  }
+
+  <div>
+    <h2>"Session {desk.session_number} is being measured"</h2>
+    <p>{desk.why_not_draw else advice(desk.session_number)}</p>
+  </div>
+  <div class="row">
+    if desk.why_not_draw is none {
+      <button class="primary" on.click={await end_session()}>"Next session"</button>
+    }
+  </div>
+}
+
+table advice(session_number: Int) -> Text {
+  1    => "It takes a second session to see how well each person repeats themselves."
+  2    => "Two sessions are enough for results, and a third makes them steadier."
+  else => "Close the study once everyone has finished, or run another session."
+}
