@@ -34,6 +34,15 @@ pub fn study_to_manage(db: State, user: User, id: Str) -> Study {
   saved
 }
 
+pub fn study_to_measure(db: State, user: User, id: Str) -> Study {
+  saved = study(db, user, id)
+  if part_in(saved, user) != :measurer {
+    fail calls.forbidden("The helper knows the codes, so they can't measure.")
+  }
+
+  saved
+}
+
 // Whoever has a study's invitation may see what it's about, and join it. This returns its id too.
 pub fn invited_study(db: State, typed: Str) -> (Text, Study) {
   db.studies.find(it => it.invitation, invitations.from_typed(typed))

@@ -42,3 +42,10 @@ pub fn keeps_sessions(was: Study?, now: Study?) -> Bool {
     and study.specimens == earlier.specimens
     and study.details.unit == earlier.details.unit
 }
+
+pub fn is_being_measured(saved: Study?, measurer_id: Str, code: Str) -> Bool {
+  study = saved else return false
+  study.measurer_ids.has(measurer_id)
+    and study.upcoming is none
+    and study.sessions.last()?.codes.has(code) == true
+}

@@ -3,6 +3,7 @@ import server/backend { User }
 import ./access
 import ./account
 import ./sessions { Standing }
+import ./sheet
 import ./state { State }
 import ./study { Study }
 
@@ -18,7 +19,8 @@ pub data Desk {
 // While the helper relabels, `old_code` is the one that the specimen still wears.
 pub data Label { specimen: Text, key code: Text, old_code: Text? }
 
-pub data Measurer { key id: Text, name: Text }
+// The counts are for the session that's being measured.
+pub data Measurer { key id: Text, name: Text, sealed: Int, skipped: Int, may_remove: Bool }
 
 pub fn of(db: State, user: User, id: Str) -> Desk {
   study = access.study_to_manage(db, user, id)
@@ -27,8 +29,19 @@ pub fn of(db: State, user: User, id: Str) -> Desk {
     session_number: study.session_number(),
     why_not_draw: sessions.why_not_draw(study),
     labels: labels(db, user, study),
-    measurers: study.measurer_ids.map(it => Measurer { id: it, name: account.name_of(db, it) }),
+    measurers: study.measurer_ids.map(it => progress(db, id, study, it)),
     invitation: study.invitation,
+  }
+}
+
+fn progress(db: State, id: Str, study: Study, measurer_id: Str) -> Measurer {
+  turns = sheet.of(db, id, study, measurer_id).turns
+  Measurer {
+    id: measurer_id,
+    name: account.name_of(db, measurer_id),
+    sealed: turns.count(turn => turn.status is :sealed),
+    skipped: turns.count(turn => turn.status is :skipped),
+    may_remove: not sheet.has_begun(db, id, measurer_id),
   }
 }
 

@@ -4,6 +4,7 @@ import server/http
 import ./account
 import ./account_mail
 import ./people
+import ./readings
 import ./reset
 import ./sessions
 import ./specimens
@@ -23,6 +24,7 @@ pub fn config() -> http.Config {
 pub fn add(edit router: backend.Router) {
   account.add_routes(edit router)
   people.add_routes(edit router)
+  readings.add_routes(edit router)
   reset.add_routes(edit router)
   sessions.add_routes(edit router)
   specimens.add_routes(edit router)

@@ -4,6 +4,7 @@ import server/members
 import server/saved_state
 import server/store
 import ./changes
+import ./entry { Entry, EntryKey }
 import ./roles { Role }
 import ./study { Study }
 
@@ -25,6 +26,7 @@ pub type State {
   // By user id. Show these to others, and not email addresses.
   pub names: store.Table<Text, UserName> = store.Table(),
   pub studies: store.Table<Text, Study, store.InMemory, StudyIndexes> = store.Table(),
+  pub entries: store.Table<EntryKey, Entry> = store.Table(),
 }
 
 pub State is store.Tables
@@ -51,7 +53,7 @@ pub State is saved_state.Stored {
   // nothing is saved. state.tests breaks each one on purpose.
   fn rules(before: State, after: State, edit tx: saved_state.Tx) {
     // A new table won't compile until it's listed here. Give it a rule, or write `name: _`.
-    State { names, studies } = after
+    State { names, studies, entries } = after
 
     only_own_name = names.all_changes(before.names, (member_id, _, _) => member_id == tx.user_id)
     tx.guard_rule(
@@ -89,5 +91,22 @@ pub State is saved_state.Stored {
     fixed = studies.all_changes(before.studies, (_, was, now) => changes.keeps_sessions(was, now))
     kept_fixed = tx.keeps_rule("what's being measured is fixed once measuring begins", fixed)
     proved require kept_fixed
+
+    in_session = entries.all_changes(before.entries, ((id, measurer_id, code), _, _) => {
+      measurer_id == tx.user_id and changes.is_being_measured(studies.get(id), measurer_id, code)
+    })
+
+    kept_in_session =
+      tx.keeps_rule("a measurer enters only their own readings, in the open session", in_session)
+    proved require kept_in_session
+
+    none_dropped = studies.all_changes(before.studies, (id, was, now) => {
+      (was?.measurer_ids else []).all(
+        it => now?.measurer_ids.has(it) == true or entries.count_under((id, it)) == 0
+      )
+    })
+
+    kept_none_dropped = tx.keeps_rule("nobody who has answered is removed", none_dropped)
+    proved require kept_none_dropped
   }
 }

@@ -15,10 +15,13 @@ fn hals_study() -> Study {
   }
 }
 
+fn skipped() -> Entry { Entry { reading: none, corrections: 0 } }
+
 // Returns whether the rules let `user_id` make this edit, starting from Hal's study.
 fn is_allowed(user_id: Str, role: Int = 0, make_edit: fn(edit State)) -> Bool {
   var before = State {}
   before.studies.insert("oak", hals_study())
+  before.entries.insert(("oak", "ann", "A"), skipped())
   var after = copy before, tx = saved_state.fake_tx(user_id, Moment.epoch(), role)
   make_edit(edit after)
   saved_state.run_rules(before, after, edit tx)
@@ -71,4 +74,15 @@ test "what's being measured is fixed once measuring begins" {
   expect not may_edit("hal", study => study.sessions.push(Session("oak", ["A", "B"])))
   expect not may_edit("hal", study => study.sessions.clear())
   expect not is_allowed("hal", db => db.studies.remove("oak"))
+}
+
+test "a measurer enters only their own readings, in the open session" {
+  expect is_allowed("ann", db => db.entries.put(("oak", "ann", "C"), skipped()))
+  expect not is_allowed("hal", db => db.entries.put(("oak", each("ann", "hal"), "C"), skipped()))
+  expect not is_allowed("ann", db => db.entries.put(("oak", "ann", "B"), skipped()))
+  expect not is_allowed("ann", db => db.entries.remove(("oak", "ann", "A")))
+}
+
+test "nobody who has answered is removed" {
+  expect not may_edit("hal", study => study.measurer_ids.clear())
 }

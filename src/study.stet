@@ -59,3 +59,7 @@ pub fn Study.session_number(self) -> Int {
 }
 
 pub fn Study.used_codes(self) -> List<Text> { @sessions.flat_map(session => session.codes) }
+
+pub fn Study.codes_being_measured(self) -> List<Text> {
+  if @stage() is :measuring { @sessions[@sessions.size - 1].codes } else { [] }
+}

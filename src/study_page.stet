@@ -3,12 +3,13 @@ import server/backend { User }
 import ./access
 import ./account
 import ./desk { Desk }
+import ./sheet { Sheet }
 import ./state { State }
 import ./study { Details }
 
 pub data StudyPage { details: Details, helper_name: Text, content: Content }
 
-pub type Content = desk(Desk) | waiting
+pub type Content = desk(Desk) | sheet(Sheet)
 
 export query open(user: User, db: State, id: Text) -> StudyPage {
   study = access.study(db, user, id)
@@ -18,7 +19,7 @@ export query open(user: User, db: State, id: Text) -> StudyPage {
     content: if access.part_in(study, user) == :helper {
       :desk(desk.of(db, user, id))
     } else {
-      :waiting
+      :sheet(sheet.of(db, id, study, user.id))
     },
   }
 }

@@ -8,6 +8,11 @@ pub fn desk_of(client: TestClient, id: Str) -> Desk {
   shown
 }
 
+pub fn sheet_of(client: TestClient, id: Str) -> Sheet {
+  :sheet(shown) = client.send(Server.study_page.open(id)).content else panic("they have no sheet")
+  shown
+}
+
 test "to a stranger, and even to an admin, a study doesn't exist" with scenarios {
   play(() => {
     id = joined("hal").send(Server.studies.create(leaves()))

@@ -5,6 +5,7 @@ import ../share/limits { max_measurers }
 import ./access
 import ./account
 import ./invitations
+import ./sheet
 import ./state { State }
 import ./study { Details }
 
@@ -50,6 +51,10 @@ Removal is backend.Change {
   fn save(self, user: User, edit db: State, edit _tx: Tx) {
     var study = access.study_to_manage(db, user, @id)
     if not study.measurer_ids.has(@measurer_id) { return }
+    if sheet.has_begun(db, @id, @measurer_id) {
+      fail calls.invalid("They've begun measuring, so they can't be removed.")
+    }
+
     study.measurer_ids.retain(other => other != @measurer_id)
     study.invitation = @invitation
     db.studies.put(@id, study)

@@ -16,6 +16,6 @@ view StudyScreen(id: Text) at "/studies/{id}" in MemberLayout {
   </header>
   match @study.content {
     :desk(desk) => <HelpersDesk id={id} desk={desk}/>
-    :waiting => <p class="empty">"{@study.helper_name} is getting the specimens ready."</p>
+    :sheet(_) => <p class="empty">"{@study.helper_name} is getting the specimens ready."</p>
   }
 }

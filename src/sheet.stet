@@ -1,0 +1,36 @@
+// What a measurer sees of an open study: which codes to measure, and which are done.
+import ./codes
+import ./state { State }
+import ./study { Study }
+
+pub type Status = waiting | skipped | sealed
+
+pub data Turn { key code: Text, status: Status, corrections: Int }
+
+// There are no turns unless a session is being measured.
+pub data Sheet { session_number: Int, turns: List<Turn> }
+
+pub fn of(db: State, id: Str, study: Study, measurer_id: Str) -> Sheet {
+  // A measurer gets each of the session's codes exactly once.
+  claim is_permutation(result.turns.map(turn => turn.code), study.codes_being_measured())
+
+  order = codes.shuffled(study.codes_being_measured(), measurer_id)
+  Sheet {
+    session_number: study.session_number(),
+    turns: order.map(code => turn_for(db, id, measurer_id, code)),
+  }
+}
+
+fn turn_for(db: State, id: Str, measurer_id: Str, code: Str) -> Turn {
+  entry = db.entries.get((id, measurer_id, code))
+    else return Turn { code, status: :waiting, corrections: 0 }
+  Turn {
+    code,
+    status: if entry.reading is none { :skipped } else { :sealed },
+    corrections: entry.corrections,
+  }
+}
+
+pub fn has_begun(db: State, id: Str, measurer_id: Str) -> Bool {
+  db.entries.count_under((id, measurer_id)) > 0
+}
