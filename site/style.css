@@ -12,6 +12,8 @@ h1 { font-size: 2rem; line-height: 1.15; overflow-wrap: anywhere }
 h2 { font-size: 1.25rem }
 .brand { font-family: var(--font-heading); font-size: 1.15rem }
 main > form.card { max-width: 40rem }
+progress { width: 100% }
+.method { max-width: 44rem; white-space: pre-wrap; overflow-wrap: anywhere }
 
 /* A specimen's code, drawn as its manila tag. */
 .code {

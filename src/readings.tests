@@ -1,5 +1,6 @@
 import tasks
-import server/scenarios { TestClient, kill, start }
+import test_tabs { BrowserTab, css }
+import server/scenarios { TestClient, becomes_true, wait }
 import ./account { joined }
 import ./main { play }
 import ./sessions { as_it_stands, open_next_session }
@@ -100,5 +101,86 @@ test "a reading is saved once, even if the server crashes or its disk fails" wit
     turns = sheet_of(lab.ann, lab.id).turns
     expect turns.map(turn => turn.status) == [:sealed, :waiting, :waiting]
     expect turns[0].corrections == 0
+  })
+}
+
+// ## Through the page
+
+const field = "Blade length (mm)"
+
+fn enter(tab: BrowserTab, typed: Str) {
+  wait(1s)  // The page takes a quicker press for half of a double one.
+  tab.type(field, typed)
+  tab.click("Seal this reading")
+}
+
+test "a measurer goes through a session, and never sees a reading again" with scenarios, test_tabs {
+  play(() => {
+    lab = new_lab()
+    ann = lab.ann.open_tab("/studies/{lab.id}")
+    expect ann.is_visible("hal is getting the specimens ready")
+    open_next_session(lab)
+    order = sheet_of(lab.ann, lab.id).turns.map(turn => turn.code)
+    expect becomes_true(2s, () => ann.texts(css(".turns button")) == order)
+
+    expect ann.texts(css(".code")) == [order[0]]
+    enter(ann, "61.75")
+    expect ann.texts(css(".code")) == [order[1]]
+      and ann.is_focused(field)
+      and ann.value(field) == ""
+    ann.click("Skip for now")
+    enter(ann, "48")
+    expect ann.is_visible("2 of 3 measured") and ann.has_text(css(".notice"), "You skipped 1 code")
+
+    ann.reload()
+    ann.click("{order[0]}, sealed")
+    expect ann.value(field) == "" and not ann.screen().contains("61.75")
+    enter(ann, "62")
+    expect ann.is_visible("That's all for session 1")
+    expect sheet_of(lab.ann, lab.id).turns.map(turn => turn.corrections) == [1, 0, 0]
+
+    hal = lab.hal.open_tab("/studies/{lab.id}")
+    expect hal.texts(css(".team small")) == ["2 of 3 measured, 1 skipped", "0 of 3 measured"]
+    hal.click("Next session")
+    expect hal.has_text(css("dialog"), "4 readings will stay missing.")
+  })
+}
+
+test "a blank or a slip isn't saved as a reading" with scenarios, test_tabs {
+  play(() => {
+    lab = new_lab()
+    open_next_session(lab)
+    ann = lab.ann.open_tab("/studies/{lab.id}")
+    for typed in ["", " ", "4o", "1.23456", "10000000"] { enter(ann, typed) }
+    expect ann.is_visible("Enter a reading of up to seven digits and four decimals.")
+    expect ann.is_visible("0 of 3 measured")
+  })
+}
+
+test "a reading is saved once, whatever the network does" with scenarios, test_tabs {
+  play(() => {
+    lab = new_lab()
+    open_next_session(lab)
+    ann = lab.ann.open_tab("/studies/{lab.id}")
+    ann.set_network(each(:lost_request(1), :lost_reply(1), :repeat(5s)))
+    enter(ann, "50")
+    wait(45s)
+    expect ann.is_visible("1 of 3 measured")
+    expect sheet_of(lab.ann, lab.id).turns[0].corrections == 0
+  })
+}
+
+test "a measurer is told if the session ends while their reading is on its way"
+    with scenarios, test_tabs {
+  play(() => {
+    lab = new_lab()
+    open_next_session(lab)
+    ann = lab.ann.open_tab("/studies/{lab.id}")
+    ann.set_network(:late_request(3s))
+    enter(ann, "50")
+    lab.hal.send(Server.sessions.draw_codes(as_it_stands(lab)))
+    wait(5s)
+    expect ann.screen().contains("has ended, so this wasn't saved")
+    expect ann.is_visible("hal is labeling for session 2")
   })
 }

@@ -64,7 +64,7 @@ view Measuring(desk: Desk) {
   live decision = calls.deciding_on(desk.standing)
 
   fn end_session() {
-    detail = "Nobody can add to it afterward."
+    detail = "{missing_note(desk)} Nobody can add to the session afterward."
     if await dialog.confirm(
       "End session {desk.session_number}?",
       detail,
@@ -83,6 +83,12 @@ view Measuring(desk: Desk) {
       <button class="primary" on.click={await end_session()}>"Next session"</button>
     }
   </div>
+}
+
+fn missing_note(desk: Desk) -> Text {
+  missing = desk.measurers.sum(measurer => desk.standing.specimens.size - measurer.sealed)
+  if missing == 0 { return "Every reading is in." }
+  "{missing.with_noun("reading", "readings")} will stay missing."
 }
 
 table advice(session_number: Int) -> Text {

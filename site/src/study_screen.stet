@@ -1,5 +1,6 @@
 // One study, as the person who is looking may see it.
 import ../../src/study_page
+import ./bench { Bench }
 import ./desk { HelpersDesk }
 import ./layout { MemberLayout }
 
@@ -16,6 +17,14 @@ view StudyScreen(id: Text) at "/studies/{id}" in MemberLayout {
   </header>
   match @study.content {
     :desk(desk) => <HelpersDesk id={id} desk={desk}/>
-    :sheet(_) => <p class="empty">"{@study.helper_name} is getting the specimens ready."</p>
+    :sheet(sheet) => <Bench
+      id={id}
+      details={@details}
+      helper_name={@study.helper_name}
+      sheet={sheet}
+    />
+  }
+  if not @details.method.is_blank() {
+    <section><h2>"Method"</h2><p class="method">{@details.method}</p></section>
   }
 }

@@ -5,6 +5,7 @@ import icons { Icon }
 import widgets/dialog
 import widgets/toasts
 import ../../src/desk { Desk, Measurer }
+import ../../src/sessions { Standing }
 import ../../src/team
 
 pub view TeamPanel(id: Text, desk: Desk) {
@@ -15,13 +16,15 @@ pub view TeamPanel(id: Text, desk: Desk) {
     </p>
   } else {
     <ul class="list team" tabindex="-1">
-      for measurer in desk.measurers { <MeasurerRow id={id} measurer={measurer}/> }
+      for measurer in desk.measurers {
+        <MeasurerRow id={id} measurer={measurer} standing={desk.standing}/>
+      }
     </ul>
   }
   <InvitationCard invitation={desk.invitation}/>
 }
 
-view MeasurerRow(id: Text, measurer: Measurer) {
+view MeasurerRow(id: Text, measurer: Measurer, standing: Standing) {
   fn remove() {
     detail = "The invitation will be replaced, so that they can't use it again."
     if await dialog.confirm(
@@ -36,10 +39,30 @@ view MeasurerRow(id: Text, measurer: Measurer) {
 
   <li>
     <Avatar name={measurer.name}/>
-    <div><b>{measurer.name}</b></div>
-    <button class="ghost icon small" aria-label="Remove {measurer.name}" on.click={await remove()}>
-      <Icon name={icons.x}/>
-    </button>
+    <div>
+      <b>{measurer.name}</b>
+      if standing.stage is :measuring {
+        total = standing.specimens.size
+        <small>
+          "{measurer.sealed} of {total} measured"
+          if measurer.skipped > 0 { ", {measurer.skipped} skipped" }
+        </small>
+        <progress
+          aria-label="Measured by {measurer.name}"
+          value={measurer.sealed}
+          max={total}
+        ></progress>
+      }
+    </div>
+    if measurer.may_remove {
+      <button
+        class="ghost icon small"
+        aria-label="Remove {measurer.name}"
+        on.click={await remove()}
+      >
+        <Icon name={icons.x}/>
+      </button>
+    }
   </li>
 }
 

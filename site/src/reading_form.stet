@@ -1,0 +1,62 @@
+// Entering the reading for one code.
+import calls
+import ../../src/readings
+import ../../src/sheet { Status, Turn }
+import ../../src/study { Details }
+
+// The browser mustn't store or suggest what's typed here, since that would show an earlier reading.
+pub view ReadingForm(id: Text, details: Details, turn: Turn, on.done) {
+  live decision = calls.deciding_on(turn)
+
+  fn skip() {
+    await Server.readings.skip(id, @decision.seen)
+    on.done()
+  }
+
+  <form
+    class="card reading"
+    autocomplete="off"
+    data-never-store=""
+    on.submit={
+      await Server.readings.record(id, @decision.seen, form)
+      on.done()
+    }
+  >
+    <p class="muted">{prompt(turn.status)}</p>
+    <p><span id="current-code" class="code">{turn.code}</span></p>
+    <div>
+      <label>
+        "{details.quantity} ({details.unit})"
+        <input
+          name="reading"
+          inputmode="decimal"
+          aria-describedby="current-code"
+          autocomplete="off"
+          required
+          autofocus
+        />
+      </label>
+    </div>
+    <button class="primary">"Seal this reading"</button>
+    <div class="row">
+      match turn.status {
+        :waiting => <button type="button" class="ghost" on.click={await skip()}>
+          "Skip for now"
+        </button>
+        :sealed => <button type="button" class="ghost" on.click={await skip()}>
+          "Withdraw my reading"
+        </button>
+        :skipped => {}
+      }
+      if turn.status is not :waiting {
+        <button type="button" class="ghost" on.click={on.done()}>"Cancel"</button>
+      }
+    </div>
+  </form>
+}
+
+table prompt(status: Status) -> Str {
+  :waiting => "Find the specimen labeled"
+  :skipped => "Go back to the specimen labeled"
+  :sealed  => "Replace your reading for"
+}
