@@ -9,9 +9,11 @@
 }
 
 h1 { font-size: 2rem; line-height: 1.15; overflow-wrap: anywhere }
-h2 { font-size: 1.25rem }
+h2 { font-family: var(--font-heading); font-size: 1.4rem }
+h2 .badge { font-family: var(--font-sans) }
 .brand { font-family: var(--font-heading); font-size: 1.15rem }
 main > form.card { max-width: 40rem }
+.columns { --column-width: 19rem }
 progress { width: 100% }
 .method { max-width: 44rem; white-space: pre-wrap; overflow-wrap: anywhere }
 

@@ -44,7 +44,7 @@ view NamesForm(id: Text) {
     <div>
       <label>"Names, one on each line" <textarea name="names" rows="3" required></textarea></label>
     </div>
-    <footer><button>"Add specimens"</button></footer>
+    <button>"Add specimens"</button>
   </form>
 }
 
