@@ -2,7 +2,8 @@
 // test the user themselves.
 import calls
 import server/backend { User }
-import server/private_rows
+import server/private_rows { Private }
+import ./entry { Reading }
 import ./invitations
 import ./state { State }
 import ./study { Session, Study }
@@ -31,6 +32,7 @@ pub fn study_to_manage(db: State, user: User, id: Str) -> Study {
     fail calls.forbidden("Only the study's helper can do that.")
   }
 
+  check_open(saved)
   saved
 }
 
@@ -40,20 +42,58 @@ pub fn study_to_measure(db: State, user: User, id: Str) -> Study {
     fail calls.forbidden("The helper knows the codes, so they can't measure.")
   }
 
+  check_open(saved)
   saved
 }
 
 // Whoever has a study's invitation may see what it's about, and join it. This returns its id too.
-pub fn invited_study(db: State, typed: Str) -> (Text, Study) {
-  db.studies.find(it => it.invitation, invitations.from_typed(typed))
+pub fn invited_study(db: State, user: User, typed: Str) -> (Text, Study) {
+  (id, saved) = db.studies.find(it => it.invitation, invitations.from_typed(typed))
     else fail calls.not_found("That invitation isn't valid. Ask the helper for the current one.")
+  if part_in(saved, user) is none { check_open(saved) }
+  (id, saved)
 }
 
-// Which code is which specimen. There's no other way to look inside a key (see main.stet).
+fn check_open(saved: Study) {
+  if saved.stage() is :closed {
+    fail calls.invalid("This study has been closed, so it can't be joined or changed.")
+  }
+}
+
+// ## The secrets
+// There's no other way to look inside a key or a reading (see main.stet). Each is owned by its
+// study, which these look up for themselves, so a caller can't pass off one study as another.
+
+// Which code is which specimen.
 pub fn key(db: State, user: User, session: Session) -> List<Text> {
-  claim if succeeds { db.studies.row(session.key.owner)?.helper_id == user.id }
+  claim succeeds
+    == (db.studies.row(session.key.owner) is some(saved)
+      and (saved.helper_id == user.id
+        or (saved.closed_at is not none and saved.measurer_ids.has(user.id))))
 
   id = session.key.owner
-  _ = study_to_manage(db, user, id)
+  owner = study(db, user, id)
+  if owner.stage() is not :closed and part_in(owner, user) != :helper {
+    fail calls.forbidden("Only the helper sees the key until the study is closed.")
+  }
+
   session.key.read(private_rows.read_as(id)) else panic("the reader is its owner's")
+}
+
+pub fn reading(db: State, user: User, sealed: Private<Reading>) -> Reading {
+  claim succeeds
+    == (db.studies.row(sealed.owner) is some(saved)
+      and saved.closed_at is not none
+      and (saved.helper_id == user.id or saved.measurer_ids.has(user.id)))
+
+  // This runs for each of a study's readings, so it doesn't copy the study.
+  is_revealed = db.studies.read(
+    sealed.owner,
+    owner => owner.stage() is :closed and part_in(owner, user) is not none,
+  )
+  if is_revealed != true {
+    fail calls.forbidden("Readings stay sealed until the study is closed.")
+  }
+
+  sealed.read(private_rows.read_as(sealed.owner)) else panic("the reader is its owner's")
 }

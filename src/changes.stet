@@ -46,6 +46,7 @@ pub fn keeps_sessions(was: Study?, now: Study?) -> Bool {
 pub fn is_being_measured(saved: Study?, measurer_id: Str, code: Str) -> Bool {
   study = saved else return false
   study.measurer_ids.has(measurer_id)
+    and study.closed_at is none
     and study.upcoming is none
     and study.sessions.last()?.codes.has(code) == true
 }

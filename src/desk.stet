@@ -1,11 +1,11 @@
 // What the helper sees of an open study.
 import server/backend { User }
 import ./access
-import ./account
 import ./sessions { Standing }
 import ./sheet
 import ./state { State }
 import ./study { Study }
+import ./team
 
 pub data Desk {
   standing: Standing,
@@ -24,21 +24,25 @@ pub data Measurer { key id: Text, name: Text, sealed: Int, skipped: Int, may_rem
 
 pub fn of(db: State, user: User, id: Str) -> Desk {
   study = access.study_to_manage(db, user, id)
+  names = team.names(db, study)
   Desk {
     standing: Standing(id, study),
     session_number: study.session_number(),
     why_not_draw: sessions.why_not_draw(study),
     labels: labels(db, user, study),
-    measurers: study.measurer_ids.map(it => progress(db, id, study, it)),
+    measurers: List.filled_by(
+      names.size,
+      i => progress(db, id, study, study.measurer_ids[i], names[i]),
+    ),
     invitation: study.invitation,
   }
 }
 
-fn progress(db: State, id: Str, study: Study, measurer_id: Str) -> Measurer {
+fn progress(db: State, id: Str, study: Study, measurer_id: Str, name: Str) -> Measurer {
   turns = sheet.of(db, id, study, measurer_id).turns
   Measurer {
     id: measurer_id,
-    name: account.name_of(db, measurer_id),
+    name,
     sealed: turns.count(turn => turn.status is :sealed),
     skipped: turns.count(turn => turn.status is :skipped),
     may_remove: not sheet.has_begun(db, id, measurer_id),

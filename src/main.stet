@@ -17,8 +17,8 @@ import ./people
 import ./routes
 import ./state { database }
 
-// No other code can look inside a saved key.
-claim never uses private_rows.read_as except [access.key]
+// No other code can look inside a saved key or reading.
+claim never uses private_rows.read_as except [access.key, access.reading]
 
 fn main() {
   system.private_file_modes()  // so that this machine's other users can't read what it saves

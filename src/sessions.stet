@@ -1,4 +1,5 @@
-// How the helper moves a study on: drawing a session's codes, and opening it once they're on.
+// How the helper moves a study on: drawing a session's codes, opening it once they're on the
+// specimens, and at last closing the study.
 import calls { Seen }
 import codec
 import server/backend { After, Tx, User }
@@ -83,6 +84,17 @@ export mutation open(user: User, edit db: State, seen: Seen<Standing>) {
   }
 
   study.sessions.push(labeled)
+  db.studies.put(seen.value.study_id, study)
+}
+
+export mutation close_study(user: User, edit db: State, edit tx: Tx, seen: Seen<Standing>) {
+  var study = study_as_seen(db, user, seen)
+  if study.sessions.is_empty() {
+    fail calls.invalid("No session has been opened, so there's nothing to decode.")
+  }
+
+  study.upcoming = none
+  study.closed_at = tx.now
   db.studies.put(seen.value.study_id, study)
 }
 

@@ -92,6 +92,10 @@ pub State is saved_state.Stored {
     kept_fixed = tx.keeps_rule("what's being measured is fixed once measuring begins", fixed)
     proved require kept_fixed
 
+    stays_closed = studies.all_old_rows(before.studies, study => study.closed_at is none)
+    kept_closed = tx.keeps_rule("a closed study never changes", stays_closed)
+    proved require kept_closed
+
     in_session = entries.all_changes(before.entries, ((id, measurer_id, code), _, _) => {
       measurer_id == tx.user_id and changes.is_being_measured(studies.get(id), measurer_id, code)
     })

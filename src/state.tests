@@ -18,9 +18,14 @@ fn hals_study() -> Study {
 fn skipped() -> Entry { Entry { reading: none, corrections: 0 } }
 
 // Returns whether the rules let `user_id` make this edit, starting from Hal's study.
-fn is_allowed(user_id: Str, role: Int = 0, make_edit: fn(edit State)) -> Bool {
+fn is_allowed(
+  user_id: Str,
+  role: Int = 0,
+  study: Study = hals_study(),
+  make_edit: fn(edit State),
+) -> Bool {
   var before = State {}
-  before.studies.insert("oak", hals_study())
+  before.studies.insert("oak", study)
   before.entries.insert(("oak", "ann", "A"), skipped())
   var after = copy before, tx = saved_state.fake_tx(user_id, Moment.epoch(), role)
   make_edit(edit after)
@@ -85,4 +90,10 @@ test "a measurer enters only their own readings, in the open session" {
 
 test "nobody who has answered is removed" {
   expect not may_edit("hal", study => study.measurer_ids.clear())
+}
+
+test "a closed study never changes" {
+  closed = Study { ..hals_study(), closed_at: Moment.epoch() }
+  expect not is_allowed("hal", study: closed, db => db.studies.put("oak", hals_study()))
+  expect not is_allowed("ann", study: closed, db => db.entries.put(("oak", "ann", "C"), skipped()))
 }

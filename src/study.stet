@@ -39,11 +39,13 @@ pub data Study {
   specimens: List<SpecimenName> = [],
   sessions: List<Session> = [],  // those that have been opened to the measurers
   upcoming: Session? = none,     // the one that the helper is labeling for
+  closed_at: Moment? = none,
 }
 
-pub type Stage = listing | labeling | measuring
+pub type Stage = listing | labeling | measuring | closed
 
 pub fn Study.stage(self) -> Stage {
+  if @closed_at is not none { return :closed }
   if @upcoming is not none { return :labeling }
   if @sessions.is_empty() { :listing } else { :measuring }
 }

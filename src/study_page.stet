@@ -3,23 +3,24 @@ import server/backend { User }
 import ./access
 import ./account
 import ./desk { Desk }
+import ./results { Results }
 import ./sheet { Sheet }
 import ./state { State }
 import ./study { Details }
 
 pub data StudyPage { details: Details, helper_name: Text, content: Content }
 
-pub type Content = desk(Desk) | sheet(Sheet)
+pub type Content = desk(Desk) | sheet(Sheet) | results(Results)
 
 export query open(user: User, db: State, id: Text) -> StudyPage {
   study = access.study(db, user, id)
   StudyPage {
     details: study.details,
     helper_name: account.name_of(db, study.helper_id),
-    content: if access.part_in(study, user) == :helper {
-      :desk(desk.of(db, user, id))
-    } else {
-      :sheet(sheet.of(db, id, study, user.id))
+    content: match (study.stage(), access.part_in(study, user)) {
+      (:closed, _) => :results(results.of(db, user, id))
+      (_, some(:helper)) => :desk(desk.of(db, user, id))
+      else => :sheet(sheet.of(db, id, study, user.id))
     },
   }
 }

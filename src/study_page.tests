@@ -13,6 +13,11 @@ pub fn sheet_of(client: TestClient, id: Str) -> Sheet {
   shown
 }
 
+pub fn results_of(client: TestClient, id: Str) -> Results {
+  :results(shown) = client.send(Server.study_page.open(id)).content else panic("it's still open")
+  shown
+}
+
 test "to a stranger, and even to an admin, a study doesn't exist" with scenarios {
   play(() => {
     id = joined("hal").send(Server.studies.create(leaves()))

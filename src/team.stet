@@ -7,13 +7,13 @@ import ./account
 import ./invitations
 import ./sheet
 import ./state { State }
-import ./study { Details }
+import ./study { Details, Study }
 
 // `study_id` is only for someone who is in the study already.
 pub data Invitation { details: Details, helper_name: Text, study_id: Text? }
 
 export query preview(user: User, db: State, invitation: Text) -> Invitation {
-  (id, study) = access.invited_study(db, invitation)
+  (id, study) = access.invited_study(db, user, invitation)
   Invitation {
     details: study.details,
     helper_name: account.name_of(db, study.helper_id),
@@ -23,7 +23,7 @@ export query preview(user: User, db: State, invitation: Text) -> Invitation {
 
 // Returns the study's id. Accepting again does nothing.
 export mutation accept(user: User, edit db: State, invitation: Text) -> Text {
-  (id, study) = access.invited_study(db, invitation)
+  (id, study) = access.invited_study(db, user, invitation)
   match access.part_in(study, user) {
     some(:helper) => fail calls.forbidden("You're this study's helper, so you can't measure in it.")
     some(:measurer) => return id
@@ -60,3 +60,25 @@ Removal is backend.Change {
     db.studies.put(@id, study)
   }
 }
+
+// The measurers' names. A second Sam is "Sam (2)", so that a chart can tell them apart.
+pub fn names(db: State, study: Study) -> List<Text> {
+  numbered(study.measurer_ids.map(id => account.name_of(db, id)))
+}
+
+fn numbered(given: [Text]) -> List<Text> {
+  var shown = List<Text>()
+  for name in given {
+    var unique = copy name, number = 1
+    while shown.has(unique) {
+      number += 1
+      unique = "{name} ({number})"
+    }
+
+    shown.push(unique)
+  }
+
+  shown
+}
+
+expect numbered(["Sam", "Bo", "Sam", "Sam"]) == ["Sam", "Bo", "Sam (2)", "Sam (3)"]

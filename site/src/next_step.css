@@ -9,3 +9,4 @@
 }
 .next-step > div:first-child { flex: 1 1 22rem }
 .next-step p { margin-top: 0.25rem }
+.next-step button:not(.primary) { background: var(--card); box-shadow: 0 0 0 1px var(--border) }

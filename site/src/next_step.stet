@@ -10,6 +10,7 @@ pub view NextStep(desk: Desk) {
       :listing => <Listing desk={desk}/>
       :labeling => <Labeling desk={desk}/>
       :measuring => <Measuring desk={desk}/>
+      :closed => {}
     }
   </div>
 }
@@ -53,6 +54,8 @@ view Labeling(desk: Desk) {
   <div class="row">
     if desk.session_number == 1 {
       <button on.click={await discard()}>"Change the list"</button>
+    } else {
+      <CloseButton desk={desk}/>
     }
     <button class="primary" on.click={await Server.sessions.open(@decision.seen)}>
       "Open session {desk.session_number}"
@@ -79,10 +82,31 @@ view Measuring(desk: Desk) {
     <p>{desk.why_not_draw else advice(desk.session_number)}</p>
   </div>
   <div class="row">
+    <CloseButton desk={desk}/>
     if desk.why_not_draw is none {
       <button class="primary" on.click={await end_session()}>"Next session"</button>
     }
   </div>
+}
+
+view CloseButton(desk: Desk) {
+  live decision = calls.deciding_on(desk.standing)
+
+  fn close() {
+    warning =
+      "Everyone in the study will see the key and all the readings, so it can't be reopened."
+    detail = if desk.standing.stage is :measuring {
+      "{missing_note(desk)} {warning}"
+    } else {
+      warning
+    }
+
+    if await dialog.confirm("Close the study?", detail, accept: "Close and decode") {
+      await Server.sessions.close_study(@decision.seen)
+    }
+  }
+
+  <button on.click={await close()}>"Close the study"</button>
 }
 
 fn missing_note(desk: Desk) -> Text {

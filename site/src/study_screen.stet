@@ -16,6 +16,7 @@ view StudyScreen(id: Text) at "/studies/{id}" in MemberLayout {
     </hgroup>
   </header>
   match @study.content {
+    :results(_) => <p class="empty">"This study has been closed."</p>
     :desk(desk) => <HelpersDesk id={id} desk={desk}/>
     :sheet(sheet) => <Bench
       id={id}
