@@ -2,7 +2,7 @@ import /src/results { Results }
 
 // Reads a row for each specimen, as in "10 11 | 12 -". That has two measurers and two sessions, and
 // its last reading is missing.
-pub fn results_from(rows: [Str]) -> Results {
+pub fn results_from(rows: [Text]) -> Results {
   var slots = List<Slot>()
   for specimen, row in rows {
     for measurer, cell in row.split('|').list() {
@@ -20,7 +20,7 @@ pub fn results_from(rows: [Str]) -> Results {
   }
 }
 
-pub fn grid_from(rows: [Str]) -> Grid {
+pub fn grid_from(rows: [Text]) -> Grid {
   results = results_from(rows)
   Grid(results.specimens.size, results.measurers.size, results.slots)
 }
