@@ -1,4 +1,5 @@
-import server/scenarios { TestClient, kill, start }
+import test_tabs { css }
+import server/scenarios { TestClient, becomes_true, kill, start }
 import ./account { joined, signed_in }
 import ./entry { Reading }
 import ./main { play }
@@ -86,5 +87,54 @@ test "a closed study refuses every change, and says why" with scenarios {
     ]
 
     for reply in replies { expect reply.contains("study has been closed") }
+  })
+}
+
+// ## Through the page
+
+// The leaves are 22, 12 and 32 mm. Bo reads 4 mm higher than Ann, and wobbles twice as much.
+fn measured_lab() -> Lab {
+  lab = new_lab()
+  open_next_session(lab)
+  measure(lab, lab.ann, [19, 9, 29])
+  measure(lab, lab.bo, [22, 12, 32])
+  open_next_session(lab)
+  measure(lab, lab.ann, [21, 11, 31])
+  measure(lab, lab.bo, [26, 16, 36])
+  lab
+}
+
+test "when the helper closes the study, a measurer's screen shows the verdict"
+    with scenarios, test_tabs {
+  play(() => {
+    lab = measured_lab()
+    (hal, ann) = (lab.hal.open_tab("/studies/{lab.id}"), lab.ann.open_tab("/studies/{lab.id}"))
+    hal.click("Close the study")
+    expect hal.has_text(css("dialog"), "Every reading is in.")
+    hal.click("Close and decode")
+
+    expect becomes_true(
+      2s,
+      () => ann.is_visible("11.5% of the variation comes from the people measuring"),
+    )
+    expect ann.texts(css(".parts h3"))
+      == ["The specimens", "Reading high or low", "Disagreement", "Inconsistency"]
+    expect ann.texts(css(".share"))
+      == ["88.5% ±10.0 mm", "7.1% ±2.8 mm", "0.0% ±0.0 mm", "4.4% ±2.2 mm"]
+    expect ann.attribute(css(".split-bar .source-tendency"), "style")?.contains("7.1%") == true
+    expect ann.texts(css(".stats dd")) == ["3", "2", "2", "12", "0"]
+  })
+}
+
+test "a study that's closed with no readings says so, and shows no figure"
+    with scenarios, test_tabs {
+  play(() => {
+    lab = new_lab()
+    open_next_session(lab)
+    close(lab)
+    tab = lab.ann.open_tab("/studies/{lab.id}")
+    expect tab.is_visible("Fewer than two specimens have a reading.")
+    expect tab.texts(css(".stats dd")) == ["3", "2", "1", "0", "6"]
+    expect not tab.screen().contains("0 mm")
   })
 }

@@ -3,6 +3,7 @@ import ../../src/study_page
 import ./bench { Bench }
 import ./desk { HelpersDesk }
 import ./layout { MemberLayout }
+import ./report/report { Report }
 
 view StudyScreen(id: Text) at "/studies/{id}" in MemberLayout {
   live study = await Server.study_page.open(id)
@@ -16,7 +17,7 @@ view StudyScreen(id: Text) at "/studies/{id}" in MemberLayout {
     </hgroup>
   </header>
   match @study.content {
-    :results(_) => <p class="empty">"This study has been closed."</p>
+    :results(results) => <Report results={results} unit={@details.unit}/>
     :desk(desk) => <HelpersDesk id={id} desk={desk}/>
     :sheet(sheet) => <Bench
       id={id}

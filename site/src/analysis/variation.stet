@@ -20,8 +20,14 @@ pub data Part { key source: Source, variance: F64, percent: Percent }
 // Why the readings can't be split.
 pub type Obstacle = too_few_specimens | nothing_shared | nothing_repeated | no_variation
 
+pub type Outcome = parts(List<Part>) | blocked(Obstacle)
+
+pub fn of(grid: Grid) -> Outcome {
+  :parts(split(grid) catch obstacle { return :blocked(obstacle) })
+}
+
 // The specimens' part is first. The percentages add up to exactly 100.
-pub fn split(grid: Grid) -> List<Part> {
+fn split(grid: Grid) -> List<Part> {
   rows = grid.rows()
   readings = rows.flatten().flatten()
   if rows.size < 2 { fail Obstacle.too_few_specimens }

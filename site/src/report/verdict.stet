@@ -1,0 +1,86 @@
+// The answer to the study's question: how much of the variation comes from the people.
+import ../analysis/variation { Obstacle, Outcome, Part, Percent, Source }
+import ./format { Format }
+
+pub view Verdict(outcome: Outcome, format: Format) {
+  <div class="card stack verdict">
+    match outcome {
+      :parts(parts) => <Breakdown parts={parts} format={format}/>
+      :blocked(obstacle) => {
+        <h2>"These readings can't say where the variation comes from"</h2>
+        <p>{explanation(obstacle)}</p>
+      }
+    }
+  </div>
+}
+
+view Breakdown(parts: List<Part>, format: Format) {
+  live people = parts.filter(part => part.source is not :specimens).sum(part => part.percent)
+
+  <h2>
+    <span class="headline">"{@people}%"</span> " of the variation comes from the people measuring"
+  </h2>
+  <p>
+    {judgment(@people)}
+    if parts.all(part => part.source is not :tendency) {
+      " Only one person's readings count here, so this leaves out any difference between people."
+    }
+  </p>
+  <div class="split-bar" aria-hidden="true">
+    for part in parts {
+      <span class="source-{part.source.name}" style.width="{F64(part.percent)}%"></span>
+    }
+  </div>
+  <ul class="parts">
+    for part in parts {
+      <li>
+        <h3><span class="swatch source-{part.source.name}"></span>{title(part.source)}</h3>
+        <p class="share"><b>"{part.percent}%"</b> " ±{format.amount(part.variance.sqrt())}"</p>
+        <p class="muted">{meaning(part.source)}</p>
+      </li>
+    }
+  </ul>
+}
+
+// These are Koo and Li's bands for the intraclass correlation, which is the specimens' share.
+fn judgment(people: Percent) -> Str {
+  if people < 10 {
+    return "Excellent: the readings reflect the specimens, whoever measures them."
+  }
+
+  if people < 25 {
+    return "Good: the readings mostly reflect the specimens, but treat small differences with care."
+  }
+
+  if people < 50 {
+    return "Moderate: only large differences between specimens can be trusted. Agree on a tighter method."
+  }
+
+  "Poor: the readings say at least as much about the measuring as about the specimens."
+}
+
+expect judgment(9.9).starts_with("Excellent") and judgment(10).starts_with("Good")
+expect judgment(25).starts_with("Moderate") and judgment(50).starts_with("Poor")
+
+table title(source: Source) -> Str {
+  :specimens     => "The specimens"
+  :tendency      => "Reading high or low"
+  :disagreement  => "Disagreement"
+  :inconsistency => "Inconsistency"
+  :either        => "Disagreement or inconsistency"
+}
+
+table meaning(source: Source) -> Str {
+  :specimens     => "Real differences between one and another."
+  :tendency      => "Some people read everything higher than others do."
+  :disagreement  => "People differ over particular specimens, each time."
+  :inconsistency => "One person gets different values for one specimen."
+  :either        => "It takes a second session to tell these two apart."
+}
+
+table explanation(obstacle: Obstacle) -> Str {
+  :too_few_specimens => "Fewer than two specimens have a reading."
+  :nothing_shared    => "Some measurers have no specimen in common with the rest, so they can't be compared."
+  :nothing_repeated  => "Too few specimens were measured more than once."
+  :no_variation      => "Every reading is the same. Try a finer instrument, or more varied specimens."
+}
