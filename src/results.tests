@@ -1,4 +1,4 @@
-import test_tabs { css }
+import test_tabs { BrowserTab, css }
 import server/scenarios { TestClient, becomes_true, kill, start }
 import ./account { joined, signed_in }
 import ./entry { Reading }
@@ -136,5 +136,53 @@ test "a study that's closed with no readings says so, and shows no figure"
     expect tab.is_visible("Fewer than two specimens have a reading.")
     expect tab.texts(css(".stats dd")) == ["3", "2", "1", "0", "6"]
     expect not tab.screen().contains("0 mm")
+  })
+}
+
+// Whether the chart has drawn exactly one such thing, at this percentage of its axis.
+fn is_drawn(tab: BrowserTab, selector: Str, style: Str) -> Bool {
+  tab.count(css("{selector}[style*=\"{style}\"]")) == 1
+}
+
+test "the charts show each leaf's size, and each person's tendency and inconsistency"
+    with scenarios, test_tabs {
+  play(() => {
+    lab = measured_lab()
+    close(lab)
+    tab = lab.bo.open_tab("/studies/{lab.id}")
+    expect tab.texts(css("#sizes .name")) == ["Curled", "Torn", "Spotted"]
+    expect tab.texts(css("#sizes .figure")) == ["32.0 mm", "22.0 mm", "12.0 mm"]
+    expect tab.texts(css("#sizes .axis span")) == ["0", "10", "20", "30", "40"]
+    expect tab.count(css("#sizes .dot")) == 12
+    expect is_drawn(tab, "#sizes li:first-child .estimate", "left: 80%")
+    expect is_drawn(tab, "#sizes li:first-child .dot.ink-1", "left: 90%")
+
+    expect tab.texts(css("#tendencies .name")) == ["ann", "bo"]
+    expect tab.texts(css("#tendencies .figure")) == ["2.0 mm low", "2.0 mm high"]
+    expect is_drawn(tab, "#tendencies li:first-child .estimate", "left: 25%")
+
+    expect tab.texts(css("#inconsistencies .figure")) == ["±1.4 mm", "±2.8 mm"]
+    expect is_drawn(tab, "#inconsistencies .bar.ink-1", "width: 94.28%")
+    expect tab.texts(css("#drifts .figure")) == ["1.5 mm low", "1.5 mm high"]
+  })
+}
+
+test "missing readings pull no figure down" with scenarios, test_tabs {
+  play(() => {
+    lab = new_lab()
+    open_next_session(lab)
+    measure(lab, lab.ann, [none, 10, 90])
+    measure(lab, lab.bo, [none, 12, none])
+    open_next_session(lab)
+    measure(lab, lab.ann, [none, 10, 90])
+    close(lab)
+
+    tab = lab.bo.open_tab("/studies/{lab.id}")
+    expect tab.texts(css(".stats dd")) == ["3", "2", "2", "5", "7"]
+    expect tab.texts(css("#sizes .figure")) == ["91.0 mm", "11.0 mm", "No readings"]
+    expect tab.count(css("#sizes .dot")) == 5
+    expect tab.texts(css("#tendencies .figure")) == ["1.0 mm low", "1.0 mm high"]
+    expect tab.texts(css("#inconsistencies .figure")) == ["±0.0 mm", "No repeats"]
+    expect tab.texts(css("#drifts .figure")) == ["Level", "Level"]
   })
 }

@@ -1,16 +1,21 @@
 // What a closed study found.
 import /src/results { Results }
-import ../analysis/grid { Grid }
-import ../analysis/variation
+import ../analysis/findings
+import ../analysis/grid
 import ./format { Format }
+import ./sections
 import ./verdict { Verdict }
 
 pub view Report(results: Results, unit: Text) {
   live format = Format(unit, grid.taken(results.slots))
-  live outcome = variation.of(Grid(results.specimens.size, results.measurers.size, results.slots))
+  live found = findings.of(results)
 
-  <Verdict outcome={@outcome} format={@format}/>
+  <Verdict outcome={@found.variation} format={@format}/>
   <Totals results={results}/>
+  <sections.Sizes results={results} found={@found.sizes} format={@format}/>
+  <sections.Tendencies results={results} found={@found.tendencies} format={@format}/>
+  <sections.Inconsistencies results={results} found={@found.inconsistencies} format={@format}/>
+  <sections.Drifts results={results} found={@found.drifts} format={@format}/>
 }
 
 view Totals(results: Results) {

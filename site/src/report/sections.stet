@@ -1,0 +1,92 @@
+// The report's charts, each with what it means.
+import /src/results { Results }
+import ../analysis/findings { Finding }
+import ./chart { Chart, Legend, Row, Style }
+import ./format { Format }
+
+pub view Sizes(results: Results, found: List<Finding>, format: Format) {
+  live rows = List.filled_by(found.size, i => Row {
+    label: results.specimens[i],
+    figure: found[i].estimate.map(it => format.amount(it)) else "No readings",
+    finding: found[i],
+  })
+
+  live largest_first =
+    @rows.sorted_by(row => (row.finding.estimate is none, -(row.finding.estimate else 0.0)))
+
+  <section id="sizes">
+    <h2>"How the specimens differ"</h2>
+    <p class="muted">
+      "Each dot is a reading, and the line is the best estimate. Where two rows' dots overlap, one reading can't tell those specimens apart."
+    </p>
+    <Legend measurers={results.measurers}/>
+    <ChartOr rows={@largest_first} style={:dots} results={results} format={format}>
+      "There are no readings."
+    </ChartOr>
+  </section>
+}
+
+pub view Tendencies(results: Results, found: List<Finding>, format: Format) {
+  live rows = List.filled_by(found.size, i => Row {
+    label: results.measurers[i],
+    figure: found[i].estimate.map(it => format.offset(it)) else "No readings",
+    finding: found[i],
+    measurer: i,
+  })
+
+  <section id="tendencies">
+    <h2>"Who reads high, and who reads low"</h2>
+    <p class="muted">
+      "Each dot is how far a reading fell from the group's estimate for that specimen. This compares people with each other, and can't say who is right."
+    </p>
+    <ChartOr rows={@rows} style={:dots_around_zero} results={results} format={format}>
+      "This takes two or more people who measured the same specimens."
+    </ChartOr>
+  </section>
+}
+
+pub view Inconsistencies(results: Results, found: List<Finding>, format: Format) {
+  live rows = List.filled_by(found.size, i => Row {
+    label: results.measurers[i],
+    figure: found[i].estimate.map(it => "±{format.amount(it)}") else "No repeats",
+    finding: found[i],
+    measurer: i,
+  })
+
+  <section id="inconsistencies">
+    <h2>"How inconsistent each person is"</h2>
+    <p class="muted">
+      "The standard deviation of their own readings of one specimen, from session to session. A shorter bar is a steadier hand."
+    </p>
+    <ChartOr rows={@rows} style={:bars} results={results} format={format}>
+      "This takes someone who measured the same specimen in two sessions."
+    </ChartOr>
+  </section>
+}
+
+pub view Drifts(results: Results, found: List<Finding>, format: Format) {
+  live rows = List.filled_by(found.size, i => Row {
+    label: "Session {i + 1}",
+    figure: found[i].estimate.map(it => format.offset(it)) else "No readings",
+    finding: found[i],
+  })
+
+  <section id="drifts">
+    <h2>"Did anything drift?"</h2>
+    <p class="muted">
+      "What's left of each reading, after allowing for its specimen and its measurer. If whole sessions shift, as when leaves dry out, that has been counted as inconsistency."
+    </p>
+    <ChartOr rows={@rows} style={:dots_around_zero} results={results} format={format}>
+      "This takes two or more sessions that can be compared."
+    </ChartOr>
+  </section>
+}
+
+// Draws the chart, or else its children, which say why there's nothing to draw.
+view ChartOr(rows: List<Row>, style: Style, results: Results, format: Format, children: view()) {
+  if rows.all(row => row.finding.estimate is none) {
+    <p class="empty">children()</p>
+  } else {
+    <Chart rows={rows} style={style} unit={format.unit} measurer_count={results.measurers.size}/>
+  }
+}
