@@ -1,3 +1,5 @@
+import calls { Seen }
+import csv
 import test_tabs { BrowserTab, css }
 import server/scenarios { TestClient, becomes_true, kill, start }
 import ./account { joined, signed_in }
@@ -6,7 +8,7 @@ import ./main { play }
 import ./readings { next_turn }
 import ./sessions { as_it_stands, open_next_session }
 import ./specimens
-import ./study_page { desk_of, results_of }
+import ./study_page { desk_of, results_of, sheet_of }
 import ./team { Lab, new_lab }
 
 // Goes through the open session, giving each specimen its reading in the list, or skipping it.
@@ -184,5 +186,45 @@ test "missing readings pull no figure down" with scenarios, test_tabs {
     expect tab.texts(css("#tendencies .figure")) == ["1.0 mm low", "1.0 mm high"]
     expect tab.texts(css("#inconsistencies .figure")) == ["±0.0 mm", "No repeats"]
     expect tab.texts(css("#drifts .figure")) == ["Level", "Level"]
+  })
+}
+
+data Exported {
+  specimen: Text,
+  measurer: Text,
+  session: Int,
+  code: Text,
+  reading: Text,
+  status: Text,
+}
+
+Exported is csv.Csv
+
+test "the table and the CSV file list every reading, with a gap for a missing one"
+    with scenarios, test_tabs {
+  play(() => {
+    lab = new_lab()
+    open_next_session(lab)
+    measure(lab, lab.ann, [99, 0, -1.5])
+    measure(lab, lab.bo, [3, none, 4])
+    torn = desk_of(lab.hal, lab.id).labels[0].code
+    mistyped = sheet_of(lab.ann, lab.id).turns.first_where(turn => turn.code == torn) else never
+    lab.ann.send(Server.readings.record(lab.id, Seen.of(mistyped), 2))
+    close(lab)
+
+    tab = lab.ann.open_tab("/studies/{lab.id}")
+    expect tab.texts(css("#records td b")) == ["-1.5", "4.0", "0.0", "–", "2.0", "3.0"]
+    expect tab.texts(css("#records td .badge")) == ["Missing", "Re-entered"]
+    tab.click("Download CSV")
+    rows = csv.decode<Exported>(tab.downloads()[0].text(), ',')
+    expect rows.map(row => row.reading) == ["2.0", "3.0", "0.0", "", "-1.5", "4.0"]
+    expect rows[0] == Exported {
+      specimen: "Torn",
+      measurer: "ann",
+      session: 1,
+      code: torn,
+      reading: "2.0",
+      status: "Re-entered",
+    }
   })
 }

@@ -17,7 +17,7 @@ view StudyScreen(id: Text) at "/studies/{id}" in MemberLayout {
     </hgroup>
   </header>
   match @study.content {
-    :results(results) => <Report results={results} unit={@details.unit}/>
+    :results(results) => <Report results={results} title={@details.title} unit={@details.unit}/>
     :desk(desk) => <HelpersDesk id={id} desk={desk}/>
     :sheet(sheet) => <Bench
       id={id}

@@ -3,10 +3,12 @@ import /src/results { Results }
 import ../analysis/findings
 import ../analysis/grid
 import ./format { Format }
+import ./record_table { RecordTable }
+import ./records
 import ./sections
 import ./verdict { Verdict }
 
-pub view Report(results: Results, unit: Text) {
+pub view Report(results: Results, title: Text, unit: Text) {
   live format = Format(unit, grid.taken(results.slots))
   live found = findings.of(results)
 
@@ -16,6 +18,7 @@ pub view Report(results: Results, unit: Text) {
   <sections.Tendencies results={results} found={@found.tendencies} format={@format}/>
   <sections.Inconsistencies results={results} found={@found.inconsistencies} format={@format}/>
   <sections.Drifts results={results} found={@found.drifts} format={@format}/>
+  <RecordTable rows={records.of(results)} title={title} format={@format}/>
 }
 
 view Totals(results: Results) {
