@@ -228,3 +228,26 @@ test "the table and the CSV file list every reading, with a gap for a missing on
     }
   })
 }
+
+test "a slip counts until a reader leaves it out, which changes nobody else's view"
+    with scenarios, test_tabs {
+  play(() => {
+    lab = measured_lab()
+    open_next_session(lab)
+    measure(lab, lab.bo, [240, none, none])
+    close(lab)
+
+    tab = lab.ann.open_tab("/studies/{lab.id}")
+    with_slip = tab.texts(css(".headline"))
+    expect with_slip != ["11.5%"]
+    tab.click("Leave out bo's 240 mm for Torn in session 3. Its median is 22.0 mm.")
+    tab.reload()
+    expect tab.texts(css(".headline")) == ["11.5%"]
+    expect tab.texts(css(".stats dd")) == ["3", "2", "3", "12", "5", "1"]
+    expect tab.count(css("#records td .badge", text: "Left out")) == 1
+
+    // An address can't leave out an ordinary reading.
+    other = lab.bo.open_tab("/studies/{lab.id}?without=0&without=-1&without=999")
+    expect other.texts(css(".headline")) == with_slip
+  })
+}

@@ -5,7 +5,7 @@ import ./desk { HelpersDesk }
 import ./layout { MemberLayout }
 import ./report/report { Report }
 
-view StudyScreen(id: Text) at "/studies/{id}" in MemberLayout {
+view StudyScreen(id: Text, edit without: List<Int> = []) at "/studies/{id}" in MemberLayout {
   live study = await Server.study_page.open(id)
   live details = @study.details
 
@@ -17,7 +17,12 @@ view StudyScreen(id: Text) at "/studies/{id}" in MemberLayout {
     </hgroup>
   </header>
   match @study.content {
-    :results(results) => <Report results={results} title={@details.title} unit={@details.unit}/>
+    :results(results) => <Report
+      results={results}
+      title={@details.title}
+      unit={@details.unit}
+      without={edit @without}
+    />
     :desk(desk) => <HelpersDesk id={id} desk={desk}/>
     :sheet(sheet) => <Bench
       id={id}

@@ -12,6 +12,8 @@ fn decimals_in(reading: Figure) -> Size {
   [10_000, 1_000, 100, 10].find_where(step => reading.units % step == 0) else 4
 }
 
+pub fn Format.resolution(self) -> F64 { 0.1.pow(F64(@decimals)) }
+
 pub fn Format.reading(self, reading: Figure) -> Text { fixed(F64(reading), @decimals) }
 
 // A statistic gets one decimal more than the readings have.

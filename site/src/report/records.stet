@@ -17,7 +17,7 @@ pub data Record {
 
 pub Record is fields.Fields
 
-pub fn of(results: Results) -> List<Record> {
+pub fn of(results: Results, left_out: [Int]) -> List<Record> {
   List.filled_by(results.slots.size, position => {
     slot = results.slots[position]
     Record {
@@ -27,7 +27,7 @@ pub fn of(results: Results) -> List<Record> {
       session: slot.session + 1,
       code: slot.code,
       reading: slot.reading,
-      status: status(slot),
+      status: if left_out.has(position) { "Left out" } else { status(slot) },
     }
   })
 }

@@ -1,0 +1,1 @@
+.slips { --gap: 0.6rem; border-color: transparent; background: var(--warning-soft) }
