@@ -1,6 +1,6 @@
 import calls { Seen }
 import csv
-import test_tabs { BrowserTab, css }
+import test_tabs { BrowserTab, css, open_tab }
 import server/scenarios { TestClient, becomes_true, kill, start }
 import ./account { joined, signed_in }
 import ./entry { Reading }
@@ -249,5 +249,16 @@ test "a slip counts until a reader leaves it out, which changes nobody else's vi
     // An address can't leave out an ordinary reading.
     other = lab.bo.open_tab("/studies/{lab.id}?without=0&without=-1&without=999")
     expect other.texts(css(".headline")) == with_slip
+  })
+}
+
+test "a visitor can read the example, which fits a phone" with scenarios, test_tabs {
+  set_time_limit(120s)
+  play(() => {
+    tab = open_tab("/")
+    tab.resize(390, 800)
+    tab.click("See an example")
+    expect tab.texts(css(".stats dd")) == ["8", "3", "3", "70", "2"]
+    expect not tab.overflows_horizontally(css("html"))
   })
 }

@@ -30,6 +30,7 @@ pub view HowItWorks() {
         <p>
           "Closing the study decodes it, and shows who reads high, who reads low and who wobbles."
         </p>
+        <p><a href="/example">"See an example"</a></p>
       </li>
     </ol>
   </section>

@@ -9,6 +9,7 @@ import ./records
 import ./sections
 import ./slip_list { SlipList }
 import ./verdict { Verdict }
+import ./workings { Workings }
 
 // `without` has the positions of the slips that the reader has chosen to leave out.
 pub view Report(results: Results, title: Text, unit: Text, edit without: List<Int>) {
@@ -26,6 +27,7 @@ pub view Report(results: Results, title: Text, unit: Text, edit without: List<In
   <sections.Tendencies results={results} found={@found.tendencies} format={@format}/>
   <sections.Inconsistencies results={results} found={@found.inconsistencies} format={@format}/>
   <sections.Drifts results={results} found={@found.drifts} format={@format}/>
+  <Workings/>
   <RecordTable rows={records.of(results, @left_out)} title={title} format={@format}/>
 }
 
