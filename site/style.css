@@ -11,7 +11,7 @@
 h1 { font-size: 2rem; line-height: 1.15; overflow-wrap: anywhere }
 h2 { font-family: var(--font-heading); font-size: 1.4rem }
 h2 .badge { font-family: var(--font-sans) }
-.brand { font-family: var(--font-heading); font-size: 1.15rem }
+.brand { margin-inline: 0 auto; font-family: var(--font-heading); font-size: 1.15rem }
 main > form.card { max-width: 40rem }
 .columns { --column-width: 19rem }
 progress { width: 100% }

@@ -154,10 +154,10 @@ test "the charts show each leaf's size, and each person's tendency and inconsist
     tab = lab.bo.open_tab("/studies/{lab.id}")
     expect tab.texts(css("#sizes .name")) == ["Curled", "Torn", "Spotted"]
     expect tab.texts(css("#sizes .figure")) == ["32.0 mm", "22.0 mm", "12.0 mm"]
-    expect tab.texts(css("#sizes .axis span")) == ["0", "10", "20", "30", "40"]
+    expect tab.texts(css("#sizes .axis span")) == ["5", "10", "15", "20", "25", "30", "35", "40"]
     expect tab.count(css("#sizes .dot")) == 12
-    expect is_drawn(tab, "#sizes li:first-child .estimate", "left: 80%")
-    expect is_drawn(tab, "#sizes li:first-child .dot.ink-1", "left: 90%")
+    expect is_drawn(tab, "#sizes li:first-child .estimate", "left: 77.14%")
+    expect is_drawn(tab, "#sizes li:first-child .dot.ink-1", "left: 88.57%")
 
     expect tab.texts(css("#tendencies .name")) == ["ann", "bo"]
     expect tab.texts(css("#tendencies .figure")) == ["2.0 mm low", "2.0 mm high"]

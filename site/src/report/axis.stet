@@ -11,7 +11,7 @@ pub fn covering(values: [F64]) -> Axis {
   // Anything this narrow is rounding, since a reading has only four decimals.
   if most - least < 1e-6 { (least, most) = (least.round() - 1.0, most.round() + 1.0) }
 
-  step = round_step((most - least) / 5.0)
+  step = round_step((most - least) / 7.0)
   (first, last) = ((least / step).floor(), (most / step).ceil())
   decimals = (-step.log10() - 0.01).ceil().to_int_clamped(0, 8)
   ticks = List.filled_by((last - first).to_int_clamped(1, 10) + 1, i => {
@@ -33,9 +33,9 @@ pub fn Axis.place(self, value: F64) -> F64 {
   ((value - @low) / (@high - @low) * 10_000.0).round() / 100.0
 }
 
-expect covering([9.0, 36.0]).ticks.map(tick => tick.label) == ["0", "10", "20", "30", "40"]
+expect covering([2.0, 39.0]).ticks.map(tick => tick.label) == ["0", "10", "20", "30", "40"]
 
-expect covering([-0.15, 0.15]).ticks.map(tick => tick.label)
+expect covering([-0.19, 0.19]).ticks.map(tick => tick.label)
   == ["-0.2", "-0.1", "0.0", "0.1", "0.2"]
 
 expect covering([7.0]).place(7.0) == 50.0

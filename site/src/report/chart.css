@@ -37,5 +37,5 @@
   .chart li { padding-top: 0.4rem }
   .track { grid-row: 2 }
   .track, .axis { grid-column: 1 / -1; margin-inline: 1rem }
-  .axis-unit { display: none }
+  .axis-unit, .axis:has(:nth-child(8)) span:nth-child(even) { display: none }
 }

@@ -44,9 +44,7 @@ view Breakdown(parts: List<Part>, format: Format) {
 
 // These are Koo and Li's bands for the intraclass correlation, which is the specimens' share.
 fn judgment(people: Percent) -> Str {
-  if people < 10 {
-    return "Excellent: the readings reflect the specimens, whoever measures them."
-  }
+  if people < 10 { return "Excellent: these readings reflect the specimens." }
 
   if people < 25 {
     return "Good: the readings mostly reflect the specimens, but treat small differences with care."
@@ -71,9 +69,9 @@ table title(source: Source) -> Str {
 }
 
 table meaning(source: Source) -> Str {
-  :specimens     => "Real differences between one and another."
+  :specimens     => "Real differences from one specimen to the next."
   :tendency      => "Some people read everything higher than others do."
-  :disagreement  => "People differ over particular specimens, each time."
+  :disagreement  => "People see particular specimens differently."
   :inconsistency => "One person gets different values for one specimen."
   :either        => "It takes a second session to tell these two apart."
 }
