@@ -1,4 +1,5 @@
-// Listing studies and starting one.
+// Listing, starting, editing and deleting studies.
+import calls { Edit }
 import server/backend { After, Tx, User }
 import ./access
 import ./invitations
@@ -37,4 +38,32 @@ NewStudy is backend.Change {
     db.studies.insert(id, study)
     id
   }
+}
+
+pub data Settings { details: Details, has_begun: Bool }
+
+export query settings(user: User, db: State, id: Text) -> Settings {
+  study = access.study_to_manage(db, user, id)
+  Settings { details: study.details, has_begun: not study.sessions.is_empty() }
+}
+
+export mutation update(user: User, edit db: State, id: Text, change: Edit<Details>) -> Details {
+  var study = access.study_to_manage(db, user, id)
+  details = change.over(study.details)
+  if details.unit != study.details.unit and not study.sessions.is_empty() {
+    fail calls.invalid("The unit can't change once measuring has begun.", field: "unit")
+  }
+
+  study.details = details
+  db.studies.put(id, study)
+  details
+}
+
+// Once measuring has begun, a study holds other people's work.
+export mutation delete(user: User, edit db: State, id: Text) {
+  if not access.study_to_manage(db, user, id).sessions.is_empty() {
+    fail calls.invalid("Measuring has begun, so this study can be closed but not deleted.")
+  }
+
+  db.studies.remove(id)
 }

@@ -2,6 +2,8 @@ import test_tabs { css }
 import server/scenarios
 import ./account { joined }
 import ./main { play }
+import ./sessions { open_next_session }
+import ./team { new_lab }
 
 pub fn leaves() -> Details {
   Details { title: "Oak leaves", quantity: "Blade length", unit: "mm", method: "Tip to stalk." }
@@ -25,5 +27,38 @@ test "a new study is listed first, and only for its helper" with scenarios, test
     expect tab.texts(css(".study h2")) == ["Snails", "Oak leaves"]
     expect tab.is_visible("Shell width, in cm")
     expect joined("mal").open_tab("/").has_text(css(".empty"), "You aren't in a study yet.")
+  })
+}
+
+test "once measuring has begun, the title can change but the unit can't" with scenarios, test_tabs {
+  play(() => {
+    lab = new_lab()
+    open_next_session(lab)
+    tab = lab.hal.open_tab("/studies/{lab.id}")
+    tab.click("Edit details")
+    expect not tab.is_visible("Delete the study")
+    expect lab.hal.send(Server.studies.delete(lab.id)) fails e and e.message.contains("not deleted")
+
+    tab.type("Title", "Elm leaves")
+    tab.type("Unit", "cm")
+    tab.click("Save")
+    expect tab.is_visible("The unit can't change once measuring has begun.")
+    tab.type("Unit", "mm")
+    tab.click("Save")
+    expect tab.texts(css("h1")) == ["Elm leaves"]
+  })
+}
+
+test "only the helper edits or deletes a study" with scenarios, test_tabs {
+  play(() => {
+    lab = new_lab()
+    change = Edit.of(leaves(), Details { ..leaves(), title: "Mine" })
+    expect lab.ann.send(Server.studies.update(lab.id, change)) fails e and e.kind is :forbidden
+    expect lab.ann.send(Server.studies.delete(lab.id)) fails e and e.kind is :forbidden
+
+    tab = lab.hal.open_tab("/studies/{lab.id}/edit")
+    tab.click("Delete the study")
+    tab.click("Delete")
+    expect tab.address() == "/" and lab.ann.send(Server.studies.mine()).is_empty()
   })
 }

@@ -11,6 +11,7 @@ import ./labels_screen
 import ./new_study_screen
 import ./people_screen
 import ./reset_screens
+import ./settings_screen
 import ./study_screen
 import ./welcome { Welcome }
 

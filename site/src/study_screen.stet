@@ -15,6 +15,9 @@ view StudyScreen(id: Text, edit without: List<Int> = []) at "/studies/{id}" in M
       <h1>{@details.title}</h1>
       <p>"{@details.quantity}, in {@details.unit} · Helper: {@study.helper_name}"</p>
     </hgroup>
+    if @study.content is :desk(_) {
+      <a class="button" href="/studies/{id}/edit">"Edit details"</a>
+    }
   </header>
   match @study.content {
     :results(results) => <Report
