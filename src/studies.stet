@@ -3,19 +3,38 @@ import calls { Edit }
 import server/backend { After, Tx, User }
 import ./access
 import ./invitations
+import ./sheet
 import ./state { State }
-import ./study { Details, Study }
+import ./study { Details, Stage, Study }
 
-pub data ListedStudy { key id: Text, details: Details, created_at: Moment, is_helper: Bool }
+// `waiting` counts the codes that this user has yet to answer for.
+pub data ListedStudy {
+  key id: Text,
+  details: Details,
+  created_at: Moment,
+  is_helper: Bool,
+  stage: Stage,
+  session_number: Int,
+  waiting: Int,
+}
 
 // Newest first.
 export query mine(user: User, db: State) -> List<ListedStudy> {
-  access.own_studies(db, user).reversed().map(((id, study)) => ListedStudy {
+  access.own_studies(db, user).reversed().map(((id, study)) => listed(db, user, id, study))
+}
+
+fn listed(db: State, user: User, id: Str, study: Study) -> ListedStudy {
+  is_helper = access.part_in(study, user) == :helper
+  turns = if is_helper { [] } else { sheet.of(db, id, study, user.id).turns }
+  ListedStudy {
     id,
     details: study.details,
     created_at: study.created_at,
-    is_helper: access.part_in(study, user) == :helper,
-  })
+    is_helper,
+    stage: study.stage(),
+    session_number: study.session_number(),
+    waiting: turns.count(turn => turn.status is :waiting),
+  }
 }
 
 // Returns the new study's id.

@@ -2,6 +2,8 @@ import test_tabs { css }
 import server/scenarios
 import ./account { joined }
 import ./main { play }
+import ./readings { next_turn }
+import ./results { close }
 import ./sessions { open_next_session }
 import ./team { new_lab }
 
@@ -60,5 +62,19 @@ test "only the helper edits or deletes a study" with scenarios, test_tabs {
     tab.click("Delete the study")
     tab.click("Delete")
     expect tab.address() == "/" and lab.ann.send(Server.studies.mine()).is_empty()
+  })
+}
+
+test "the home screen says where each study stands, and whose turn it is"
+    with scenarios, test_tabs {
+  play(() => {
+    lab = new_lab()
+    expect lab.ann.open_tab("/").texts(css(".standing")) == ["Getting ready"]
+    open_next_session(lab)
+    lab.ann.send(Server.readings.record(lab.id, next_turn(lab.ann, lab.id), 5))
+    expect lab.ann.open_tab("/").texts(css(".standing")) == ["Your turn: 2 to measure"]
+    expect lab.hal.open_tab("/").texts(css(".standing")) == ["Session 1 is open"]
+    close(lab)
+    expect lab.ann.open_tab("/").texts(css(".standing")) == ["Results are in"]
   })
 }

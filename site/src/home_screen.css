@@ -7,6 +7,7 @@
 .study { position: relative; display: flex; flex-direction: column; gap: 0.35rem; margin: 0; overflow-wrap: anywhere }
 .study:hover { border-color: var(--ring) }
 .study a { color: inherit; text-decoration: none }
+.standing { margin-top: auto; padding-top: 0.5rem }
 
 /* The title's link covers its whole card. */
 .study a::after { content: ""; position: absolute; inset: 0 }

@@ -57,5 +57,18 @@ view StudyCard(study: ListedStudy) {
       if study.is_helper { "You're the helper" } else { "You measure" }
       " · Started {locale.moment_date(study.created_at)}"
     </small>
+    <p class="standing"><StageBadge study={study}/></p>
   </li>
+}
+
+view StageBadge(study: ListedStudy) {
+  match study.stage {
+    :listing => <span class="badge">"Getting ready"</span>
+    :labeling => <span class="badge">"Labeling for session {study.session_number}"</span>
+    :measuring if study.waiting > 0 => <span class="badge warning">
+      "Your turn: {study.waiting} to measure"
+    </span>
+    :measuring => <span class="badge">"Session {study.session_number} is open"</span>
+    :closed => <span class="badge success">"Results are in"</span>
+  }
 }
