@@ -80,8 +80,13 @@ export mutation update(user: User, edit db: State, id: Text, change: Edit<Detail
 
 // Once measuring has begun, a study holds other people's work.
 export mutation delete(user: User, edit db: State, id: Text) {
-  if not access.study_to_manage(db, user, id).sessions.is_empty() {
+  study = access.study_to_manage(db, user, id)
+  if not study.sessions.is_empty() {
     fail calls.invalid("Measuring has begun, so this study can be closed but not deleted.")
+  }
+
+  if study.measurer_ids.any(it => sheet.has_begun(db, id, it)) {
+    panic("every entry has a session")
   }
 
   db.studies.remove(id)
