@@ -1,9 +1,17 @@
 import server/access_test { Customer }
-import server/scenarios { anonymous }
+import server/scenarios { Reply, TestClient, anonymous }
 import server/two_worlds
 import ./account { joined, signed_in }
 import ./main { play }
 import ./people { invited }
+import ./readings { next_turn }
+import ./results { close }
+import ./sessions { as_it_stands, open_next_session }
+import ./specimens
+import ./studies { leaves }
+import ./study { Details }
+import ./study_page { desk_of }
+import ./team { Lab, new_lab }
 
 // This fails if a user can see or change what's another's, or use what's only for staff. It finds
 // each export by itself.
@@ -16,9 +24,57 @@ test "each route keeps users apart" with scenarios {
   ])
 }
 
-// The test above lets a `:shared` route send anything. This one plays a scene twice, changing only
-// a secret, and fails if any route then sends an outsider something different. Copy it for each
-// thing that your app hides, such as a private title or a bid.
+// Each of the tests below plays a scene twice, changing only a secret, and fails if any route then
+// sends an outsider something different.
+
+test "while a study is open, nobody can tell what a reading was" with scenarios {
+  set_time_limit(5m)
+  two_worlds.run(play, worlds => record_secretly(edit worlds), except: [
+    "POST /_calls/sessions/close_study",
+  ])
+}
+
+// two_worlds needs an owner who can see the secret, and here even Ann mustn't. So a witness from
+// outside the study notes each reading in the title of a study of their own.
+fn record_secretly(edit worlds: two_worlds.Worlds) {
+  (lab, witness) = (new_lab(), joined("witness"))
+  _ = worlds.secretly_either(
+    owner: witness,
+    outsiders: [copy lab.ann, copy lab.bo, copy lab.hal],
+    () => record_in_two_sessions(lab, witness, 61.5),
+    () => record_in_two_sessions(lab, witness, 0),
+  )
+}
+
+fn record_in_two_sessions(lab: Lab, witness: TestClient, reading: Reading) -> Reply {
+  for _ in 0..2 {
+    open_next_session(lab)
+    lab.ann.send(Server.readings.record(lab.id, next_turn(lab.ann, lab.id), reading))
+  }
+
+  witness.post_call(Server.studies.create(Details { ..leaves(), title: "Ann read {reading}" }))
+}
+
+// Both worlds draw the same codes, so swapping two specimens changes only the key.
+test "while a study is open, only its helper can tell which code is which specimen" with scenarios {
+  set_time_limit(5m)
+  two_worlds.run(play, worlds => {
+    lab = new_lab()
+    _ = worlds.secretly_either(
+      owner: lab.hal,
+      outsiders: [copy lab.ann, joined("mal"), signed_in("admin")],
+      () => lab.hal.post_call(Server.specimens.add(lab.id, "Large\nSmall")),
+      () => lab.hal.post_call(Server.specimens.add(lab.id, "Small\nLarge")),
+    )
+
+    open_next_session(lab)
+    lab.ann.send(Server.readings.record(lab.id, next_turn(lab.ann, lab.id), 5))
+    lab.ann.send(Server.readings.skip(lab.id, next_turn(lab.ann, lab.id)))
+    expect lab.ann.send(Server.sessions.close_study(as_it_stands(lab))) fails e
+      and e.kind is :forbidden
+  })
+}
+
 test "only staff can tell what a member's email address is" with scenarios {
   set_time_limit(5m)
   two_worlds.run(play, worlds => {
@@ -45,11 +101,36 @@ fn set_up_users(name: Str) -> Customer {
   expect signed_out.post("/_calls/sign_out", "").status() == 204
   ((clerk, _), (leaver, leaver_id)) =
     (invited("clerk-{name}", :staff), invited("left-{name}", :staff))
+  partner = joined("partner-{name}")
+  set_up_studies(name, user, partner)
   Customer {
-    people: [user],
+    people: [user, partner],
     staff: [copy admin, copy clerk],  // They may see every user's data.
     staff_only: ["/_calls/people/*"],
     refused: [(signed_out, "/_calls/account/my_name"), (clerk, only_for_admins)],
     leavers: [(leaver, admin.new_call(Server.people.set_disabled(leaver_id, true)))],
   }
+}
+
+// Leaves a study at each stage, so that every export has something to work on.
+fn set_up_studies(name: Str, helper: TestClient, partner: TestClient) {
+  close(measured(lab_for(name, helper, partner)))
+  open_next_session(measured(lab_for(name, helper, partner)))
+  labeling = lab_for(name, helper, partner)
+  helper.send(Server.sessions.draw_codes(as_it_stands(labeling)))
+  _ = lab_for(name, helper, partner)
+}
+
+fn lab_for(name: Str, helper: TestClient, partner: TestClient) -> Lab {
+  id = helper.send(Server.studies.create(Details { ..leaves(), title: "Leaves of {name}" }))
+  helper.send(Server.specimens.add(id, "{name} one\n{name} two"))
+  _ = partner.send(Server.team.accept(desk_of(helper, id).invitation))
+  Lab { id, hal: helper, ann: partner, bo: partner }
+}
+
+fn measured(lab: Lab) -> Lab {
+  open_next_session(lab)
+  lab.ann.send(Server.readings.record(lab.id, next_turn(lab.ann, lab.id), 5))
+  lab.ann.send(Server.readings.skip(lab.id, next_turn(lab.ann, lab.id)))
+  lab
 }
