@@ -106,6 +106,7 @@ test "the helper draws codes, prints them, opens the session and relabels"
     tab.click("Change the list")
     tab.click("Discard the codes")
     tab.click("Draw codes for session 1")
+    tab.click("Show the key")
     first = desk_of(lab.hal, lab.id).labels.map(label => label.code)
     expect tab.texts(css("td .specimen")) == ["Torn", "Spotted", "Curled"]
     expect tab.texts(css("td .code")) == first
@@ -115,6 +116,7 @@ test "the helper draws codes, prints them, opens the session and relabels"
     expect lab.ann.send(Server.sessions.codes_to_print(lab.id)) fails e and e.kind is :forbidden
     tab.click("Back to the key")
 
+    tab.click("Show the key")
     tab.click("Open session 1")
     expect tab.count(css(".code")) == 0
     tab.click("Show the key")
@@ -122,6 +124,8 @@ test "the helper draws codes, prints them, opens the session and relabels"
 
     tab.click("Next session")
     tab.click("End it and draw codes")
+    expect tab.count(css(".code")) == 0
+    tab.click("Show the key")
     expect tab.texts(css(".old-code")) == first
     expect tab.texts(css("td .code")) == desk_of(lab.hal, lab.id).labels.map(label => label.code)
     tab.click("Open session 2")

@@ -1,4 +1,5 @@
-// Which code is which specimen. While measurers are about, it's covered until the helper asks.
+// Which code is which specimen. It's covered until the helper asks, since the measurers are often
+// still beside them when a session ends.
 import fields
 import icons { Icon }
 import extra/data_table
@@ -9,7 +10,6 @@ KeyRow is fields.Fields
 
 pub view CodeKey(id: Text, desk: Desk) {
   var is_uncovered = false
-  live is_labeling = desk.standing.stage is :labeling
 
   <header>
     <h2>"Key for session {desk.session_number}"</h2>
@@ -18,12 +18,12 @@ pub view CodeKey(id: Text, desk: Desk) {
     }
     <a class="button" href="/studies/{id}/labels"><Icon name={icons.printer}/>"Labels to print"</a>
   </header>
-  if @is_labeling or @is_uncovered {
-    <KeyTable desk={desk} is_checklist={@is_labeling}/>
+  if @is_uncovered {
+    <KeyTable desk={desk} is_checklist={desk.standing.stage is :labeling}/>
   } else {
     <div class="empty">
       <Icon name={icons.eye_off}/>
-      <p>"The key is covered, in case a measurer walks past."</p>
+      <p>"The key is covered, in case a measurer can see your screen."</p>
       <button on.click={@is_uncovered = true}>"Show the key"</button>
     </div>
   }
