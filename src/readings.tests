@@ -184,3 +184,18 @@ test "a measurer is told if the session ends while their reading is on its way"
     expect ann.is_visible("hal is labeling for session 2")
   })
 }
+
+test "a measurer withdraws a reading, after being asked" with scenarios, test_tabs {
+  play(() => {
+    lab = new_lab()
+    open_next_session(lab)
+    (ann, code) = (lab.ann.open_tab("/studies/{lab.id}"), next_turn(lab.ann, lab.id).value.code)
+    enter(ann, "50")
+    wait(1s)
+    ann.click("{code}, sealed")
+    ann.click("Withdraw my reading")
+    expect sheet_of(lab.ann, lab.id).turns[0].status is :sealed
+    ann.click("Withdraw")
+    expect ann.is_visible("{code}, skipped") and ann.is_visible("0 of 3 measured")
+  })
+}

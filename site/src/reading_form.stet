@@ -1,5 +1,6 @@
 // Entering the reading for one code.
 import calls
+import widgets/dialog
 import ../../src/readings
 import ../../src/sheet { Status, Turn }
 import ../../src/study { Details }
@@ -11,6 +12,13 @@ pub view ReadingForm(id: Text, details: Details, turn: Turn, on.done) {
   fn skip() {
     await Server.readings.skip(id, @decision.seen)
     on.done()
+  }
+
+  fn withdraw() {
+    detail = "It will count as missing, unless you enter another before the session ends."
+    if await dialog.confirm("Withdraw your reading for {turn.code}?", detail, accept: "Withdraw") {
+      await skip()
+    }
   }
 
   <form
@@ -43,7 +51,7 @@ pub view ReadingForm(id: Text, details: Details, turn: Turn, on.done) {
         :waiting => <button type="button" class="ghost" on.click={await skip()}>
           "Skip for now"
         </button>
-        :sealed => <button type="button" class="ghost" on.click={await skip()}>
+        :sealed => <button type="button" class="ghost" on.click={await withdraw()}>
           "Withdraw my reading"
         </button>
         :skipped => {}
