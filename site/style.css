@@ -13,6 +13,7 @@ h2 { font-family: var(--font-heading); font-size: 1.4rem }
 h2 .badge { font-family: var(--font-sans) }
 .brand { margin-inline: 0 auto; font-family: var(--font-heading); font-size: 1.15rem }
 main > form.card { max-width: 40rem }
+.stats { margin-top: 1rem }
 .columns { --column-width: 19rem }
 progress { width: 100% }
 .method { max-width: 44rem; white-space: pre-wrap; overflow-wrap: anywhere }
@@ -36,6 +37,7 @@ progress { width: 100% }
 
 /* A card that has the screen to itself. */
 .notice { width: 100%; max-width: 34rem; margin-inline: auto; padding: 2.5rem 1.5rem; align-items: center; justify-items: center; text-align: center }
+.notice > * { align-self: center; justify-self: center }
 
 .sign-in { width: 100%; max-width: 24rem; margin-inline: auto }
 .signed-out { visibility: hidden }

@@ -5,7 +5,7 @@ import sha256
 const letters = "ACDEFHJKLMNPRTUVWXY"
 const digits = "2346789"
 
-// A code looks like K7MA. Its last letter follows from the rest, so any two codes differ in at
+// A code looks like M4UJ. Its last letter follows from the rest, so any two codes differ in at
 // least two places, and one smudged character never turns a label into another's.
 const all_codes: List<Text> = list_codes()
 

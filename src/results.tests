@@ -240,7 +240,7 @@ test "a slip counts until a reader leaves it out, which changes nobody else's vi
     tab = lab.ann.open_tab("/studies/{lab.id}")
     with_slip = tab.texts(css(".headline"))
     expect with_slip != ["11.5%"]
-    tab.click("Leave out bo's 240 mm for Torn in session 3. Its median is 22.0 mm.")
+    tab.click("Leave out bo's 240 mm for Torn in session 3. That specimen's median is 22.0 mm.")
     tab.reload()
     expect tab.texts(css(".headline")) == ["11.5%"]
     expect tab.texts(css(".stats dd")) == ["3", "2", "3", "12", "5", "1"]

@@ -12,4 +12,4 @@
 /* The title's link covers its whole card. */
 .study a::after { content: ""; position: absolute; inset: 0 }
 
-.join { max-width: 24rem }
+.join { max-width: 23rem; margin-top: 1.5rem }

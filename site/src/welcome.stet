@@ -4,6 +4,11 @@ import ./sign_in { SignInForm }
 pub view Welcome() {
   <div class="welcome">
     <div class="stack">
+      <p class="tags" aria-hidden="true">
+        <span class="code">"M4UJ"</span>
+        <span class="code">"D2XA"</span>
+        <span class="code">"V4HE"</span>
+      </p>
       <h1>"Is it the leaf, or whoever held the calipers?"</h1>
       <p class="muted">
         "Measure the same specimens again under fresh codes, with no earlier reading in sight. Then see how much of the variation comes from the people measuring."

@@ -11,9 +11,7 @@ pub view SlipList(suspects: List<Slip>, results: Results, format: Format, edit w
 
   <div class="card stack slips">
     <h2>"{suspects.size.with_noun("reading looks like a slip", "readings look like slips")}"</h2>
-    <p>
-      "Tick one to see the results without it. Nothing saved changes, and you should say so in your write-up."
-    </p>
+    <p>"Leaving one out changes only your view. If you do, say so in your write-up."</p>
     for slip in suspects {
       slot = results.slots[slip.position]
       reading = slot.reading else continue
@@ -26,7 +24,7 @@ pub view SlipList(suspects: List<Slip>, results: Results, format: Format, edit w
         <span>
           "Leave out {results.measurers[slot.measurer]}'s "
           <b>"{format.reading(reading)} {format.unit}"</b>
-          " for {results.specimens[slot.specimen]} in session {slot.session + 1}. Its median is {format.amount(slip.usual)}."
+          " for {results.specimens[slot.specimen]} in session {slot.session + 1}. That specimen's median is {format.amount(slip.usual)}."
         </span>
       </label>
     }
