@@ -119,6 +119,7 @@ test "when the helper closes the study, a measurer's screen shows the verdict"
       2s,
       () => ann.is_visible("11.5% of the variation comes from the people measuring"),
     )
+    expect ann.has_text(css(".verdict"), "Good: ")
     expect ann.texts(css(".parts h3"))
       == ["The specimens", "Reading high or low", "Disagreement", "Inconsistency"]
     expect ann.texts(css(".share"))
@@ -156,6 +157,8 @@ test "the charts show each leaf's size, and each person's tendency and inconsist
     expect tab.texts(css("#sizes .figure")) == ["32.0 mm", "22.0 mm", "12.0 mm"]
     expect tab.texts(css("#sizes .axis span")) == ["5", "10", "15", "20", "25", "30", "35", "40"]
     expect tab.count(css("#sizes .dot")) == 12
+    expect tab.texts(css(".legend span")) == ["ann", "bo"]
+    expect tab.count(css(".legend span:last-child .ink-1")) == 1
     expect is_drawn(tab, "#sizes li:first-child .estimate", "left: 77.14%")
     expect is_drawn(tab, "#sizes li:first-child .dot.ink-1", "left: 88.57%")
 
@@ -218,6 +221,8 @@ test "the table and the CSV file list every reading, with a gap for a missing on
     tab.click("Download CSV")
     rows = csv.decode<Exported>(tab.downloads()[0].text(), ',')
     expect rows.map(row => row.reading) == ["2.0", "3.0", "0.0", "", "-1.5", "4.0"]
+    expect rows.map(row => "{row.specimen} {row.measurer}")
+      == ["Torn ann", "Torn bo", "Spotted ann", "Spotted bo", "Curled ann", "Curled bo"]
     expect rows[0] == Exported {
       specimen: "Torn",
       measurer: "ann",
