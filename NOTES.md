@@ -32,3 +32,13 @@ What's measured:
 12. A closed study never changes, and never reopens.
 
 ## Other rules that a user would notice
+- A study has 2 to 100 specimens, up to 12 measurers and up to 10 sessions. Specimens' names have to differ by more than case.
+- The list of specimens is fixed once codes are drawn. Until the first session opens, the helper can discard those codes and change the list, or delete the study.
+- A session opens only if someone has joined. Drawing the next one's codes ends it for good.
+- A session that has codes but was never opened isn't in the results.
+- Removing a measurer replaces the invitation.
+- Until a session ends, a measurer can go back to a code that they skipped, or withdraw a reading, which is then missing.
+- A reading has up to seven digits and four decimals, and may be zero or negative.
+- A tendency is measured from the group, and not from a true value. A figure that the readings can't give is explained, and never shown as zero.
+- A reading that's very far from its specimen's others is flagged as a likely slip, but still counts. A reader can leave out flagged readings, and no others. That choice is kept only in their page's address.
+- A second measurer called Sam is shown as "Sam (2)".
