@@ -17,8 +17,8 @@ NOTES.md has the rules in full.
 - Once measuring begins, the specimens, the unit and the opened sessions never change. A closed study and its entries never change.
 
 **Proved for one function each:**
-- A saved key opens only for its study's helper, or for a measurer once that's closed. A saved reading opens only once its study is closed, for the people in it. No other code can open either. That no reply gives them away by some other path, or gives away the specimens' names, is only tested.
-- A measurer's sheet has each of the open session's codes exactly once, and a new session's codes are those of its key. That the order is well shuffled, and is kept to, is only tested.
+- A saved key opens only for its study's helper, or for a measurer once that's closed. A saved reading opens only once its study is closed, for the people in it. No other code can open either. It's only tested that each is saved as its own study's, and that no reply gives away them or the specimens' names by some other path.
+- A measurer's sheet has each of the open session's codes exactly once. That those are the codes in the helper's key, and that the order is well shuffled and kept to, is only tested.
 - An entry that's absent or skipped is decoded as no number, and `grid.taken`, which feeds the statistics, adds no number and drops none. The rest of the way to the screen and the CSV file is only tested.
 
 **Only tested:** matching each reading to its specimen, all the statistics, and every screen. The statistics are compared with answers worked out separately, and with the textbook's formulas on generated studies. The scenes cover stale screens, races, lost replies, strangers and crashes, and test/largest_study.py runs 12,000 readings through the built server.

@@ -63,5 +63,12 @@ pub fn Study.session_number(self) -> Int {
 pub fn Study.used_codes(self) -> List<Text> { @sessions.flat_map(session => session.codes) }
 
 pub fn Study.codes_being_measured(self) -> List<Text> {
+  // A sheet and its claim both call this, so only this claim would notice a mistake in it.
+  claim if @closed_at is none and @upcoming is none and @sessions.last() is some(session) {
+    result == session.codes
+  } else {
+    result.is_empty()
+  }
+
   if @stage() is :measuring { @sessions[@sessions.size - 1].codes } else { [] }
 }
