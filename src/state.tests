@@ -15,6 +15,14 @@ fn hals_study() -> Study {
   }
 }
 
+// Hal has ended the second session, and is labeling for a third.
+fn between_sessions() -> Study {
+  Study { ..hals_study(), upcoming: Session("oak", ["F", "E"]) }
+}
+
+// Hal is labeling for the first session.
+fn not_begun() -> Study { Study { ..between_sessions(), sessions: [] } }
+
 fn skipped() -> Entry { Entry { reading: none, corrections: 0 } }
 
 // Returns whether the rules let `user_id` make this edit, starting from Hal's study.
@@ -39,8 +47,8 @@ test "only staff can set someone else's name" {
   expect is_allowed("bo", Role.staff.rank(), current => current.names.put("ann", "Ann"))
 }
 
-fn may_edit(user_id: Str, make_edit: fn(edit Study)) -> Bool {
-  is_allowed(user_id, db => { _ = db.studies.update("oak", make_edit) })
+fn may_edit(user_id: Str, from: Study = hals_study(), make_edit: fn(edit Study)) -> Bool {
+  is_allowed(user_id, study: from, db => { _ = db.studies.update("oak", make_edit) })
 }
 
 test "a study's helper is whoever started it" {
@@ -56,6 +64,10 @@ test "only the helper changes a study, but others may join" {
   expect not may_edit("ann", study => { study.details.title = "Elms" })
   expect not may_edit("ann", study => study.measurer_ids.push("cy"))
   expect not is_allowed("ann", db => db.studies.remove("oak"))
+  expect not may_edit("cy", study => {
+    study.measurer_ids.push("cy")
+    study.closed_at = Moment.epoch()
+  })
 }
 
 test "the helper never measures" {
@@ -69,7 +81,39 @@ fn may_draw(key: List<Text>) -> Bool {
 test "each session gives each specimen one new code" {
   expect may_draw(["F", "E"])
   expect not may_draw(["E"]) and not may_draw(["E", "F", "G"])
-  expect not may_draw(["E", "E"]) and not may_draw(["E", "A"])
+  expect not may_draw(["E", "E"]) and not may_draw(["E", each("A", "D")])
+}
+
+test "codes that have been drawn are tested again if anything around them changes" {
+  expect not may_edit("hal", from: not_begun(), study => study.specimens.push("Late"))
+  expect not may_edit("hal", from: not_begun(), study => { study.upcoming = Session("oak", ["G"]) })
+  expect not may_edit(
+    "hal",
+    from: not_begun(),
+    study => study.sessions.push(study.upcoming else never),
+  )
+}
+
+fn open_upcoming(edit study: Study) { study.sessions.push(study.upcoming.take() else never) }
+
+test "a session is opened only with the codes that were drawn, for the same specimens" {
+  labeling = each(not_begun(), between_sessions())
+  expect may_edit("hal", from: labeling, study => open_upcoming(edit study))
+  expect not may_edit("hal", from: labeling, study => {
+    study.upcoming = Session("oak", ["E", "F"])
+    open_upcoming(edit study)
+  })
+
+  expect not may_edit("hal", from: labeling, study => {
+    study.specimens.reverse()
+    open_upcoming(edit study)
+  })
+
+  expect not is_allowed("hal", db => db.studies.put("elm", Study {
+    ..hals_study(),
+    invitation: "ELM",
+    sessions: [Session("elm", ["A", "B"])],
+  }))
 }
 
 test "what's being measured is fixed once measuring begins" {
@@ -88,7 +132,16 @@ test "a measurer enters only their own readings, in the open session" {
   expect not is_allowed("ann", db => db.entries.remove(("oak", "ann", "A")))
 }
 
+test "nothing is entered between sessions, for the one that has ended or the next" {
+  key = ("oak", "ann", each("C", "E"))
+  expect not is_allowed("ann", study: between_sessions(), db => db.entries.put(key, skipped()))
+}
+
 test "nobody who has answered is removed" {
+  with_bo = Study { ..hals_study(), measurer_ids: ["bo", "ann"] }
+  expect may_edit("hal", from: with_bo, study => { study.measurer_ids = ["ann"] })
+  expect not may_edit("hal", from: with_bo, study => { study.measurer_ids = ["bo"] })
+  expect not is_allowed("hal", study: not_begun(), db => db.studies.remove("oak"))
   expect not may_edit("hal", study => study.measurer_ids.clear())
 }
 
