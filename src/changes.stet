@@ -1,5 +1,5 @@
-// How a study may change. `State.rules` asks these about every row that a mutation touches. They
-// don't use access.stet, so a mistake there isn't repeated here.
+// How a study may change. `State.rules` and `State.invariants` ask these about every row that a
+// mutation touches. They don't use access.stet, so a mistake there isn't repeated here.
 import ./codes
 import ./study { Study }
 
@@ -50,3 +50,22 @@ pub fn is_being_measured(saved: Study?, measurer_id: Str, code: Str) -> Bool {
     and study.upcoming is none
     and study.sessions.last()?.codes.has(code) == true
 }
+
+// The next two let off a study that was already wrong, since a proof starts from any rows at all.
+// No such study is ever served, because they're invariants.
+
+pub fn keeps_own_keys(id: Str, was: Study?, now: Study?) -> Bool {
+  study = now else return true
+  owns_its_keys(id, study) or (was is some(earlier) and not owns_its_keys(id, earlier))
+}
+
+fn owns_its_keys(id: Str, study: Study) -> Bool {
+  study.sessions.all(session => session.key.owner == id)
+    and (study.upcoming?.key.owner else id) == id
+}
+
+pub fn lists_nobody_twice(was: Study?, now: Study?) -> Bool {
+  not has_repeats(now?.measurer_ids else []) or has_repeats(was?.measurer_ids else [])
+}
+
+fn has_repeats(ids: [Text]) -> Bool { any i, id in ids { ids[..i].has(id) } }

@@ -113,4 +113,28 @@ pub State is saved_state.Stored {
     kept_none_dropped = tx.keeps_rule("nobody who has answered is removed", none_dropped)
     proved require kept_none_dropped
   }
+
+  // These run after every change too. A new release first runs them on all the saved rows, as if
+  // each were new, and doesn't start if one fails.
+  fn invariants(before: State, after: State, edit checks: saved_state.Checks) {
+    State { names: _, studies, entries } = after
+
+    // The study that a key or a reading is sealed under decides who can open it.
+    own_keys =
+      studies.all_changes(before.studies, (id, was, now) => changes.keeps_own_keys(id, was, now))
+    kept_own_keys = checks.keeps_rule("a key is sealed under its own study", own_keys)
+    proved require kept_own_keys
+
+    own_readings = entries.all_changes(before.entries, ((id, _, _), _, now) => {
+      (now?.reading?.owner else id) == id
+    })
+
+    kept_own_readings = checks.keeps_rule("a reading is sealed under its own study", own_readings)
+    proved require kept_own_readings
+
+    listed_once =
+      studies.all_changes(before.studies, (_, was, now) => changes.lists_nobody_twice(was, now))
+    kept_listed_once = checks.keeps_rule("a measurer is listed once", listed_once)
+    proved require kept_listed_once
+  }
 }

@@ -1,5 +1,6 @@
-// These tests break each rule in `State.rules` on purpose. The mutations never do, so nothing else
+// These tests break each rule and invariant on purpose. The mutations never do, so nothing else
 // would notice if a rule were weakened or removed.
+import server/private_rows { Private }
 import ./studies { leaves }
 import ./study { Session }
 
@@ -149,4 +150,26 @@ test "a closed study never changes" {
   closed = Study { ..hals_study(), closed_at: Moment.epoch() }
   expect not is_allowed("hal", study: closed, db => db.studies.put("oak", hals_study()))
   expect not is_allowed("ann", study: closed, db => db.entries.put(("oak", "ann", "C"), skipped()))
+}
+
+test "a key is sealed under its own study" {
+  expect not may_edit("hal", study => { study.upcoming = Session("elm", ["F", "E"]) })
+
+  copied = Study { ..not_begun(), invitation: "ELM" }
+  expect not is_allowed("hal", db => db.studies.put("elm", copied))
+
+  // This is how a new release sees a saved study.
+  expect changes.keeps_own_keys("oak", none, hals_study())
+  expect not changes.keeps_own_keys("elm", none, hals_study())
+}
+
+test "a reading is sealed under its own study" {
+  owner = each("oak", "elm", "ann")
+  entry = Entry { reading: Private(owner, 5), corrections: 0 }
+  expect is_allowed("ann", db => db.entries.put(("oak", "ann", "C"), entry)) == (owner == "oak")
+}
+
+test "a measurer is listed once" {
+  expect not may_edit(each("ann", "hal"), study => study.measurer_ids.push("ann"))
+  expect not may_edit("hal", study => { study.measurer_ids = ["bo", "ann", "bo"] })
 }
