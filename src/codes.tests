@@ -26,3 +26,14 @@ test "each code comes first about as often as any other" {
   firsts = List.filled_by(1_000, i => copy shuffled(codes, "measurer {i}")[0])
   for code in codes { expect 200 < firsts.count(first => first == code) < 300 }
 }
+
+// Each count is 50 on average, give or take 6.
+test "a specimen is as likely to come at one place in a measurer's order as at another" {
+  set_time_limit(2m)
+  places = List.filled_by(200, i => {
+    key = draw(4, [], "seed {i}") else panic("it ran out")
+    shuffled(key.sorted(), "ann").find(key[0])
+  })
+
+  for place in 0..4 { expect 30 < places.count(it => it == place) < 70 }
+}

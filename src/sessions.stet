@@ -3,6 +3,7 @@
 import calls { Seen }
 import codec
 import server/backend { After, Tx, User }
+import server/private_rows { Private }
 import ../share/limits { max_sessions, min_specimens }
 import ./access
 import ./codes
@@ -34,6 +35,11 @@ fn study_as_seen(db: State, user: User, seen: Seen<Standing>) -> Study {
 
 // Ends the session that's being measured, if there is one, and draws the next one's codes.
 export mutation draw_codes(_user: User, seen: Seen<Standing>) -> After<Draw, ()> {
+  // Anyone who could guess the seed could work out the key.
+  claim if succeeds {
+    any Random.bytes(count) returned bytes { count >= 16 and result.value.seed == codec.hex(bytes) }
+  }
+
   After(Draw { seen, seed: codec.hex(Random.bytes(32)) })
 }
 
@@ -41,6 +47,13 @@ data Draw { seen: Seen<Standing>, seed: Text }
 
 Draw is backend.Change {
   fn save(self, user: User, edit db: State, edit _tx: Tx) {
+    // The key is saved in the order that the seed gave it, which has nothing to do with the list's.
+    claim if succeeds {
+      db.studies.row(@seen.value.study_id) is some(saved)
+        and codes.draw(saved.specimens.size, saved.used_codes(), @seed) is some(drawn)
+        and saved.upcoming?.key == Private(@seen.value.study_id, drawn)
+    }
+
     id = @seen.value.study_id
     var study = study_as_seen(db, user, @seen)
     if why_not_draw(study) is some(reason) { fail calls.invalid(reason) }

@@ -33,6 +33,45 @@ test "each of ten sessions gives every specimen a new code, and there's no eleve
   })
 }
 
+// Each count is 30 on average, give or take 5.
+test "every way of giving three codes to three specimens is about as likely" with scenarios {
+  set_time_limit(2m)
+  play(() => {
+    lab = new_lab()
+    var counts = Map<List<Int>, Int>()
+    for _ in 0..180 {
+      key = draw_key(lab)
+      alphabetical_places = key.map(code => Int(key.count(other => other < code)))
+      counts.get_or_insert(alphabetical_places, 0) += 1
+      lab.hal.send(Server.sessions.discard_codes(as_it_stands(lab)))
+    }
+
+    expect counts.size == 6
+    for _, count in counts { expect 8 <= count <= 58 }
+  })
+}
+
+test "no key comes up again, in the same study, in another or after a restart" with scenarios {
+  play(() => {
+    lab = new_lab()
+    var keys = Set<List<Text>>()
+    for _ in 0..3 {
+      twin = Lab { ..lab, id: lab.hal.send(Server.studies.create(leaves())) }
+      lab.hal.send(Server.specimens.add(twin.id, "Torn\nSpotted\nCurled"))
+      expect keys.add(draw_key(twin))
+      lab.hal.send(Server.sessions.discard_codes(as_it_stands(twin)))
+      expect keys.add(draw_key(twin))
+      kill()
+      start([])
+    }
+  })
+}
+
+fn draw_key(lab: Lab) -> List<Text> {
+  lab.hal.send(Server.sessions.draw_codes(as_it_stands(lab)))
+  desk_of(lab.hal, lab.id).labels.map(label => label.code)
+}
+
 test "a session needs two specimens, its codes and a measurer" with scenarios {
   play(() => {
     hal = joined("hal")

@@ -26,6 +26,7 @@ pub Session is store.Row
 
 pub fn Session.new(study_id: Str, key: List<Text>) -> Session {
   claim is_permutation(result.codes, key) and result.codes.is_sorted()
+  claim result.key == Private(study_id, key)
 
   Session { codes: key.sorted(), key: Private(study_id, key) }
 }
