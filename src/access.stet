@@ -5,6 +5,7 @@ import server/backend { User }
 import server/private_rows { Private }
 import ./entry { Reading }
 import ./invitations
+import ./sealed { key_of, reading_in }
 import ./state { State }
 import ./study { Session, Study }
 
@@ -70,6 +71,7 @@ pub fn key(db: State, user: User, session: Session) -> List<Text> {
     == (db.studies.row(session.key.owner) is some(saved)
       and (saved.helper_id == user.id
         or (saved.closed_at is not none and saved.measurer_ids.has(user.id))))
+  claim if succeeds { result == key_of(session) }
 
   id = session.key.owner
   owner = study(db, user, id)
@@ -85,6 +87,7 @@ pub fn reading(db: State, user: User, sealed: Private<Reading>) -> Reading {
     == (db.studies.row(sealed.owner) is some(saved)
       and saved.closed_at is not none
       and (saved.helper_id == user.id or saved.measurer_ids.has(user.id)))
+  claim if succeeds { reading_in(sealed) == result }
 
   // This runs for each of a study's readings, so it doesn't copy the study.
   is_revealed = db.studies.read(

@@ -68,4 +68,6 @@ pub fn lists_nobody_twice(was: Study?, now: Study?) -> Bool {
   not has_repeats(now?.measurer_ids else []) or has_repeats(was?.measurer_ids else [])
 }
 
-fn has_repeats(ids: [Text]) -> Bool { any i, id in ids { ids[..i].has(id) } }
+fn has_repeats(ids: [Text]) -> Bool {
+  any i, id in ids { ids[..i].has(id) }
+}

@@ -7,6 +7,7 @@ import server/private_rows { Private }
 import ../share/limits { max_sessions, min_specimens }
 import ./access
 import ./codes
+import ./keys
 import ./state { State }
 import ./study { Session, Stage, Study }
 
@@ -59,7 +60,10 @@ Draw is backend.Change {
     if why_not_draw(study) is some(reason) { fail calls.invalid(reason) }
     key = codes.draw(study.specimens.size, study.used_codes(), @seed)
       else panic("the limits leave codes to spare")
-    study.upcoming = Session(id, key)
+    next = Session(id, key)
+    prove keys.fits(next, study.specimens.size)
+    prove every session in study.sessions { keys.share_no_code(next, session) }
+    study.upcoming = next
     db.studies.put(id, study)
   }
 }

@@ -1,5 +1,7 @@
 // What a measurer sees of an open study: which codes to measure, and which are done.
 import ./codes
+import ./keys
+import ./sealed { key_of }
 import ./state { State }
 import ./study { Study }
 
@@ -13,6 +15,14 @@ pub data Sheet { session_number: Int, turns: List<Turn> }
 pub fn of(db: State, id: Str, study: Study, measurer_id: Str) -> Sheet {
   // A measurer gets each of the session's codes exactly once.
   claim is_permutation(result.turns.map(turn => turn.code), study.codes_being_measured())
+
+  // So they get each specimen exactly once, under the code that the helper's key gives it.
+  claim if keys.are_sound_in(study) and study.stage() is :measuring {
+    study.sessions.last() is some(session)
+      and is_permutation(result.turns.map(turn => turn.code), key_of(session))
+      and key_of(session).size == study.specimens.size
+      and key_of(session).all_distinct(code => code)
+  }
 
   order = codes.shuffled(study.codes_being_measured(), measurer_id)
   Sheet {

@@ -5,6 +5,7 @@ import server/saved_state
 import server/store
 import ./changes
 import ./entry { Entry, EntryKey }
+import ./keys
 import ./roles { Role }
 import ./study { Study }
 
@@ -112,6 +113,10 @@ pub State is saved_state.Stored {
 
     kept_none_dropped = tx.keeps_rule("nobody who has answered is removed", none_dropped)
     proved require kept_none_dropped
+
+    if not tx.skips_proof {
+      proved require if keys.are_sound(before) { keys.are_sound(after) }
+    }
   }
 
   // These run after every change too. A new release first runs them on all the saved rows, as if

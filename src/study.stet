@@ -61,7 +61,13 @@ pub fn Study.session_number(self) -> Int {
   if @upcoming is none { @sessions.size } else { @sessions.size + 1 }
 }
 
-pub fn Study.used_codes(self) -> List<Text> { @sessions.flat_map(session => session.codes) }
+pub fn Study.used_codes(self) -> List<Text> {
+  claim every session in @sessions {
+    every code in session.codes { result.has(code) }
+  }
+
+  @sessions.flat_map(session => session.codes)
+}
 
 pub fn Study.codes_being_measured(self) -> List<Text> {
   // A sheet and its claim both call this, so only this claim would notice a mistake in it.
