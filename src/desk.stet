@@ -1,6 +1,7 @@
 // What the helper sees of an open study.
 import server/backend { User }
 import ./access
+import ./sealed { key_of }
 import ./sessions { Standing }
 import ./sheet
 import ./state { State }
@@ -23,6 +24,10 @@ pub data Label { specimen: Text, key code: Text, old_code: Text? }
 pub data Measurer { key id: Text, name: Text, sealed: Int, skipped: Int, may_remove: Bool }
 
 pub fn of(db: State, user: User, id: Str) -> Desk {
+  claim if succeeds {
+    db.studies.row(id) is some(study) and show_the_key(result.labels, study)
+  }
+
   study = access.study_to_manage(db, user, id)
   names = team.names(db, study)
   Desk {
@@ -35,6 +40,22 @@ pub fn of(db: State, user: User, id: Str) -> Desk {
       i => progress(db, id, study, study.measurer_ids[i], names[i]),
     ),
     invitation: study.invitation,
+  }
+}
+
+// The helper labels each specimen with the code that the results will look it up by.
+pub spec fn show_the_key(labels: [Label], study: Study) -> Bool {
+  latest = if study.upcoming is none { study.sessions.last() } else { study.upcoming }
+  session = latest else return labels.is_empty()
+  labels.size == key_of(session).size and every i, label in labels {
+    i < study.specimens.size
+      and label.specimen == study.specimens[i]
+      and label.code == key_of(session)[i]
+      and if study.upcoming is not none and study.sessions.last() is some(ended) {
+        label.old_code == key_of(ended).get(i)
+      } else {
+        label.old_code is none
+      }
   }
 }
 

@@ -63,14 +63,27 @@ Removal is backend.Change {
 
 // The measurers' names. A second Sam is "Sam (2)", so that a chart can tell them apart.
 pub fn names(db: State, study: Study) -> List<Text> {
+  claim are_names_of(result, db, study)
+
   numbered(study.measurer_ids.map(id => account.name_of(db, id)))
 }
 
+pub spec fn are_names_of(shown: [Text], db: State, study: Study) -> Bool {
+  shown.size == study.measurer_ids.size
+    and shown.all_distinct(name => name)
+    and every i, id in study.measurer_ids { shown[i].starts_with(db.names.row(id) else "") }
+}
+
 fn numbered(given: [Text]) -> List<Text> {
+  claim result.size == given.size and result.all_distinct(name => name)
+  claim every i, name in given { result[i].starts_with(name) }
+
   var shown = List<Text>()
   for name in given {
     var unique = copy name, number = 1
     while shown.has(unique) {
+      invariant unique.starts_with(name)
+
       number += 1
       unique = "{name} ({number})"
     }
