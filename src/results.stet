@@ -2,7 +2,7 @@
 import server/backend { User }
 import ./access
 import ./entry { Entry, Figure }
-import ./sealed { key_of, reading_in }
+import ./sealed { key_of, saved_reading }
 import ./state { State }
 import ./study { Study }
 import ./team
@@ -98,9 +98,4 @@ pub spec fn is_decoded(slot: Slot, db: State, id: Str, study: Study) -> Bool {
     and study.measurer_ids.get(slot.measurer) is some(measurer_id)
     and key_of(session).get(slot.specimen) == slot.code
     and slot.reading == saved_reading(db.entries.row((id, measurer_id, slot.code)))
-}
-
-pub spec fn saved_reading(entry: Entry?) -> Figure? {
-  sealed = entry?.reading else return none
-  reading_in(sealed)
 }

@@ -1,5 +1,6 @@
 // What a measurer sees of an open study: which codes to measure, and which are done.
 import ./codes
+import ./entry { Entry }
 import ./keys
 import ./sealed { key_of }
 import ./state { State }
@@ -24,11 +25,21 @@ pub fn of(db: State, id: Str, study: Study, measurer_id: Str) -> Sheet {
       and key_of(session).all_distinct(code => code)
   }
 
+  claim result.turns.map(turn => turn.code)
+    == codes.shuffled(study.codes_being_measured(), measurer_id)
+  claim every turn in result.turns { shows(turn, db.entries.row((id, measurer_id, turn.code))) }
+
   order = codes.shuffled(study.codes_being_measured(), measurer_id)
   Sheet {
     session_number: study.session_number(),
     turns: order.map(code => turn_for(db, id, measurer_id, code)),
   }
+}
+
+pub spec fn shows(turn: Turn, saved: Entry?) -> Bool {
+  (turn.status is :waiting) == (saved is none)
+    and (turn.status is :sealed) == (saved?.reading is not none)
+    and turn.corrections == (saved?.corrections else 0)
 }
 
 fn turn_for(db: State, id: Str, measurer_id: Str, code: Str) -> Turn {
