@@ -23,11 +23,18 @@ pub fn own_studies(db: State, user: User) -> List<(Text, Study)> {
 
 // A stranger can't tell a study from one that doesn't exist.
 pub fn study(db: State, user: User, id: Str) -> Study {
+  claim succeeds
+    == (db.studies.row(id) is some(saved)
+      and (saved.helper_id == user.id or saved.measurer_ids.has(user.id)))
+
   if db.studies.get(id) is some(saved) and part_in(saved, user) is not none { return saved }
   fail calls.not_found("That study doesn't exist, or you aren't in it.")
 }
 
 pub fn study_to_manage(db: State, user: User, id: Str) -> Study {
+  claim succeeds
+    == (db.studies.row(id) is some(it) and it.helper_id == user.id and it.closed_at is none)
+
   saved = study(db, user, id)
   if part_in(saved, user) != :helper {
     fail calls.forbidden("Only the study's helper can do that.")
