@@ -1,3 +1,4 @@
+import calls { Seen }
 import server/access_test { Customer }
 import server/scenarios { Reply, TestClient, anonymous }
 import server/two_worlds
@@ -6,7 +7,7 @@ import ./main { play }
 import ./people { invited }
 import ./readings { next_turn }
 import ./results { close }
-import ./sessions { as_it_stands, open_next_session }
+import ./sessions { Standing, as_it_stands, open_next_session }
 import ./specimens
 import ./studies { leaves }
 import ./study { Details }
@@ -55,24 +56,86 @@ fn record_in_two_sessions(lab: Lab, witness: TestClient, reading: Reading) -> Re
   witness.post_call(Server.studies.create(Details { ..leaves(), title: "Ann read {reading}" }))
 }
 
-// Both worlds draw the same codes, so swapping two specimens changes only the key.
-test "while a study is open, only its helper can tell which code is which specimen" with scenarios {
+// Both worlds draw the same codes, and give them to the same places in the list.
+test "while a study is open, only its helper can tell what each specimen is called" with scenarios {
   set_time_limit(5m)
   two_worlds.run(play, worlds => {
     lab = new_lab()
+    outsiders = [copy lab.ann, joined("mal"), signed_in("admin")]
     _ = worlds.secretly_either(
       owner: lab.hal,
-      outsiders: [copy lab.ann, joined("mal"), signed_in("admin")],
+      outsiders: outsiders,
       () => lab.hal.post_call(Server.specimens.add(lab.id, "Large\nSmall")),
       () => lab.hal.post_call(Server.specimens.add(lab.id, "Small\nLarge")),
     )
 
     open_next_session(lab)
-    lab.ann.send(Server.readings.record(lab.id, next_turn(lab.ann, lab.id), 5))
-    lab.ann.send(Server.readings.skip(lab.id, next_turn(lab.ann, lab.id)))
-    expect lab.ann.send(Server.sessions.close_study(as_it_stands(lab))) fails e
-      and e.kind is :forbidden
+    measure_and_guess(lab, outsiders, ["Torn", "Spotted", "Curled", "Large", "Small"])
   })
+}
+
+// A search found these. As seeds, they draw the same two codes in opposite orders.
+const mirrored_seeds = ["00000000000000000000000000002443", "00000000000000000000000000003046"]
+
+test "while a study is open, only its helper can tell which code is which specimen" with scenarios {
+  set_time_limit(5m)
+  with Loading = Load {} {
+    with Random = LoadedDice {} { two_worlds.run(play, worlds => draw_secretly(edit worlds)) }
+  }
+}
+
+fn draw_secretly(edit worlds: two_worlds.Worlds) {
+  lab = new_lab()
+  outsiders = [copy lab.ann, joined("mal"), signed_in("admin")]
+  lab.hal.send(Server.specimens.remove(lab.id, "Curled"))
+  _ = worlds.secretly_either(
+    owner: lab.hal,
+    outsiders: outsiders,
+    () => draw_from(lab, mirrored_seeds[0]),
+    () => draw_from(lab, mirrored_seeds[1]),
+  )
+
+  expect as_it_stands(lab).value.codes == ["K7VK", "T9CC"]
+  lab.hal.send(Server.sessions.open(as_it_stands(lab)))
+  measure_and_guess(lab, outsiders, ["Torn", "Spotted"])
+}
+
+fn draw_from(lab: Lab, seed: Str) -> Reply {
+  seen = as_it_stands(lab)
+  Loading.set(seed)
+  reply = lab.hal.post_call(Server.sessions.draw_codes(seen))
+  Loading.set("")
+  reply
+}
+
+shared port Loading = Load { set, get }
+
+type Load { seed: Text = "" }
+
+fn Load.set(edit self, seed: Str) { @seed = seed }
+fn Load.get(self) -> List<u8> { @seed.bytes.list() }
+
+// Gives the seed that's been set to whoever asks for that many random bytes.
+type LoadedDice {}
+
+LoadedDice is Random {
+  forward below
+
+  fn bytes(self, n: Int) -> List<u8> {
+    seed = Loading.get()
+    if n == seed.size { seed } else { Random.bytes(n) }
+  }
+}
+
+// Closing takes the list of specimens, so its refusal mustn't say whether a guess was right.
+fn measure_and_guess(lab: Lab, outsiders: [TestClient], names: List<Text>) {
+  lab.ann.send(Server.readings.record(lab.id, next_turn(lab.ann, lab.id), 5))
+  lab.ann.send(Server.readings.skip(lab.id, next_turn(lab.ann, lab.id)))
+  guess = Seen.of(Standing { ..as_it_stands(lab).value, specimens: names })
+  for i, outsider in outsiders {
+    expect outsider.send(Server.sessions.close_study(guess)) fails e
+      and e.kind == if i == 0 { :forbidden } else { :not_found }
+  }
 }
 
 test "only staff can tell what a member's email address is" with scenarios {
