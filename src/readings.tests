@@ -1,5 +1,5 @@
 import tasks
-import test_tabs { BrowserTab, css }
+import test_tabs { BrowserTab, TabStorageArea, css }
 import server/scenarios { TestClient, becomes_true, wait }
 import ./account { joined }
 import ./main { play }
@@ -143,6 +143,29 @@ test "a measurer goes through a session, and never sees a reading again" with sc
     expect hal.texts(css(".team small")) == ["2 of 3 measured, 1 skipped", "0 of 3 measured"]
     hal.click("Next session")
     expect hal.has_text(css("dialog"), "4 readings will stay missing.")
+  })
+}
+
+fn has_stored(tab: BrowserTab, typed: Str) -> Bool {
+  TabStorageArea.all.any(area => {
+    tab.stored_keys(area).any(key => tab.stored(area, key)?.contains(typed) == true)
+  })
+}
+
+test "the browser is told not to suggest a reading, and the page doesn't keep one"
+    with scenarios, test_tabs {
+  play(() => {
+    lab = new_lab()
+    open_next_session(lab)
+    ann = lab.ann.open_tab("/studies/{lab.id}")
+    expect ann.attribute(field, "autocomplete") == "off"
+    expect ann.attribute(css("form.reading"), "autocomplete") == "off"
+
+    ann.type(field, "61.75")
+    wait(5s)
+    expect not has_stored(ann, "61.75")
+    ann.reload()
+    expect ann.value(field) == "" and not ann.screen().contains("61.75")
   })
 }
 
