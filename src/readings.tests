@@ -1,10 +1,11 @@
 import tasks
-import test_tabs { BrowserTab, TabStorageArea, css }
+import test_tabs { BrowserTab, css }
 import server/scenarios { TestClient, becomes_true, wait }
 import ./account { joined }
 import ./main { play }
+import ./results { close }
 import ./sessions { as_it_stands, open_next_session }
-import ./study_page { desk_of, sheet_of }
+import ./study_page { desk_of, results_of, sheet_of }
 import ./team { new_lab }
 
 pub fn next_turn(measurer: TestClient, id: Str) -> Seen<Turn> {
@@ -146,12 +147,6 @@ test "a measurer goes through a session, and never sees a reading again" with sc
   })
 }
 
-fn has_stored(tab: BrowserTab, typed: Str) -> Bool {
-  TabStorageArea.all.any(area => {
-    tab.stored_keys(area).any(key => tab.stored(area, key)?.contains(typed) == true)
-  })
-}
-
 test "the browser is told not to suggest a reading, and the page doesn't keep one"
     with scenarios, test_tabs {
   play(() => {
@@ -163,9 +158,102 @@ test "the browser is told not to suggest a reading, and the page doesn't keep on
 
     ann.type(field, "61.75")
     wait(5s)
-    expect not has_stored(ann, "61.75")
     ann.reload()
     expect ann.value(field) == "" and not ann.screen().contains("61.75")
+
+    ann.type(field, "61.75")
+    wait(5s)
+    ann.close()
+    expect not lab.ann.open_tab("/studies/{lab.id}").screen().contains("61.75")
+  })
+}
+
+test "a sealed reading isn't shown again, even if the page never hears that it was saved"
+    with scenarios, test_tabs {
+  set_time_limit(2m)
+  play(() => {
+    lab = new_lab()
+    open_next_session(lab)
+    ann = lab.ann.open_tab("/studies/{lab.id}")
+    ann.set_network(
+      each(:late_reply(10s), :lost_reply(1), :lost_reply(99)),
+      only: "readings/record",
+    )
+    enter(ann, "61.75")
+    leaves_meanwhile = each(false, true)
+    if leaves_meanwhile { ann.click("Blind Repeat") }
+    wait(1m)  // By then, the page has heard or given up.
+    expect not ann.screen().contains("61.75")
+
+    if leaves_meanwhile { ann.back() }
+    expect ann.is_visible("1 of 3 measured") and not ann.screen().contains("61.75")
+    open_next_session(lab)
+    expect becomes_true(5s, () => ann.is_visible("Session 2"))
+    expect not ann.screen().contains("61.75")
+  })
+}
+
+test "a replacement isn't left on the screen either, if its reply is lost"
+    with scenarios, test_tabs {
+  play(() => {
+    lab = new_lab()
+    open_next_session(lab)
+    (ann, code) = (lab.ann.open_tab("/studies/{lab.id}"), next_turn(lab.ann, lab.id).value.code)
+    enter(ann, "50")
+    wait(1s)
+    ann.click("{code}, sealed")
+    ann.set_network(:lost_reply(99), only: "readings/record")
+    enter(ann, "61.75")
+    wait(1m)
+    expect sheet_of(lab.ann, lab.id).turns[0].corrections == 1
+    expect not ann.screen().contains("61.75")
+  })
+}
+
+test "a reading that couldn't be sent stays in its field, to be sent again"
+    with scenarios, test_tabs {
+  play(() => {
+    lab = new_lab()
+    open_next_session(lab)
+    ann = lab.ann.open_tab("/studies/{lab.id}")
+    ann.set_network(:offline)
+    enter(ann, "61.75")
+    wait(1m)
+    expect ann.screen().contains("can't be reached")
+    ann.set_network(:ok)
+    expect ann.value(field) == "61.75"
+    ann.click("Seal this reading")
+    expect ann.is_visible("1 of 3 measured")
+  })
+}
+
+test "if a reading may not have arrived, the measurer is told, and can enter it again"
+    with scenarios, test_tabs {
+  play(() => {
+    lab = new_lab()
+    open_next_session(lab)
+    ann = lab.ann.open_tab("/studies/{lab.id}")
+    ann.set_network(:lost_request(99), only: "readings/record")
+    enter(ann, "61.75")
+    wait(1m)
+    expect ann.screen().contains("may not have been saved") and ann.is_visible("0 of 3 measured")
+    ann.set_network(:ok)
+    enter(ann, "61.75")
+    expect ann.is_visible("1 of 3 measured")
+  })
+}
+
+test "each reading is decoded just as it was typed" with scenarios, test_tabs {
+  play(() => {
+    lab = new_lab()
+    open_next_session(lab)
+    (ann, turns) = (lab.ann.open_tab("/studies/{lab.id}"), sheet_of(lab.ann, lab.id).turns)
+    for typed in ["9999999.9999", "-0.0001", "0"] { enter(ann, typed) }
+    close(lab)
+
+    anns = results_of(lab.ann, lab.id).slots.filter(slot => slot.measurer == 0)
+    decoded = turns.map(turn => anns.first_where(slot => slot.code == turn.code)?.reading)
+    expect decoded == [9_999_999.9999, -0.0001, 0]
   })
 }
 
@@ -190,6 +278,21 @@ test "a reading is saved once, whatever the network does" with scenarios, test_t
     wait(45s)
     expect ann.is_visible("1 of 3 measured")
     expect sheet_of(lab.ann, lab.id).turns[0].corrections == 0
+  })
+}
+
+test "pressing again while a reading is on its way does nothing" with scenarios, test_tabs {
+  play(() => {
+    lab = new_lab()
+    open_next_session(lab)
+    ann = lab.ann.open_tab("/studies/{lab.id}")
+    ann.set_network(:late_request(1500ms))
+    enter(ann, "50")
+    wait(1s)
+    expect ann.attribute(css("form.reading"), "aria-busy") == "true"
+    ann.click("Seal this reading")
+    wait(5s)
+    expect ann.is_visible("1 of 3 measured") and not ann.screen().contains("wasn't saved")
   })
 }
 

@@ -1,9 +1,27 @@
 // Entering the reading for one code.
-import calls
+import calls { Seen }
 import widgets/dialog
+import ../../src/entry { Reading }
 import ../../src/readings
 import ../../src/sheet { Status, Turn }
 import ../../src/study { Details }
+
+var may_be_sealed = false
+
+// If a form's own save gets no answer, the page quotes what was typed until that's dismissed, even
+// though it may have been sealed. So this sends it instead, and mustn't be passed the form.
+action seal(id: Text, seen: Seen<Turn>, reading: Reading) {
+  overlap if running
+
+  await Server.readings.record(id, seen, reading) catch error {
+    @may_be_sealed = error.kind is :uncertain
+    fail error
+  }
+
+  @may_be_sealed = true
+}
+
+fn entered(reading: Reading) -> Reading { reading }
 
 // The browser mustn't store or suggest what's typed here, since that would show an earlier reading.
 pub view ReadingForm(id: Text, details: Details, turn: Turn, on.done) {
@@ -26,8 +44,10 @@ pub view ReadingForm(id: Text, details: Details, turn: Turn, on.done) {
     autocomplete="off"
     data-never-store=""
     on.submit={
-      await Server.readings.record(id, @decision.seen, form)
-      on.done()
+      is_revisit = turn.status is not :waiting  // Otherwise, the next code takes this one's place.
+      seal(id, @decision.seen, entered(form))
+      await until not seal.running
+      if is_revisit and @may_be_sealed { on.done() }
     }
   >
     <p class="muted">{prompt(turn.status)}</p>
