@@ -10,3 +10,25 @@ test "reading high every time isn't a slip, and nor is one step on a coarse rule
   expect find(high, 1.0).is_empty()
   expect find(results_from(["- | -", "- | -"]), 1.0).is_empty()
 }
+
+fn flagged(rows: [Text], resolution: F64) -> List<Int> {
+  find(results_from(rows), resolution).map(slip => slip.position)
+}
+
+// The gaps' median is 1, and their upper quartile is 2. So the limit is 12 either way.
+test "a slip is more than six times as far out as the upper quartile" {
+  usual: List<Text> = ["9 10 11", "19 20 21", "28 30 32", "38 40 42", "67 70 73"]
+  expect flagged(usual + [each("48 50 62", "52 50 38")], 0.1).is_empty()
+  expect flagged(usual + [each("48 50 62.1", "52 50 37.9")], 0.1) == [17]
+}
+
+test "if nearly all the readings agree exactly, a slip is more than six steps out" {
+  expect flagged(["1 1 1", "2 2 2", "3 3 9"], 1.0).is_empty()
+  expect flagged(["1 1 1", "2 2 2", "3 3 10"], 1.0) == [8]
+  expect flagged(["1 1 1", "2 2 2", "3 3 3.7"], 0.1) == [8]
+}
+
+test "a zero can be a slip, but a missing reading never is" {
+  expect flagged(["49 50 51", "59 60 61", "70 71 0"], 1.0) == [8]
+  expect flagged(["49 50 51", "59 60 61", "70 71 -"], 1.0).is_empty()
+}

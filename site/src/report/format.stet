@@ -37,3 +37,4 @@ expect Format("mm", [12, 0.25, 3.5]).reading(12) == "12.00"
 expect Format("mm", [12]).amount(-0.04) == "0.0 mm"
 expect Format("mm", [12]).offset(-0.04) == "Level"
 expect Format("g", [0.0001]).offset(-0.5) == "0.50000 g low"
+expect Format("mm", [120]).resolution() == 1.0 and Format("mm", [12, 3.5]).resolution() == 0.1
