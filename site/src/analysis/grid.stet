@@ -8,6 +8,8 @@ pub fn taken(slots: [Slot]) -> List<Figure> {
     result.count(it => it == figure) == slots.count(slot => slot.reading == some(figure))
   }
 
+  claim result == slots.filter_map(slot => slot.reading)
+
   var figures = List<Figure>()
   for slot in slots {
     if slot.reading is some(figure) { figures.push(figure) }
@@ -24,10 +26,33 @@ pub type Grid {
 }
 
 pub fn Grid.new(specimen_count: Size, measurer_count: Size, slots: [Slot]) -> Grid {
+  // Each cell has just the readings that its measurer took of its specimen.
+  claim every specimen in 0..specimen_count {
+    every measurer in 0..measurer_count {
+      identical(result.of_specimen(specimen)[measurer], readings_by(slots, specimen, measurer))
+    }
+  }
+
   var grouped = List.filled(specimen_count, List.filled(measurer_count, List<Slot>()))
-  for slot in slots { grouped[slot.specimen][slot.measurer].push(slot) }
+  for at, slot in slots {
+    invariant grouped.size == specimen_count and every specimen, row in grouped {
+      row.size == measurer_count
+        and every measurer, cell in row { cell == slots_by(slots[..at], specimen, measurer) }
+    }
+
+    grouped[slot.specimen][slot.measurer].push(slot)
+  }
+
   cells = grouped.map(row => row.map(cell => taken(cell).map(figure => F64(figure))))
   Grid { specimen_count, measurer_count, cells }
+}
+
+pub spec fn readings_by(slots: [Slot], specimen: Int, measurer: Int) -> [F64] {
+  slots_by(slots, specimen, measurer).filter_map(slot => slot.reading).map(figure => F64(figure))
+}
+
+pub spec fn slots_by(slots: [Slot], specimen: Int, measurer: Int) -> [Slot] {
+  slots.filter(slot => slot.specimen == specimen and slot.measurer == measurer)
 }
 
 // A cell for each measurer.

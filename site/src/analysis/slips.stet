@@ -1,7 +1,7 @@
 // Finds readings that look like slips, such as a lost decimal point or the wrong specimen. Nobody
 // can check a reading while it's sealed, and one slip can swamp every statistic.
 import sorted
-import /src/results { Results }
+import /src/results { Results, Slot }
 import ./grid { Grid }
 
 // `position` is among the slots, and `usual` is the median reading of its specimen.
@@ -46,6 +46,12 @@ fn quantile(values: [F64], fraction: F64) -> F64? { sorted.quantiles(values, [fr
 
 // Treats the readings at these positions as missing.
 pub fn without(results: Results, positions: [Int]) -> Results {
+  claim result.slots.size == results.slots.size
+  claim every position, slot in results.slots {
+    result.slots[position]
+      == if positions.has(position) { Slot { ..slot, reading: none } } else { slot }
+  }
+
   var rest = copy results
   for position in positions { rest.slots[position].reading = none }
   rest

@@ -18,6 +18,10 @@ pub data Record {
 pub Record is fields.Fields
 
 pub fn of(results: Results, left_out: [Int]) -> List<Record> {
+  // The table and the file have every reading as it was entered, even one that's left out.
+  claim result.size == results.slots.size
+  claim every position, slot in results.slots { result[position].reading == slot.reading }
+
   List.filled_by(results.slots.size, position => {
     slot = results.slots[position]
     Record {
