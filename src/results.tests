@@ -192,6 +192,22 @@ test "missing readings pull no figure down" with scenarios, test_tabs {
   })
 }
 
+test "a session that can't be compared isn't shown as level" with scenarios, test_tabs {
+  play(() => {
+    lab = new_lab()
+    open_next_session(lab)
+    measure(lab, lab.ann, [10, 20, 30])
+    open_next_session(lab)
+    measure(lab, lab.bo, [15, 25, 35])
+    open_next_session(lab)
+    measure(lab, lab.bo, [13, 23, 33])
+    close(lab)
+
+    tab = lab.bo.open_tab("/studies/{lab.id}")
+    expect tab.texts(css("#drifts .figure")) == ["No repeats", "1.0 mm high", "1.0 mm low"]
+  })
+}
+
 data Exported {
   specimen: Text,
   measurer: Text,

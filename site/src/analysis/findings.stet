@@ -1,5 +1,5 @@
 // What the readings say about each specimen, measurer and session.
-import /src/results { Results }
+import /src/results { Results, Slot }
 import ./fit
 import ./grid { Grid }
 import ./numbers { mean, pooled_variance }
@@ -36,6 +36,12 @@ pub fn of(results: Results) -> Findings {
     by_session[slot.session].push(Mark { measurer, value: excess - tendency })
   }
 
+  // Without a repeat, the fit can take a session's drift for its specimens' sizes or its people's
+  // tendencies, and leave it looking level.
+  for session in 0..results.session_count {
+    if not has_a_repeat(session, results.slots, readings) { by_session[session].clear() }
+  }
+
   Findings {
     variation: variation.of(readings),
     sizes,
@@ -46,6 +52,15 @@ pub fn of(results: Results) -> Findings {
     ),
     drifts: compared(by_session),
   }
+}
+
+// Whether someone measured the same specimen in this session and in another.
+fn has_a_repeat(session: Int, slots: [Slot], readings: Grid) -> Bool {
+  slots.any(slot => {
+    slot.session == session
+      and slot.reading is not none
+      and readings.of_specimen(slot.specimen)[slot.measurer].size > 1
+  })
 }
 
 fn size(cells: [List<F64>], fitted: fit.Fit?) -> Finding {

@@ -12,3 +12,14 @@ test "people who share no specimen aren't compared, and each specimen gets its p
   expect found.tendencies == [Finding {}, Finding {}]
   expect found.sizes.map(it => it.estimate) == [10.0, 20.0]
 }
+
+test "there's no drift to give if the sessions had different people, or different specimens" {
+  expect of(results_from(["10 - | - 15", "20 - | - 26"])).drifts == [Finding {}, Finding {}]
+  expect of(results_from(["10 - | 11 -", "- 20 | - 22"])).drifts == [Finding {}, Finding {}]
+}
+
+test "sessions that repeat each other are compared, without one that repeats nothing" {
+  drifts = of(results_from(["10 - - | - 15 13", "20 - - | - 26 24"])).drifts
+  expect drifts[0].estimate is none
+  expect is_close(drifts[1].estimate, 1.0) and is_close(drifts[2].estimate, -1.0)
+}

@@ -67,7 +67,7 @@ pub view Inconsistencies(results: Results, found: List<Finding>, format: Format)
 pub view Drifts(results: Results, found: List<Finding>, format: Format) {
   live rows = List.filled_by(found.size, i => Row {
     label: "Session {i + 1}",
-    figure: found[i].estimate.map(it => format.offset(it)) else "No readings",
+    figure: found[i].estimate.map(it => format.offset(it)) else "No repeats",
     finding: found[i],
   })
 
