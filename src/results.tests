@@ -1,5 +1,6 @@
 import calls { Seen }
 import csv
+import tasks
 import test_tabs { BrowserTab, css, open_tab }
 import server/scenarios { TestClient, becomes_true, kill, start }
 import ./account { joined, signed_in }
@@ -89,6 +90,27 @@ test "a closed study refuses every change, and says why" with scenarios {
     ]
 
     for reply in replies { expect reply.contains("study has been closed") }
+  })
+}
+
+test "a reading that races the closing is in the results just if its measurer was told so"
+    with scenarios {
+  play(() => {
+    lab = new_lab()
+    open_next_session(lab)
+    (seen, measurers) = (as_it_stands(lab), [copy lab.ann, copy lab.bo])
+    turns = measurers.map(it => next_turn(it, lab.id))
+    replies = simulate(only: [], () => tasks.map_index(3, i => {
+      if i == 2 { return lab.hal.post_call(Server.sessions.close_study(seen)) }
+      measurers[i].post_call(Server.readings.record(lab.id, turns[i], 5))
+    }))
+
+    slots = results_of(lab.hal, lab.id).slots
+    for i, reply in replies[..2] {
+      saved = slots.count(slot => slot.measurer == i and slot.reading == 5)
+      expect saved == if reply.status() == 200 { 1 } else { 0 }
+      expect reply.status() == 200 or reply.contains("study has been closed")
+    }
   })
 }
 
