@@ -13,6 +13,19 @@ pub data StudyPage { details: Details, helper_name: Text, content: Content }
 pub type Content = desk(Desk) | sheet(Sheet) | results(Results)
 
 export query open(user: User, db: State, id: Text) -> StudyPage {
+  // Each person is sent their own part, just as its claims describe it.
+  claim if succeeds {
+    db.studies.row(id) is some(study)
+      and result.content
+        == if study.closed_at is not none {
+          Content.results(results.of(db, user, id))
+        } else if study.helper_id == user.id {
+          Content.desk(desk.of(db, user, id))
+        } else {
+          Content.sheet(sheet.of(db, id, study, user.id))
+        }
+  }
+
   study = access.study(db, user, id)
   StudyPage {
     details: study.details,
