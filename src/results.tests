@@ -164,6 +164,26 @@ test "a study that's closed with no readings says so, and shows no figure"
   })
 }
 
+fn verdict_on(anns: List<Reading?>, bos: List<Reading?>) -> Text {
+  lab = new_lab()
+  open_next_session(lab)
+  measure(lab, lab.ann, anns)
+  measure(lab, lab.bo, bos)
+  close(lab)
+  tab = lab.ann.open_tab("/studies/{lab.id}")
+  expect tab.count(css(".headline")) == 0
+  tab.texts(css(".verdict p")).join(" ")
+}
+
+test "readings that can't be split get the right reason, and no percentage"
+    with scenarios, test_tabs {
+  play(() => match each(0..3) {
+    0 => expect verdict_on([1, none, none], [none, 2, 3]).contains("no specimen in common")
+    1 => expect verdict_on([1, 2, 3], [4, none, none]).contains("measured more than once")
+    else => expect verdict_on([5, 5, 5], [5, 5, 5]).contains("Every reading is the same")
+  })
+}
+
 // Whether the chart has drawn exactly one such thing, at this percentage of its axis.
 fn is_drawn(tab: BrowserTab, selector: Str, style: Str) -> Bool {
   tab.count(css("{selector}[style*=\"{style}\"]")) == 1

@@ -130,6 +130,7 @@ test "a measurer enters only their own readings, in the open session" {
   expect is_allowed("ann", db => db.entries.put(("oak", "ann", "C"), skipped()))
   expect not is_allowed("hal", db => db.entries.put(("oak", each("ann", "hal"), "C"), skipped()))
   expect not is_allowed("ann", db => db.entries.put(("oak", "ann", "B"), skipped()))
+  expect not is_allowed("ann", db => db.entries.put(("elm", "ann", "C"), skipped()))
   expect not is_allowed("ann", db => db.entries.remove(("oak", "ann", "A")))
 }
 
