@@ -39,7 +39,7 @@ pub fn draw(count: Size, used: [Text], seed: Str) -> List<Text>? {
 
   var drawn = List<Text>()
   for code in shuffled(all_codes, seed) {
-    invariant are_fresh(drawn, used)
+    invariant are_fresh(drawn, used)  // The test below keeps this true.
 
     if drawn.size == count { break }
     if not used.has(code) and not drawn.has(code) { drawn.push(code) }

@@ -39,6 +39,7 @@ pub fn of(db: State, user: User, id: Str) -> Results {
     invariant has_each_turn_before(slots, study, (session, 0, 0))
 
     for specimen, code in access.key(db, user, saved) {
+      // Each loop says how far the slots have got.
       invariant has_each_turn_before(slots, study, (session, specimen, 0))
 
       for measurer, measurer_id in study.measurer_ids {

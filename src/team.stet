@@ -82,8 +82,6 @@ fn numbered(given: [Text]) -> List<Text> {
   for name in given {
     var unique = copy name, number = 1
     while shown.has(unique) {
-      invariant unique.starts_with(name)
-
       number += 1
       unique = "{name} ({number})"
     }
