@@ -7,6 +7,7 @@ The brief leaves these open. Each has the answer that the app gives today.
 - **Does "exactly once" forbid mending a typing slip?** No. Until the session ends, a measurer may replace a reading, without seeing it. Only the last one counts, and the results say that it was re-entered.
 - **Is a code new for each measurer, or for each session?** For each session, since a specimen wears one label at a time. Each measurer gets the codes in an order of their own.
 - **May someone join late?** Yes, until the study is closed. The sessions that they missed count as missing readings.
+- **Is something that was typed but never sealed an "earlier value"?** No, since it never counts. It stays in its field if it couldn't be sent, and the page may quote it if the session ends before it's sent. It's never stored on the device, so a reload loses it.
 
 ## Rules that always hold
 Whoever starts a study is its **helper**. Whoever accepts its invitation is a **measurer**. To anyone else, including the site's staff and admins, the study doesn't exist.
@@ -19,13 +20,13 @@ Who sees what:
 Who does what:
 
 4. Only the helper changes a study. All that anyone else can do to it is join it.
-5. A study's helper never changes, and never measures in it.
+5. A study's helper never changes, and never measures in it. No measurer is listed twice.
 6. A measurer enters only their own readings, and only for the session that's being measured.
 7. Nobody who has answered for a code is removed from the study.
 
 What's measured:
 
-8. In each session, every specimen has exactly one code, and no code is used twice in a study.
+8. In each session, every specimen has exactly one code, and no code is used twice in a study. Codes are drawn at random, so they say nothing of the list's order or of another study's key.
 9. Each measurer gets each specimen exactly once per session, in a shuffled order, and can't jump ahead in it.
 10. Once measuring has begun, the specimens and the unit never change, and nor do the codes of a session that has been opened.
 11. A missing reading never counts as zero, and a reading of zero never counts as missing.
@@ -40,5 +41,6 @@ What's measured:
 - Until a session ends, a measurer can go back to a code that they skipped, or withdraw a reading, which is then missing.
 - A reading has up to seven digits and four decimals, and may be zero or negative.
 - A tendency is measured from the group, and not from a true value. A figure that the readings can't give is explained, and never shown as zero.
-- A reading that's very far from its specimen's others is flagged as a likely slip, but still counts. A reader can leave out flagged readings, and no others. That choice is kept only in their page's address.
+- A session gets a figure for drift only if someone measured the same specimen in it and in another.
+- A reading is flagged as a likely slip, but still counts, if its gap from its specimen's median, beyond its measurer's usual one, is over six times the upper quartile of all such gaps, and over six of the readings' last decimal place. A reader can leave out flagged readings, and no others. That choice is kept only in their page's address.
 - A second measurer called Sam is shown as "Sam (2)".
