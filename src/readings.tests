@@ -210,6 +210,19 @@ test "a replacement isn't left on the screen either, if its reply is lost"
   })
 }
 
+test "what was typed as a session ended isn't shown in the next one" with scenarios, test_tabs {
+  play(() => {
+    lab = new_lab()
+    open_next_session(lab)
+    ann = lab.ann.open_tab("/studies/{lab.id}")
+    ann.type(field, "61.75")
+    open_next_session(lab)
+    expect becomes_true(5s, () => ann.is_visible("Session 2"))
+    expect not ann.screen().contains("61.75")
+    expect ann.screen().contains("may not have been saved")
+  })
+}
+
 test "a reading that couldn't be sent stays in its field, to be sent again"
     with scenarios, test_tabs {
   play(() => {
