@@ -223,6 +223,51 @@ test "what was typed as a session ended isn't shown in the next one" with scenar
   })
 }
 
+// Where a measurer is with something that they've typed, and what then takes its code away.
+type Typing = in_the_field | unsent | left_by_a_link | replacing | asked_to_withdraw
+type Ending = next_session | sealed_elsewhere
+
+test "once a code has left the screen, nothing that was typed for it is shown"
+    with scenarios, test_tabs {
+  set_time_limit(2m)
+  play(() => {
+    lab = new_lab()
+    open_next_session(lab)
+    (ann, code) = (lab.ann.open_tab("/studies/{lab.id}"), next_turn(lab.ann, lab.id).value.code)
+    typing = each(Typing.all)
+    is_revisit = typing is :replacing | :asked_to_withdraw
+    if is_revisit {
+      enter(ann, "50")
+      wait(1s)
+      ann.click("{code}, sealed")
+    }
+
+    ann.type(field, each("61.75", "61.75 mm"))
+    match typing {
+      :in_the_field | :replacing => {}
+      :left_by_a_link => ann.click("Blind Repeat")
+      :asked_to_withdraw => ann.click("Withdraw my reading")
+      :unsent => {
+        ann.set_network(:offline, optional: true)
+        ann.click("Seal this reading")
+        wait(1m)
+      }
+    }
+
+    // A code that's being revisited stays on the screen for as long as its session lasts.
+    match if is_revisit { Ending.next_session } else { each(Ending.all) } {
+      :next_session => open_next_session(lab)
+      :sealed_elsewhere =>
+        lab.ann.send(Server.readings.record(lab.id, next_turn(lab.ann, lab.id), 61.75))
+    }
+
+    ann.set_network(:ok)
+    if typing is :left_by_a_link { ann.back() }
+    expect becomes_true(2m, () => ann.count(css(".code", text: code)) == 0)
+    expect not ann.screen().contains("61.75")
+  })
+}
+
 test "a reading that couldn't be sent stays in its field, to be sent again"
     with scenarios, test_tabs {
   play(() => {
