@@ -7,7 +7,6 @@ The brief leaves these open. Each has the answer that the app gives today.
 - **Does "exactly once" forbid mending a typing slip?** No. Until the session ends, a measurer may replace a reading, without seeing it. Only the last one counts, and the results say that it was re-entered.
 - **Is a code new for each measurer, or for each session?** For each session, since a specimen wears one label at a time. Each measurer gets the codes in an order of their own.
 - **May someone join late?** Yes, until the study is closed. The sessions that they missed count as missing readings.
-- **Is something that was typed but never sealed an "earlier value"?** No, since it never counts. It stays in its field if it couldn't be sent, and the page may quote it if the session ends before it's sent. It's never stored on the device, so a reload loses it.
 
 ## Rules that always hold
 Whoever starts a study is its **helper**. Whoever accepts its invitation is a **measurer**. To anyone else, including the site's staff and admins, the study doesn't exist.
@@ -39,6 +38,7 @@ What's measured:
 - A session that has codes but was never opened isn't in the results.
 - Removing a measurer replaces the invitation.
 - Until a session ends, a measurer can go back to a code that they skipped, or withdraw a reading, which is then missing.
+- A reading that couldn't be sent stays in its field, but a reload loses it. Once its code has left the screen, it's never shown. To be sure of that, a page that has shown a reading's field quotes no lost typing, from any form, until it's reloaded.
 - A reading has up to seven digits and four decimals, and may be zero or negative.
 - A tendency is measured from the group, and not from a true value. A figure that the readings can't give is explained, and never shown as zero.
 - A session gets a figure for drift only if someone measured the same specimen in it and in another.

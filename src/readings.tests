@@ -268,6 +268,19 @@ test "once a code has left the screen, nothing that was typed for it is shown"
   })
 }
 
+test "what's typed for a code that's still waiting comes back after a link"
+    with scenarios, test_tabs {
+  play(() => {
+    lab = new_lab()
+    open_next_session(lab)
+    ann = lab.ann.open_tab("/studies/{lab.id}")
+    ann.type(field, "61.75")
+    ann.click("Blind Repeat")
+    ann.back()
+    expect ann.value(field) == "61.75"
+  })
+}
+
 test "a reading that couldn't be sent stays in its field, to be sent again"
     with scenarios, test_tabs {
   play(() => {

@@ -1,12 +1,30 @@
 // Entering the reading for one code.
 import calls { Seen }
+import notices
 import widgets/dialog
+import widgets/toasts
 import ../../src/entry { Reading }
 import ../../src/readings
 import ../../src/sheet { Status, Turn }
 import ../../src/study { Details }
 
 var may_be_sealed = false
+var has_been_shown = false
+
+// When a field goes, as when a session ends, Stet quotes its text in a notice that stays until it's
+// dismissed. A notice doesn't say which field it's from, so once a reading's field has been shown,
+// none may quote any text.
+task take_back_quotes {
+  run while @has_been_shown
+  restart on notices.all
+
+  for notice in notices.all {
+    if notice.is_status and not notice.quote.is_empty() {
+      notice.choose(:dismiss)
+      toasts.show("What you were typing may not have been saved.", kind: :warning, duration: 0s)
+    }
+  }
+}
 
 // If a form's own save gets no answer, the page quotes what was typed until that's dismissed, even
 // though it may have been sealed. So this sends it instead, and mustn't be passed the form.
@@ -26,6 +44,8 @@ fn entered(reading: Reading) -> Reading { reading }
 // The browser mustn't store or suggest what's typed here, since that would show an earlier reading.
 pub view ReadingForm(id: Text, details: Details, turn: Turn, on.done) {
   live decision = calls.deciding_on(turn)
+
+  task mark_as_shown { @has_been_shown = true }
 
   fn skip() {
     await Server.readings.skip(id, @decision.seen)
