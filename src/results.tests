@@ -250,6 +250,21 @@ test "a session that can't be compared isn't shown as level" with scenarios, tes
   })
 }
 
+test "drift is shown in full, even if someone missed a session" with scenarios, test_tabs {
+  play(() => {
+    lab = new_lab()
+    open_next_session(lab)
+    measure(lab, lab.ann, [10, 20, 30])
+    open_next_session(lab)
+    measure(lab, lab.ann, [6, 16, 26])
+    measure(lab, lab.bo, [6, 16, 26])
+    close(lab)
+
+    tab = lab.bo.open_tab("/studies/{lab.id}")
+    expect tab.texts(css("#drifts .figure")) == ["2.0 mm high", "2.0 mm low"]
+  })
+}
+
 data Exported {
   specimen: Text,
   measurer: Text,

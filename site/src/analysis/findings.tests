@@ -23,3 +23,8 @@ test "sessions that repeat each other are compared, without one that repeats not
   expect drifts[0].estimate is none
   expect is_close(drifts[1].estimate, 1.0) and is_close(drifts[2].estimate, -1.0)
 }
+
+test "sessions that nobody's repeats link aren't called level with each other" {
+  drifts = of(results_from(["10 10 - - | - - 6 6", "20 20 - - | - - 16 16"])).drifts
+  expect drifts == List.filled(4, Finding {})
+}
