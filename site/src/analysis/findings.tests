@@ -1,4 +1,5 @@
-import ./grid { is_close, results_from }
+import random
+import ./grid { is_close, results_from, results_with_gaps }
 
 test "someone who measured alone has an inconsistency, but no tendency" {
   found = of(results_from(["9 11 | - -", "19 21 | - -"]))
@@ -27,4 +28,31 @@ test "sessions that repeat each other are compared, without one that repeats not
 test "sessions that nobody's repeats link aren't called level with each other" {
   drifts = of(results_from(["10 10 - - | - - 6 6", "20 20 - - | - - 16 16"])).drifts
   expect drifts == List.filled(4, Finding {})
+}
+
+// Each person sees each specimen in their own way, and reads it the same but for the session's
+// shift.
+test "with any gaps, two sessions' figures are as far apart as the sessions really were" (
+  seed: u32,
+) {
+  var rng = random.new(seed)
+  seen_as = List.filled_by(5, _ => List.filled_by(3, _ => rng.below(100)))
+  shifts = List.filled_by(4, _ => rng.below(20))
+  results = results_with_gaps(
+    edit rng,
+    (specimen, measurer, session) => seen_as[specimen][measurer] + shifts[session],
+  )
+
+  drifts = of(results).drifts
+  for one in 0..4 {
+    for other in 0..one {
+      (some(later), some(earlier)) = (drifts[one].estimate, drifts[other].estimate) else continue
+      expect is_close(later - earlier, F64(shifts[one] - shifts[other]))
+    }
+  }
+
+  // It's enough that one person measured one specimen every time.
+  if Grid(5, 3, results.slots).rows().flatten().any(cell => cell.size == 4) {
+    expect drifts.all(drift => drift.estimate is not none)
+  }
 }

@@ -1,3 +1,4 @@
+import random
 import /src/results { Results }
 
 // Reads a row for each specimen, as in "10 11 | 12 -". That has two measurers and two sessions, and
@@ -18,6 +19,23 @@ pub fn results_from(rows: [Text]) -> Results {
     session_count: (slots.map(slot => slot.session).max() else 0) + 1,
     slots,
   }
+}
+
+// A study of five specimens, three measurers and four sessions, with any of its readings missing.
+// `reading` is given a specimen, a measurer and a session.
+pub fn results_with_gaps(edit rng: random.Rng, reading: fn(Int, Int, Int) -> Int) -> Results {
+  gap_rate = rng.float()
+  results_from(List.filled_by(5, specimen => {
+    cells = List.filled_by(3, measurer => {
+      List.filled_by(4, session => if rng.chance(gap_rate) {
+        "-"
+      } else {
+        "{reading(specimen, measurer, session)}"
+      })
+    })
+
+    cells.map(cell => cell.join(" ")).join("|")
+  }))
 }
 
 pub fn grid_from(rows: [Text]) -> Grid {
