@@ -1,5 +1,5 @@
 // What the readings say about each specimen, measurer and session.
-import /src/results { Results, Slot }
+import /src/results { Results }
 import ./fit
 import ./grid { Grid }
 import ./numbers { mean, pooled_variance }
@@ -25,21 +25,13 @@ pub fn of(results: Results) -> Findings {
   fitted = fit.of(readings)
   var sizes = List.filled_by(results.specimens.size, it => size(readings.of_specimen(it), fitted))
   var by_measurer = List.filled(results.measurers.size, List<Mark>())
-  var by_session = List.filled(results.session_count, List<Mark>())
 
   for slot in results.slots {
     (measurer, value) = (slot.measurer, F64(slot.reading else continue))
     sizes[slot.specimen].marks.push(Mark { measurer, value })
-    tendency = fitted?.tendencies[measurer] else continue
+    if fitted is none { continue }
     excess = value - (sizes[slot.specimen].estimate else panic("it has this reading"))
     by_measurer[measurer].push(Mark { measurer, value: excess })
-    by_session[slot.session].push(Mark { measurer, value: excess - tendency })
-  }
-
-  // Without a repeat, the fit can take a session's drift for its specimens' sizes or its people's
-  // tendencies, and leave it looking level.
-  for session in 0..results.session_count {
-    if not has_a_repeat(session, results.slots, readings) { by_session[session].clear() }
   }
 
   Findings {
@@ -50,17 +42,33 @@ pub fn of(results: Results) -> Findings {
       results.measurers.size,
       it => inconsistency(readings.of_measurer(it)),
     ),
-    drifts: compared(by_session),
+    drifts: drifts(results),
   }
 }
 
-// Whether someone measured the same specimen in this session and in another.
-fn has_a_repeat(session: Int, slots: [Slot], readings: Grid) -> Bool {
-  slots.any(slot => {
-    slot.session == session
-      and slot.reading is not none
-      and readings.of_specimen(slot.specimen)[slot.measurer].size > 1
-  })
+// Only a repeat can show drift. So the sessions are fitted as the people are, from a row for each
+// person and specimen that has more than one reading.
+fn drifts(results: Results) -> List<Finding> {
+  var repeats = Map<(Size, Size), List<List<F64>>>()
+  no_readings = List.filled(results.session_count, List<F64>())
+  for slot in results.slots {
+    value = F64(slot.reading else continue)
+    repeats.get_or_insert((slot.specimen, slot.measurer), no_readings)[slot.session].push(value)
+  }
+
+  repeats.retain((_, cells) => grid.count(cells) > 1)
+
+  var by_session = List.filled(results.session_count, List<Mark>())
+  if fit.of_rows(repeats.values(), results.session_count) is some(fitted) {
+    for (_, measurer), cells in repeats {
+      usual = mean(fitted.corrected(cells)) else panic("a repeat has readings")
+      for session, cell in cells {
+        by_session[session].extend(cell.map(value => Mark { measurer, value: value - usual }))
+      }
+    }
+  }
+
+  compared(by_session)
 }
 
 fn size(cells: [List<F64>], fitted: fit.Fit?) -> Finding {

@@ -11,9 +11,12 @@ import ./numbers { mean, unit_vector }
 pub type Fit { pub readonly tendencies: List<F64>, inverse: List<List<F64>> }
 
 // This is none if the measurers fall into groups that have no specimen in common.
-pub fn of(grid: Grid) -> Fit? {
-  var equations = centering(grid), excesses = List.filled(grid.measurer_count, 0.0)
-  for cells in grid.rows() {
+pub fn of(grid: Grid) -> Fit? { of_rows(grid.rows(), grid.measurer_count) }
+
+// Each row has a cell for each measurer, or for each of whatever else is being compared.
+pub fn of_rows(rows: [List<List<F64>>], size: Size) -> Fit? {
+  var equations = centering(rows, size), excesses = List.filled(size, 0.0)
+  for cells in rows {
     average = mean(cells.flatten()) else panic("each row has a reading")
     for measurer, cell in cells {
       excesses[measurer] += math.sum_of(cell, reading => reading - average)
@@ -28,9 +31,8 @@ pub fn of(grid: Grid) -> Fit? {
 }
 
 // Readings only say how far apart the tendencies are. Adding this to their equations centers them.
-fn centering(grid: Grid) -> List<List<F64>> {
-  size = grid.measurer_count
-  took_part = List.filled_by(size, it => count(grid.of_measurer(it)) > 0)
+fn centering(rows: [List<List<F64>>], size: Size) -> List<List<F64>> {
+  took_part = List.filled_by(size, it => rows.any(cells => not cells[it].is_empty()))
   List.filled_by(size, measurer => {
     if took_part[measurer] {
       took_part.map(it => if it { 1.0 } else { 0.0 })

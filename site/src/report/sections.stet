@@ -74,10 +74,10 @@ pub view Drifts(results: Results, found: List<Finding>, format: Format) {
   <section id="drifts">
     <h2>"Did anything drift?"</h2>
     <p class="muted">
-      "What's left of each reading, after allowing for its specimen and its measurer. If whole sessions shift, as when leaves dry out, that has been counted as inconsistency."
+      "Each dot is how far a reading fell from that person's usual one for that specimen. If whole sessions shift, as when leaves dry out, that has been counted as inconsistency, and anyone who missed a session may seem to read high or low."
     </p>
     <ChartOr rows={@rows} style={:dots_around_zero} results={results} format={format}>
-      "This takes two or more sessions that can be compared."
+      "This takes sessions that are linked by someone measuring the same specimen again."
     </ChartOr>
   </section>
 }
