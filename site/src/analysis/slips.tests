@@ -32,3 +32,14 @@ test "a zero can be a slip, but a missing reading never is" {
   expect flagged(["49 50 51", "59 60 61", "70 71 0"], 1.0) == [8]
   expect flagged(["49 50 51", "59 60 61", "70 71 -"], 1.0).is_empty()
 }
+
+// The second person reads 4 high, and the first missed the last leaf.
+test "a partner's missing reading doesn't turn good ones into slips" {
+  usual: List<Text> = List.filled(8, "10.0 10.1 | 14.1 14.0")
+  expect flagged(usual + [each("- - | 24.0 24.1", "20.0 - | 24.0 24.1", "- - | 24.0 -")], 0.1)
+    .is_empty()
+}
+
+test "ordinary repeats aren't slips just because most leaves were measured once" {
+  expect flagged(List.filled(18, Text("50.01 -")) + ["60.01 60.21", "70.01 69.81"], 0.01).is_empty()
+}
