@@ -1,4 +1,6 @@
-import ./grid { results_from }
+import random
+import /src/results { Slot }
+import ./grid { results_from, results_with_gaps }
 
 test "a lost decimal point is flagged, and nothing else is" {
   results = results_from(["10.1 10.3 | 10.6 -", "20.2 201 | 20.9 20.5", "30.0 30.4 | 30.5 31.1"])
@@ -42,4 +44,46 @@ test "a partner's missing reading doesn't turn good ones into slips" {
 
 test "ordinary repeats aren't slips just because most leaves were measured once" {
   expect flagged(List.filled(18, Text("50.01 -")) + ["60.01 60.21", "70.01 69.81"], 0.01).is_empty()
+}
+
+test "with any gaps, readings that are just a size and a tendency have no slip" (seed: u32) {
+  var rng = random.new(seed)
+  (sizes, tendencies) =
+    (List.filled_by(5, _ => rng.below(1_000)), List.filled_by(3, _ => rng.below(100)))
+  results =
+    results_with_gaps(edit rng, (specimen, measurer, _) => sizes[specimen] + tendencies[measurer])
+  expect find(results, 1.0).is_empty()
+}
+
+test "with any gaps, specimens that were measured once change nothing that's flagged" (seed: u32) {
+  var rng = random.new(seed)
+  errors = List.filled_by(60, _ => if rng.chance(0.05) { 900 } else { rng.below(40) })
+  results = results_with_gaps(
+    edit rng,
+    (specimen, measurer, session) => 100 * specimen
+      + errors[12 * specimen + 4 * measurer + session],
+  )
+
+  var padded = copy results
+  for specimen in 5..100 {
+    padded.specimens.push("Leaf {specimen + 1}")
+    padded.slots.push(Slot { session: 0, specimen, measurer: rng.below(3), code: "", reading: 70 })
+  }
+
+  expect find(padded, 1.0) == find(results, 1.0)
+}
+
+test "with any gaps, one slip among plenty of readings is flagged, and nothing else is" (
+  seed: u32,
+) {
+  var rng = random.new(seed)
+  var results =
+    results_with_gaps(edit rng, (specimen, measurer, _) => 100 * specimen + 30 * measurer)
+  position = rng.below(results.slots.size)
+  readings = Grid(5, 3, results.slots)
+  is_plenty = every specimen in 0..5 { grid.count(readings.of_specimen(specimen)) >= 6 }
+  if not is_plenty { return }
+
+  results.slots[position].reading = 9_000
+  expect find(results, 1.0).map(slip => slip.position) == [position]
 }
