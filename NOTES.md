@@ -42,5 +42,5 @@ What's measured:
 - A reading has up to seven digits and four decimals, and may be zero or negative.
 - A tendency is measured from the group, and not from a true value. A figure that the readings can't give is explained, and never shown as zero.
 - Drift is worked out only from repeats, where one person measured one specimen in several sessions. A session with none gets no figure. If the rest fall into groups that no repeat links, none gets one.
-- A reading is flagged as a likely slip, but still counts, if its gap from its specimen's median, beyond its measurer's usual one, is over six times the upper quartile of all such gaps, and over six of the readings' last decimal place. A reader can leave out flagged readings, and no others. That choice is kept only in their page's address.
+- A reading is flagged as a likely slip, but still counts, if its gap from its specimen's median is over six times the upper quartile of all such gaps, and over six of the readings' last decimal place. Each person's habit of reading high or low is taken out first, and a specimen's only reading has no gap. A reader can leave out flagged readings, and no others. That choice is kept only in their page's address.
 - A second measurer called Sam is shown as "Sam (2)".

@@ -9,7 +9,7 @@ pub data Slip { key position: Int, usual: F64 }
 
 data Gap { position: Int, usual: F64, size: F64 }
 
-// With ordinary scatter, this is about seven standard deviations.
+// With ordinary scatter and plenty of readings, this is about seven standard deviations.
 const times_the_upper_quartile = 6.0
 
 // `resolution` is the readings' last decimal place. Without it, a study in which nearly everyone
@@ -22,24 +22,55 @@ pub fn find(results: Results, resolution: F64) -> List<Slip> {
     .map(gap => Slip { position: gap.position, usual: gap.usual })
 }
 
-// How far each reading is from its specimen's, beyond what's normal for its measurer. These go by
-// medians, which a slip doesn't move.
+// How far each reading is from its specimen's, once they're all without their measurers' habits.
+// These go by medians, which a slip hardly moves. A specimen's only reading has no gap.
 fn gaps(results: Results) -> List<Gap> {
   readings = Grid(results.specimens.size, results.measurers.size, results.slots)
-  medians =
-    List.filled_by(results.specimens.size, it => quantile(readings.of_specimen(it).flatten(), 0.5))
-  var by_measurer = List.filled(results.measurers.size, List<Gap>())
+  habits = habits_in(readings)
+  compared = List.filled_by(readings.specimen_count, specimen => {
+    cells = readings.of_specimen(specimen)
+    if grid.count(cells) < 2 { return none }
+    some((try center(cells, habits), try quantile(cells.flatten(), 0.5)))
+  })
+
+  var found = List<Gap>()
   for position, slot in results.slots {
-    (some(reading), some(usual)) = (slot.reading, medians[slot.specimen]) else continue
-    by_measurer[slot.measurer].push(Gap { position, usual, size: F64(reading) - usual })
+    (some(reading), some((middle, usual))) = (slot.reading, compared[slot.specimen]) else continue
+    habit = habits[slot.measurer] else panic("everyone has been given one")
+    found.push(Gap { position, usual, size: F64(reading) - habit - middle })
   }
 
-  for edit own in by_measurer {
-    habit = quantile(own.map(gap => gap.size), 0.5) else continue
-    for edit gap in own { gap.size -= habit }
+  found
+}
+
+// How high each person reads. People are added one at a time, beginning with whoever can best be
+// compared with those so far, so that it doesn't matter who missed which specimen.
+fn habits_in(readings: Grid) -> List<F64?> {
+  rows = readings.rows()
+  var habits = List<F64?>.filled(readings.measurer_count, none)
+  for _ in 0..readings.measurer_count {
+    var excesses = List.filled(readings.measurer_count, List<F64>())
+    for cells in rows {
+      middle = center(cells, habits) else continue
+      for measurer, cell in cells { excesses[measurer].extend(cell.map(it => it - middle)) }
+    }
+
+    waiting = List.filled_by(habits.size, it => it).filter(it => habits[it] is none)
+    next = waiting.max_by(it => excesses[it].size) else panic("each round adds one person")
+    habits[next] = quantile(excesses[next], 0.5) else 0.0
   }
 
-  by_measurer.flatten()
+  habits
+}
+
+// The median of a specimen's readings without their habits, among the people whose habit is known.
+fn center(cells: [List<F64>], habits: [F64?]) -> F64? {
+  var corrected = List<F64>()
+  for measurer, cell in cells {
+    if habits[measurer] is some(habit) { corrected.extend(cell.map(it => it - habit)) }
+  }
+
+  quantile(corrected, 0.5)
 }
 
 fn quantile(values: [F64], fraction: F64) -> F64? { sorted.quantiles(values, [fraction])?.first() }
