@@ -38,3 +38,12 @@ test "a long name is refused, and so is a specimen over the limit" with scenario
     expect desk_of(hal, id).standing.specimens.size == 100
   })
 }
+
+test "a name that differs from another only in its spacing is refused" with scenarios {
+  play(() => {
+    hal = joined("hal")
+    id = hal.send(Server.studies.create(leaves()))
+    expect hal.send(Server.specimens.add(id, "Leaf 1\nLeaf  1")) fails e
+      and e.message.contains("listed twice")
+  })
+}

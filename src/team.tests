@@ -1,7 +1,7 @@
 import tasks
 import test_tabs { css, open_tab }
 import server/scenarios { TestClient, becomes_true, wait }
-import ./account { join_by_form, joined }
+import ./account { join_by_form, joined, joined_as }
 import ./main { play }
 import ./specimens
 import ./studies { leaves }
@@ -84,5 +84,20 @@ test "twelve people race for ten places, and ten get in" with scenarios {
     replies = tasks.map_index(crowd.size, i => crowd[i].post_call(Server.team.accept(invitation)))
     expect replies.count(reply => reply.contains("This study is full")) == 2
     expect desk_of(lab.hal, lab.id).measurers.size == 12
+  })
+}
+
+// A phone's keyboard adds a space after a name that it suggests.
+test "two people called Sam can be told apart, even if one typed a space"
+    with scenarios, test_tabs {
+  play(() => {
+    lab = new_lab()
+    invitation = desk_of(lab.hal, lab.id).invitation
+    for sam in [joined_as("Sam", "sam"), joined_as("Sam ", "samira")] {
+      _ = sam.send(Server.team.accept(invitation))
+    }
+
+    tab = lab.hal.open_tab("/studies/{lab.id}")
+    expect tab.texts(css(".team b")) == ["ann", "bo", "Sam", "Sam (2)"]
   })
 }
