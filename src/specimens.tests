@@ -1,3 +1,4 @@
+import random
 import test_tabs { css }
 import server/scenarios
 import ./account { joined }
@@ -46,4 +47,25 @@ test "a name that differs from another only in its spacing is refused" with scen
     expect hal.send(Server.specimens.add(id, "Leaf 1\nLeaf  1")) fails e
       and e.message.contains("listed twice")
   })
+}
+
+// Writes the words in any case, with any spacing, and with characters that don't show.
+pub fn disguised(words: [Str], edit rng: random.Rng) -> Text {
+  spaces: [Str] = [" ", "  ", "\t", "\u{a0}", " \u{200b}", "\u{200e} "]
+  var name = ""
+  for i, word in words {
+    if i > 0 or rng.chance(0.3) { name.add(spaces[rng.below(spaces.size)]) }
+    name.add(if rng.chance(0.3) { unicode.upper(word) } else { word })
+  }
+
+  if rng.chance(0.3) { name.add(spaces[rng.below(spaces.size)]) }
+  name
+}
+
+test "a specimen is refused just if its name reads the same as a listed one" (seed: u32) {
+  var rng = random.new(seed)
+  listed = [new_name(disguised(["Rosé", "1", "1"], edit rng), [])]
+  expect new_name(disguised(["Rosé", "1", "1"], edit rng), listed) fails _
+  expect new_name(disguised(["Rosé", "11"], edit rng), listed) succeeds
+  expect new_name(disguised(["Rose", "1", "1"], edit rng), listed) succeeds
 }

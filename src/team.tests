@@ -1,9 +1,10 @@
+import random
 import tasks
 import test_tabs { css, open_tab }
 import server/scenarios { TestClient, becomes_true, wait }
 import ./account { join_by_form, joined, joined_as }
 import ./main { play }
-import ./specimens
+import ./specimens { disguised }
 import ./studies { leaves }
 import ./study_page { desk_of }
 
@@ -100,4 +101,10 @@ test "two people called Sam can be told apart, even if one typed a space"
     tab = lab.hal.open_tab("/studies/{lab.id}")
     expect tab.texts(css(".team b")) == ["ann", "bo", "Sam", "Sam (2)"]
   })
+}
+
+test "a measurer gets a number just if their name reads the same as an earlier one" (seed: u32) {
+  var rng = random.new(seed)
+  given = ["Ode", "Ode", "Oda", "Ode"].map(surname => disguised(["Sam", surname], edit rng))
+  expect numbered(given) == [given[0], "{given[1]} (2)", given[2], "{given[3]} (3)"]
 }
