@@ -32,7 +32,7 @@ What's measured:
 12. A closed study never changes, and never reopens.
 
 ## Other rules that a user would notice
-- A study has 2 to 100 specimens, up to 12 measurers and up to 10 sessions. Specimens' names have to differ by more than case.
+- A study has 2 to 100 specimens, up to 12 measurers and up to 10 sessions. Specimens' names have to differ by more than case, spacing or invisible characters.
 - The list of specimens is fixed once codes are drawn. Until the first session opens, the helper can discard those codes and change the list, or delete the study.
 - A session opens only if someone has joined. Drawing the next one's codes ends it for good.
 - A session that has codes but was never opened isn't in the results.
@@ -43,4 +43,4 @@ What's measured:
 - A tendency is measured from the group, and not from a true value. A figure that the readings can't give is explained, and never shown as zero.
 - Drift is worked out only from repeats, where one person measured one specimen in several sessions. A session with none gets no figure. If the rest fall into groups that no repeat links, none gets one.
 - A reading is flagged as a likely slip, but still counts, if its gap from its specimen's median is over six times the upper quartile of all such gaps, and over six of the readings' last decimal place. Each person's habit of reading high or low is taken out first, and a specimen's only reading has no gap. A reader can leave out flagged readings, and no others. That choice is kept only in their page's address.
-- A second measurer called Sam is shown as "Sam (2)".
+- A second measurer called Sam is shown as "Sam (2)", whatever case or spacing they typed.

@@ -5,6 +5,7 @@ import ../share/limits { max_measurers }
 import ./access
 import ./account
 import ./invitations
+import ./names { key }
 import ./sheet
 import ./state { State }
 import ./study { Details, Study }
@@ -70,18 +71,18 @@ pub fn names(db: State, study: Study) -> List<Text> {
 
 pub spec fn are_names_of(shown: [Text], db: State, study: Study) -> Bool {
   shown.size == study.measurer_ids.size
-    and shown.all_distinct(name => name)
+    and shown.all_distinct(name => key(name))
     and every i, id in study.measurer_ids { shown[i].starts_with(db.names.row(id) else "") }
 }
 
 fn numbered(given: [Text]) -> List<Text> {
-  claim result.size == given.size and result.all_distinct(name => name)
+  claim result.size == given.size and result.all_distinct(name => key(name))
   claim every i, name in given { result[i].starts_with(name) }
 
   var shown = List<Text>()
   for name in given {
     var unique = copy name, number = 1
-    while shown.has(unique) {
+    while shown.any(other => key(other) == key(unique)) {
       number += 1
       unique = "{name} ({number})"
     }
