@@ -184,6 +184,23 @@ test "readings that can't be split get the right reason, and no percentage"
   })
 }
 
+test "the verdict says so if the people shared too little to show disagreement"
+    with scenarios, test_tabs {
+  play(() => {
+    lab = new_lab()
+    open_next_session(lab)
+    measure(lab, lab.ann, [10, 20, 30])
+    measure(lab, lab.bo, [10, none, none])
+    open_next_session(lab)
+    measure(lab, lab.ann, [11, 20, 31])
+    close(lab)
+
+    tab = lab.ann.open_tab("/studies/{lab.id}")
+    expect tab.texts(css(".parts h3")) == ["The specimens", "Reading high or low", "Inconsistency"]
+    expect tab.has_text(css(".verdict"), "this leaves out any disagreement")
+  })
+}
+
 // Whether the chart has drawn exactly one such thing, at this percentage of its axis.
 fn is_drawn(tab: BrowserTab, selector: Str, style: Str) -> Bool {
   tab.count(css("{selector}[style*=\"{style}\"]")) == 1
