@@ -201,6 +201,30 @@ test "the verdict says so if the people shared too little to show disagreement"
   })
 }
 
+test "a verdict warns that it leaves something out just if it has no part for some source"
+    with scenarios, test_tabs {
+  set_time_limit(2m)
+  play(() => {
+    lab = new_lab()
+    open_next_session(lab)
+    measure(lab, lab.ann, [10, 20, 30])
+    bos: List<Reading?> = [12, 21, 30]
+    shared = each(0..=3)
+    measure(lab, lab.bo, List.filled_by(3, i => if i < shared { bos[i] } else { none }))
+    if each(false, true) {
+      open_next_session(lab)
+      measure(lab, lab.ann, [11, 20, 31])
+    }
+
+    close(lab)
+    tab = lab.ann.open_tab("/studies/{lab.id}")
+    parts = tab.texts(css(".parts h3")).join(" ").lower_ascii()
+    is_partial = not parts.is_empty()
+      and not ["high or low", "disagreement", "inconsistency"].all(it => parts.contains(it))
+    expect tab.has_text(css(".verdict"), "this leaves out") == is_partial
+  })
+}
+
 // Whether the chart has drawn exactly one such thing, at this percentage of its axis.
 fn is_drawn(tab: BrowserTab, selector: Str, style: Str) -> Bool {
   tab.count(css("{selector}[style*=\"{style}\"]")) == 1
