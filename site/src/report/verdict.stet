@@ -24,6 +24,8 @@ view Breakdown(parts: List<Part>, format: Format) {
     {judgment(@people)}
     if parts.all(part => part.source is not :tendency) {
       " Only one person's readings count here, so this leaves out any difference between people."
+    } else if parts.all(part => part.source is not :disagreement | :either) {
+      " People have too few specimens in common, so this leaves out any disagreement about particular ones."
     }
   </p>
   <div class="split-bar" aria-hidden="true">
@@ -73,7 +75,7 @@ table meaning(source: Source) -> Str {
   :tendency      => "Some people read everything higher than others do."
   :disagreement  => "People see particular specimens differently."
   :inconsistency => "One person gets different values for one specimen."
-  :either        => "It takes a second session to tell these two apart."
+  :either        => "To tell these two apart, someone has to measure a specimen twice."
 }
 
 table explanation(obstacle: Obstacle) -> Str {
