@@ -1,8 +1,8 @@
 import calls { Seen }
 import server/access_test { Customer }
-import server/scenarios { Reply, TestClient, anonymous }
+import server/scenarios { Reply, TestClient, anonymous, checkpoint }
 import server/two_worlds
-import ./account { joined, signed_in }
+import ./account { joined, mailed_code, signed_in }
 import ./main { play }
 import ./people { invited }
 import ./readings { next_turn }
@@ -13,6 +13,7 @@ import ./studies { leaves }
 import ./study { Details }
 import ./study_page { desk_of }
 import ./team { Lab, new_lab }
+import ./reset
 
 // This fails if a user can see or change what's another's, or use what's only for staff. It finds
 // each export by itself.
@@ -39,12 +40,25 @@ test "while a study is open, nobody can tell what a reading was" with scenarios 
 // outside the study notes each reading in the title of a study of their own.
 fn record_secretly(edit worlds: two_worlds.Worlds) {
   (lab, witness) = (new_lab(), joined("witness"))
+  outsiders = [copy lab.ann, copy lab.bo, copy lab.hal]
   _ = worlds.secretly_either(
     owner: witness,
-    outsiders: [copy lab.ann, copy lab.bo, copy lab.hal],
+    outsiders: outsiders,
     () => record_in_two_sessions(lab, witness, 61.5),
     () => record_in_two_sessions(lab, witness, 0),
   )
+
+  reset_passwords(outsiders)
+}
+
+// two_worlds can't make up a mailed link. Each is for a spare account, since it signs that out.
+fn reset_passwords(outsiders: [TestClient]) {
+  for i, outsider in outsiders {
+    _ = joined("spare{i}")
+    since = checkpoint()
+    outsider.send(Server.reset.send_link("spare{i}@example.com"))
+    outsider.send(Server.reset.set_password(mailed_code("spare{i}", since), "another-password"))
+  }
 }
 
 fn record_in_two_sessions(lab: Lab, witness: TestClient, reading: Reading) -> Reply {
@@ -71,6 +85,7 @@ test "while a study is open, only its helper can tell what each specimen is call
 
     open_next_session(lab)
     measure_and_guess(lab, outsiders, ["Torn", "Spotted", "Curled", "Large", "Small"])
+    reset_passwords(outsiders)
   })
 }
 
@@ -98,6 +113,7 @@ fn draw_secretly(edit worlds: two_worlds.Worlds) {
   expect as_it_stands(lab).value.codes == ["K7VK", "T9CC"]
   lab.hal.send(Server.sessions.open(as_it_stands(lab)))
   measure_and_guess(lab, outsiders, ["Torn", "Spotted"])
+  reset_passwords(outsiders)
 }
 
 fn draw_from(lab: Lab, seed: Str) -> Reply {
