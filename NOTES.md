@@ -7,6 +7,13 @@ The brief leaves these open. Each has the answer that the app gives today.
 - **Does "exactly once" forbid mending a typing slip?** No. Until the session ends, a measurer may replace a reading, without seeing it. Only the last one counts, and the results say that it was re-entered.
 - **Is a code new for each measurer, or for each session?** For each session, since a specimen wears one label at a time. Each measurer gets the codes in an order of their own.
 - **May someone join late?** Yes, until the study is closed. The sessions that they missed count as missing readings.
+- **Should a tendency allow for drift?** It doesn't. If the leaves shrink by 4 mm and Bo comes only to the second session, he seems to read 2 mm below Ann, even if they agreed exactly that day. The report warns of this. The alternative is to put sessions in the model, which would change the headline figure too.
+- **May the helper put out someone who has begun?** No (rule 7). So a stranger who gets the invitation and skips one code stays, counts in the statistics and sees the results. The invitation changes only when someone is removed. The alternatives are to approve each person, or to let the helper drop one with their entries.
+- **May "what's measured" and the method be reworded once measuring has begun?** Yes, to mend a slip. So "Blade length" can become "Blade width" halfway, and the report shows only the last wording. The alternative is to fix them, as the unit is.
+- **Should one account have a limit on its studies?** It has none, and anyone can make an account. A script added 10,000 studies and about 50 MB of memory in 14 seconds, so a public site can be filled. The alternatives are a limit, or joining by invitation only.
+- **Should ending a session or closing be refused if the count of missing readings has grown since the helper was asked?** It isn't. If someone joins or withdraws a reading while the question is on the screen, it may still say "Every reading is in".
+- **If a specimen's only two readings are far apart, which is the slip?** Both are flagged, and the reader chooses.
+- **Should the report mark the reader's own row?** It doesn't, so two people called Sam have to know who joined first.
 
 ## Rules that always hold
 Whoever starts a study is its **helper**. Whoever accepts its invitation is a **measurer**. To anyone else, including the site's staff and admins, the study doesn't exist.

@@ -11,8 +11,8 @@ Create an account with the printed code, and start a study. A helper can't measu
 NOTES.md has the rules in full.
 
 **Proved for every mutation,** and checked again as it's saved (src/state.stet):
-- Only its helper changes a study, apart from someone adding themselves as a measurer. The helper never changes, and is never a measurer.
-- Each session has as many codes as there are specimens, and no code is used twice in a study.
+- Only its helper changes a study, apart from someone adding themselves as a measurer. The helper never changes, and is never a measurer. That nobody gets in without the invitation is only tested.
+- Each session has as many codes as there are specimens, and no code is used twice among a study's sessions.
 - A measurer changes only their own entries, for the codes of the session that's being measured. Nobody who has an entry is removed.
 - Once measuring begins, the specimens, the unit and the opened sessions never change. A closed study and its entries never change.
 - Each key and reading is sealed under its own study, and no measurer is listed twice. Only these are also checked on the rows that an earlier release saved.
@@ -24,18 +24,18 @@ It's also proved that every mutation leaves each key with a different code for e
 - The helper is sent each specimen with its code from that key. A measurer is sent each of those codes exactly once. That their order is well shuffled is only tested.
 - A reading or a skip is accepted just when it comes from a measurer, in the open session, who hasn't jumped ahead and saw that code as it now stands. It's saved as it was sent, and changes no other entry.
 - The results have exactly one slot for each session, specimen and measurer, with what that person saved under that specimen's code. A skipped or absent entry gives no number. That the results can always be opened, and which readings are marked as re-entered, is only tested.
-- On the page, the grid that feeds the statistics has just each person's readings of each specimen, and the rows for the table and the CSV file keep each reading or gap. Leaving out a slip blanks no other reading. How the report joins these up and prints them is only tested.
+- On the page, the grid that feeds most of the statistics has just each person's readings of each specimen, and the rows for the table and the CSV file keep each reading or gap. Leaving out a slip blanks no other reading. Drift has its own grouping, which is only tested, as is how the report joins these up and prints them.
 
 **Proved about the secrets:**
 - A saved key opens only for its study's helper, or for a measurer once that's closed. A saved reading opens only once its study is closed, for the people in it. No other code can open either, though any could compare one with a guess (src/access.stet).
 - While a study is open, a reading's value makes no difference to what anyone is sent for that study's screen or their list of studies, or to the reply when they record or skip in it (src/privacy.stet).
 - For anyone but its helper, its keys and its specimens' names make no difference to what's sent for its screen. Nor do they change the refusal to show its settings or labels, edit its specimens, discard its codes, open a session or close it.
 
-That no other reply depends on a secret is only tested, by playing scenes twice with a reading, the names or the key changed (src/access.tests). Those don't try the route that resets a password. Nothing covers how long a reply takes. The proofs assume that sign-in finds the right user, and that Stet's store works as it says.
+That no other reply depends on a secret is only tested, by playing scenes twice with a reading, the names or the key changed (src/access.tests). Nothing covers how long a reply takes. The proofs assume that sign-in finds the right user, and that Stet's store works as it says.
 
 **Only checked at run time:** that only staff can set someone else's name.
 
-**Only tested:** all the statistics, which readings look like slips, the limits on a study's size, that the helper's steps and invitations are accepted when they should be, accounts, and every screen. That includes keeping a browser from storing, suggesting or quoting a sealed reading. The statistics are compared with answers worked out separately, and with the textbook's formulas on generated studies. The scenes cover stale screens, races, lost replies, strangers and crashes, and test/largest_study.py runs 12,000 readings through the built server.
+**Only tested:** all the statistics, which readings look like slips, which names count as the same, the limits on a study's size, that the helper's steps and invitations are accepted when they should be, accounts, and every screen. That includes keeping a browser from storing, suggesting or quoting a reading. The statistics are compared with answers worked out separately, with the textbook's formulas, and with generated studies whose drift and slips are known. The scenes cover stale screens, races, lost replies, strangers and crashes, and test/largest_study.py runs 12,000 readings through the built server.
 
 The app can't stop a helper from telling, or from measuring under a second account, or a measurer from recognizing a leaf. Whoever can read the server's disk can read everything.
 
