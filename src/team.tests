@@ -1,12 +1,17 @@
+import calls { Seen }
 import random
 import tasks
 import test_tabs { css, open_tab }
 import server/scenarios { TestClient, becomes_true, wait }
 import ./account { join_by_form, joined, joined_as }
 import ./main { play }
+import ./results { close }
+import ./sessions { open_next_session }
+import ./sheet { Turn }
 import ./specimens { disguised }
 import ./studies { leaves }
-import ./study_page { desk_of }
+import ./study_page { desk_of, results_of }
+import ./readings
 
 pub data Lab { id: Text, hal: TestClient, ann: TestClient, bo: TestClient }
 
@@ -107,4 +112,24 @@ test "a measurer gets a number just if their name reads the same as an earlier o
   var rng = random.new(seed)
   given = ["Ode", "Ode", "Oda", "Ode"].map(surname => disguised(["Sam", surname], edit rng))
   expect numbered(given) == [given[0], "{given[1]} (2)", given[2], "{given[3]} (3)"]
+}
+
+// ## Once measuring has begun
+
+test "a stranger with the invitation can't answer for a code, or get the results" with scenarios {
+  play(() => {
+    (lab, mal) = (new_lab(), joined("mal"))
+    open_next_session(lab)
+    desk = desk_of(lab.hal, lab.id)
+    _ = mal.send(Server.team.accept(desk.invitation))
+    for label in desk.labels {
+      turn = Seen.of(Turn { code: label.code, status: :waiting, corrections: 0 })
+      expect mal.send(Server.readings.skip(lab.id, turn)) fails e and e.kind is :not_found
+      expect mal.send(Server.readings.record(lab.id, turn, 5)) fails e and e.kind is :not_found
+    }
+
+    close(lab)
+    expect results_of(lab.hal, lab.id).measurers == ["ann", "bo"]
+    expect mal.send(Server.study_page.open(lab.id)) fails e and e.kind is :not_found
+  })
 }
