@@ -16,6 +16,13 @@ pub fn is_by_helper_or_joining(user_id: Str, was: Study?, now: Study?) -> Bool {
   now == joined
 }
 
+// Once measuring has begun, a new measurer is the helper's doing.
+pub fn lets_in_by_helper(user_id: Str, was: Study?, now: Study?) -> Bool {
+  (some(earlier), some(study)) = (was, now) else return true
+  study.sessions.is_empty()
+    or study.measurer_ids.all(id => earlier.measurer_ids.has(id) or user_id == earlier.helper_id)
+}
+
 // The upcoming session has one unused code for each specimen. That's tested again whenever it, the
 // specimens or the earlier sessions change.
 pub fn has_fresh_codes(was: Study?, now: Study?) -> Bool {

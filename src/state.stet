@@ -77,6 +77,13 @@ pub State is saved_state.Stored {
       tx.keeps_rule("only the helper changes a study, but others may join", by_helper)
     proved require kept_by_helper
 
+    let_in = studies.all_changes(
+      before.studies,
+      (_, was, now) => changes.lets_in_by_helper(tx.user_id, was, now),
+    )
+    kept_let_in = tx.keeps_rule("once measuring begins, only the helper lets someone in", let_in)
+    proved require kept_let_in
+
     apart = studies.all_new_values(
       before.studies,
       study => study.measurer_ids.has(study.helper_id),

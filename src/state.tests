@@ -61,7 +61,7 @@ test "a study's helper is whoever started it" {
 
 test "only the helper changes a study, but others may join" {
   expect may_edit("hal", study => { study.details.title = "Elms" })
-  expect may_edit("cy", study => study.measurer_ids.push("cy"))
+  expect may_edit("cy", from: not_begun(), study => study.measurer_ids.push("cy"))
   expect not may_edit("ann", study => { study.details.title = "Elms" })
   expect not may_edit("ann", study => study.measurer_ids.push("cy"))
   expect not is_allowed("ann", db => db.studies.remove("oak"))
@@ -69,6 +69,11 @@ test "only the helper changes a study, but others may join" {
     study.measurer_ids.push("cy")
     study.closed_at = Moment.epoch()
   })
+}
+
+test "once measuring begins, only the helper lets someone in" {
+  begun = each(hals_study(), between_sessions())
+  expect not may_edit("cy", from: begun, study => study.measurer_ids.push("cy"))
 }
 
 test "the helper never measures" {
