@@ -6,9 +6,7 @@ The brief leaves these open. Each has the answer that the app gives today.
 - **May the helper see readings while the study is open?** No. They handle the specimens in front of the measurers, and could give a value away. They see only how far each person has got.
 - **Does "exactly once" forbid mending a typing slip?** No. Until the session ends, a measurer may replace a reading, without seeing it. Only the last one counts, and the results say that it was re-entered.
 - **Is a code new for each measurer, or for each session?** For each session, since a specimen wears one label at a time. Each measurer gets the codes in an order of their own.
-- **May someone join late?** Yes, until the study is closed. The sessions that they missed count as missing readings.
 - **Should a tendency allow for drift?** It doesn't. If the leaves shrink by 4 mm and Bo comes only to the second session, he seems to read 2 mm below Ann, even if they agreed exactly that day. The report warns of this. The alternative is to put sessions in the model, which would change the headline figure too.
-- **May the helper put out someone who has begun?** No (rule 7). So a stranger who gets the invitation and skips one code stays, counts in the statistics and sees the results. The invitation changes only when someone is removed. The alternatives are to approve each person, or to let the helper drop one with their entries.
 - **May "what's measured" and the method be reworded once measuring has begun?** Yes, to mend a slip. So "Blade length" can become "Blade width" halfway, and the report shows only the last wording. The alternative is to fix them, as the unit is.
 - **Should one account have a limit on its studies?** It has none, and anyone can make an account. A script added 10,000 studies and about 50 MB of memory in 14 seconds, so a public site can be filled. The alternatives are a limit, or joining by invitation only.
 - **Should ending a session or closing be refused if the count of missing readings has grown since the helper was asked?** It isn't. If someone joins or withdraws a reading while the question is on the screen, it may still say "Every reading is in".
@@ -16,16 +14,16 @@ The brief leaves these open. Each has the answer that the app gives today.
 - **Should the report mark the reader's own row?** It doesn't, so two people called Sam have to know who joined first.
 
 ## Rules that always hold
-Whoever starts a study is its **helper**. Whoever accepts its invitation is a **measurer**. To anyone else, including the site's staff and admins, the study doesn't exist.
+Whoever starts a study is its **helper**. Whoever accepts its invitation before the first session opens is a **measurer**. Whoever accepts it later is **waiting**, until the helper answers. To anyone else, including the site's staff and admins, the study doesn't exist.
 
 Who sees what:
 1. While a study is open, only its helper sees which code is which specimen, or what the specimens are called.
 2. While a study is open, nobody sees a reading, not even the person who entered it.
-3. Once it's closed, its helper and its measurers see everything, decoded.
+3. Once it's closed, its helper and its measurers see everything, decoded. Someone who only asked to join gets no code, specimen's name or reading, before or after.
 
 Who does what:
 
-4. Only the helper changes a study. All that anyone else can do to it is join it.
+4. Only the helper changes a study. All that anyone else can do to it is join it, or ask to. Once measuring has begun, nobody becomes a measurer unless they asked and the helper lets them in.
 5. A study's helper never changes, and never measures in it. No measurer is listed twice.
 6. A measurer enters only their own readings, and only for the session that's being measured.
 7. Nobody who has answered for a code is removed from the study.
@@ -39,10 +37,12 @@ What's measured:
 12. A closed study never changes, and never reopens.
 
 ## Other rules that a user would notice
-- A study has 2 to 100 specimens, up to 12 measurers and up to 10 sessions. Specimens' names have to differ by more than case, spacing or invisible characters.
+- A study has 2 to 100 specimens, up to 10 sessions, and up to 12 measurers and people waiting together. Specimens' names have to differ by more than case, spacing or invisible characters.
 - The list of specimens is fixed once codes are drawn. Until the first session opens, the helper can discard those codes and change the list, or delete the study.
 - A session opens only if someone has joined. Drawing the next one's codes ends it for good.
 - A session that has codes but was never opened isn't in the results.
+- Someone who is waiting is told so, and sees only what the invitation shows. They count in no progress, missing readings or results. Asking again changes nothing, and closing drops every request.
+- A latecomer can be let in until the study is closed. The sessions that they missed count as missing readings.
 - Removing a measurer replaces the invitation.
 - Until a session ends, a measurer can go back to a code that they skipped, or withdraw a reading, which is then missing.
 - A reading that couldn't be sent stays in its field, but a reload loses it. Once its code has left the screen, it's never shown. To be sure of that, a page that has shown a reading's field quotes no lost typing, from any form, until it's reloaded.

@@ -16,6 +16,11 @@ pub fn part_in(saved: Study, user: User) -> Part? {
   if saved.measurer_ids.has(user.id) { :measurer } else { none }
 }
 
+// Someone who has only asked to join has no part in the study.
+pub fn is_waiting(saved: Study, user: User) -> Bool {
+  part_in(saved, user) is none and saved.waiting_ids.has(user.id)
+}
+
 // The studies that the user takes part in, with their ids, oldest first.
 pub fn own_studies(db: State, user: User) -> List<(Text, Study)> {
   db.studies.all_with_key(it => it.member, user.id).to_list()
@@ -54,7 +59,13 @@ pub fn study_to_measure(db: State, user: User, id: Str) -> Study {
   saved
 }
 
-// Whoever has a study's invitation may see what it's about, and join it. This returns its id too.
+// Someone who is waiting may go on seeing what the invitation showed them, even if it's replaced.
+pub fn study_waited_for(db: State, user: User, id: Str) -> Study? {
+  saved = try db.studies.get(id)
+  if is_waiting(saved, user) { saved } else { none }
+}
+
+// Whoever has a study's invitation may see what it's about, and accept it. This returns its id too.
 pub fn invited_study(db: State, user: User, typed: Str) -> (Text, Study) {
   (id, saved) = db.studies.find(it => it.invitation, invitations.from_typed(typed))
     else fail calls.not_found("That invitation isn't valid. Ask the helper for the current one.")

@@ -11,16 +11,18 @@ pub fn keeps_helper(user_id: Str, was: Study?, now: Study?) -> Bool {
 pub fn is_by_helper_or_joining(user_id: Str, was: Study?, now: Study?) -> Bool {
   earlier = was else return true
   if earlier.helper_id == user_id { return true }
-  var joined = copy earlier
+  var joined = copy earlier, asked = copy earlier
   joined.measurer_ids.push(user_id)
-  now == joined
+  asked.waiting_ids.push(user_id)
+  now == joined or now == asked
 }
 
-// Once measuring has begun, a new measurer is the helper's doing.
+// Once measuring has begun, a new measurer is someone who had asked, and is the helper's doing.
 pub fn lets_in_by_helper(user_id: Str, was: Study?, now: Study?) -> Bool {
   (some(earlier), some(study)) = (was, now) else return true
-  study.sessions.is_empty()
-    or study.measurer_ids.all(id => earlier.measurer_ids.has(id) or user_id == earlier.helper_id)
+  study.sessions.is_empty() or study.measurer_ids.all(id => {
+    earlier.measurer_ids.has(id) or (earlier.waiting_ids.has(id) and user_id == earlier.helper_id)
+  })
 }
 
 // The upcoming session has one unused code for each specimen. That's tested again whenever it, the

@@ -14,6 +14,7 @@ pub data Desk {
   why_not_draw: Text?,
   labels: List<Label>,
   measurers: List<Measurer>,
+  waiting: List<Newcomer>,
   invitation: Text,
 }
 
@@ -22,6 +23,9 @@ pub data Label { specimen: Text, key code: Text, old_code: Text? }
 
 // The counts are for the session that's being measured.
 pub data Measurer { key id: Text, name: Text, sealed: Int, skipped: Int, may_remove: Bool }
+
+// Someone who has asked to join.
+pub data Newcomer { key id: Text, name: Text }
 
 pub fn of(db: State, user: User, id: Str) -> Desk {
   claim if succeeds {
@@ -39,6 +43,7 @@ pub fn of(db: State, user: User, id: Str) -> Desk {
       names.size,
       i => progress(db, id, study, study.measurer_ids[i], names[i]),
     ),
+    waiting: newcomers(db, study),
     invitation: study.invitation,
   }
 }
@@ -68,6 +73,11 @@ fn progress(db: State, id: Str, study: Study, measurer_id: Str, name: Str) -> Me
     skipped: turns.count(turn => turn.status is :skipped),
     may_remove: not sheet.has_begun(db, id, measurer_id),
   }
+}
+
+fn newcomers(db: State, study: Study) -> List<Newcomer> {
+  names = team.waiting_names(db, study)
+  List.filled_by(names.size, i => Newcomer { id: study.waiting_ids[i], name: names[i] })
 }
 
 fn labels(db: State, user: User, study: Study) -> List<Label> {

@@ -10,7 +10,7 @@ import ./readings { next_turn }
 import ./sessions { as_it_stands, open_next_session }
 import ./specimens
 import ./study_page { desk_of, results_of, sheet_of }
-import ./team { Lab, new_lab }
+import ./team { Lab, ask_to_join, new_lab }
 
 // Goes through the open session, giving each specimen its reading in the list, or skipping it.
 pub fn measure(lab: Lab, measurer: TestClient, readings: List<Reading?>) {
@@ -39,7 +39,7 @@ test "closing decodes each reading, and keeps a zero apart from a missing one" w
     measure(lab, lab.ann, [0, none, -3.25])
     measure(lab, lab.bo, [4, 5, 6])
     open_next_session(lab)
-    _ = cy.send(Server.team.accept(desk_of(lab.hal, lab.id).invitation))
+    lab.hal.send(Server.team.let_in(lab.id, ask_to_join(lab, cy)))
     measure(lab, lab.ann, [7, 8, 9])
     measure(lab, cy, [10, 11, 12])
     close(lab)

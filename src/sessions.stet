@@ -111,6 +111,7 @@ export mutation close_study(user: User, edit db: State, edit tx: Tx, seen: Seen<
   }
 
   study.upcoming = none
+  study.waiting_ids.clear()
   study.closed_at = tx.now
   db.studies.put(seen.value.study_id, study)
 }

@@ -104,6 +104,14 @@ pub State is saved_state.Stored {
     kept_closed = tx.keeps_rule("a closed study never changes", stays_closed)
     proved require kept_closed
 
+    none_left_waiting = studies.all_new_values(
+      before.studies,
+      study => study.closed_at is none or study.waiting_ids.is_empty(),
+      is_answered => is_answered,
+    )
+    kept_none_left_waiting = tx.keeps_rule("nobody waits for a closed study", none_left_waiting)
+    proved require kept_none_left_waiting
+
     in_session = entries.all_changes(before.entries, ((id, measurer_id, code), _, _) => {
       measurer_id == tx.user_id and changes.is_being_measured(studies.get(id), measurer_id, code)
     })

@@ -62,6 +62,8 @@ test "a study's helper is whoever started it" {
 test "only the helper changes a study, but others may join" {
   expect may_edit("hal", study => { study.details.title = "Elms" })
   expect may_edit("cy", from: not_begun(), study => study.measurer_ids.push("cy"))
+  expect may_edit("cy", study => study.waiting_ids.push("cy"))
+  expect not may_edit("cy", study => study.waiting_ids.push("di"))
   expect not may_edit("ann", study => { study.details.title = "Elms" })
   expect not may_edit("ann", study => study.measurer_ids.push("cy"))
   expect not is_allowed("ann", db => db.studies.remove("oak"))
@@ -74,9 +76,24 @@ test "only the helper changes a study, but others may join" {
 test "once measuring begins, only the helper lets someone in" {
   begun = each(hals_study(), between_sessions())
   expect not may_edit("cy", from: begun, study => study.measurer_ids.push("cy"))
+  expect not may_edit("hal", from: begun, study => study.measurer_ids.push("cy"))
+
+  asked = Study { ..begun, waiting_ids: ["cy"] }
+  expect may_edit("hal", from: asked, study => study.measurer_ids.push("cy"))
+  expect not may_edit(each("cy", "ann"), from: asked, study => study.measurer_ids.push("cy"))
+}
+
+test "nobody waits for a closed study" {
+  asked = Study { ..hals_study(), waiting_ids: ["cy"] }
+  expect not may_edit("hal", from: asked, study => { study.closed_at = Moment.epoch() })
+  expect may_edit("hal", from: asked, study => {
+    study.closed_at = Moment.epoch()
+    study.waiting_ids.clear()
+  })
 }
 
 test "the helper never measures" {
+  expect not may_edit("hal", from: not_begun(), study => study.measurer_ids.push("hal"))
   expect not may_edit("hal", study => study.measurer_ids.push("hal"))
 }
 
@@ -177,5 +194,7 @@ test "a reading is sealed under its own study" {
 
 test "a measurer is listed once" {
   expect not may_edit(each("ann", "hal"), study => study.measurer_ids.push("ann"))
-  expect not may_edit("hal", study => { study.measurer_ids = ["bo", "ann", "bo"] })
+  expect not may_edit("hal", from: not_begun(), study => {
+    study.measurer_ids = ["bo", "ann", "bo"]
+  })
 }

@@ -63,7 +63,7 @@ pub data Settings { details: Details, has_begun: Bool }
 
 export query settings(user: User, db: State, id: Text) -> Settings {
   study = access.study_to_manage(db, user, id)
-  Settings { details: study.details, has_begun: not study.sessions.is_empty() }
+  Settings { details: study.details, has_begun: study.has_begun() }
 }
 
 export mutation update(user: User, edit db: State, id: Text, change: Edit<Details>) -> Details {

@@ -37,6 +37,7 @@ pub data Study {
   created_at: Moment,
   invitation: Text,
   measurer_ids: List<Text> = [],  // in the order that they joined
+  waiting_ids: List<Text> = [],  // those who have asked to join, in the order that they asked
   specimens: List<SpecimenName> = [],
   sessions: List<Session> = [],  // those that have been opened to the measurers
   upcoming: Session? = none,     // the one that the helper is labeling for
@@ -50,6 +51,9 @@ pub fn Study.stage(self) -> Stage {
   if @upcoming is not none { return :labeling }
   if @sessions.is_empty() { :listing } else { :measuring }
 }
+
+// Measuring begins when the first session is opened.
+pub fn Study.has_begun(self) -> Bool { not @sessions.is_empty() }
 
 // The session that's being labeled for or measured.
 pub fn Study.latest_session(self) -> Session? {

@@ -1,4 +1,4 @@
-// Joining a study as a measurer, and removing one.
+// Joining a study as a measurer, or asking to, and the helper's say in who measures.
 import calls
 import server/backend { After, Tx, User }
 import ../share/limits { max_measurers }
@@ -10,35 +10,71 @@ import ./sheet
 import ./state { State }
 import ./study { Details, Study }
 
-// `study_id` is only for someone who is in the study already.
-pub data Invitation { details: Details, helper_name: Text, study_id: Text? }
+pub data Invitation { details: Details, helper_name: Text, offer: Offer }
+
+// The study's id is only for someone who has accepted already, or is its helper.
+pub type Offer = join | ask | waiting(study_id: Text) | in_already(study_id: Text)
 
 export query preview(user: User, db: State, invitation: Text) -> Invitation {
   (id, study) = access.invited_study(db, user, invitation)
   Invitation {
     details: study.details,
     helper_name: account.name_of(db, study.helper_id),
-    study_id: if access.part_in(study, user) is none { none } else { id },
+    offer: offer_to(user, id, study),
   }
 }
 
-// Returns the study's id. Accepting again does nothing.
+fn offer_to(user: User, id: Str, study: Study) -> Offer {
+  if access.part_in(study, user) is not none { return :in_already(id) }
+  if access.is_waiting(study, user) { return :waiting(id) }
+  if study.has_begun() { :ask } else { :join }
+}
+
+// Returns the study's id. Once measuring has begun, this only asks to join. Accepting again does
+// nothing.
 export mutation accept(user: User, edit db: State, invitation: Text) -> Text {
   (id, study) = access.invited_study(db, user, invitation)
   match access.part_in(study, user) {
     some(:helper) => fail calls.forbidden("You're this study's helper, so you can't measure in it.")
     some(:measurer) => return id
-    none => {}
+    none => if access.is_waiting(study, user) { return id }
   }
 
-  if study.measurer_ids.size >= max_measurers {
-    fail calls.invalid("This study is full, with {max_measurers} measurers.")
+  if study.measurer_ids.size + study.waiting_ids.size >= max_measurers {
+    counted = if study.waiting_ids.is_empty() { "measurers" } else { "people measuring or waiting" }
+    fail calls.invalid("This study is full, with {max_measurers} {counted}.")
   }
 
   var joined = copy study
-  joined.measurer_ids.push(user.id)
+  if study.has_begun() {
+    joined.waiting_ids.push(user.id)
+  } else {
+    joined.measurer_ids.push(user.id)
+  }
+
   db.studies.put(id, joined)
   id
+}
+
+// Letting someone in again does nothing.
+export mutation let_in(user: User, edit db: State, id: Text, person_id: Text) {
+  // Nobody else comes in with them.
+  claim if succeeds {
+    (old db).studies.row(id) is some(was)
+      and db.studies.row(id) is some(now)
+      and every other: Text {
+        now.measurer_ids.has(other) == (other == person_id or was.measurer_ids.has(other))
+      }
+  }
+
+  var study = access.study_to_manage(db, user, id)
+  if study.measurer_ids.has(person_id) { return }
+  if not study.waiting_ids.has(person_id) { fail calls.invalid("They aren't waiting any more.") }
+  if person_id == study.helper_id { panic("the helper can't ask to join") }
+
+  study.waiting_ids.retain(other => other != person_id)
+  study.measurer_ids.push(person_id)
+  db.studies.put(id, study)
 }
 
 // This replaces the invitation too, or they could come straight back.
@@ -67,6 +103,12 @@ pub fn names(db: State, study: Study) -> List<Text> {
   claim are_names_of(result, db, study)
 
   numbered(study.measurer_ids.map(id => account.name_of(db, id)))
+}
+
+// These are numbered after the measurers, so that a stranger can't pass for one of them.
+pub fn waiting_names(db: State, study: Study) -> List<Text> {
+  everyone = study.measurer_ids + study.waiting_ids
+  numbered(everyone.map(id => account.name_of(db, id)))[study.measurer_ids.size..].list()
 }
 
 pub spec fn are_names_of(shown: [Text], db: State, study: Study) -> Bool {

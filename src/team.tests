@@ -2,15 +2,16 @@ import calls { Seen }
 import random
 import tasks
 import test_tabs { css, open_tab }
-import server/scenarios { TestClient, becomes_true, wait }
+import server/scenarios { TestClient, becomes_true, kill, start, wait }
 import ./account { join_by_form, joined, joined_as }
+import ./desk { Desk, Newcomer }
 import ./main { play }
 import ./results { close }
-import ./sessions { open_next_session }
+import ./sessions { as_it_stands, open_next_session }
 import ./sheet { Turn }
 import ./specimens { disguised }
 import ./studies { leaves }
-import ./study_page { desk_of, results_of }
+import ./study_page { desk_of, results_of, sheet_of }
 import ./readings
 
 pub data Lab { id: Text, hal: TestClient, ann: TestClient, bo: TestClient }
@@ -116,6 +117,12 @@ test "a measurer gets a number just if their name reads the same as an earlier o
 
 // ## Once measuring has begun
 
+// Returns the id by which the helper can answer them.
+pub fn ask_to_join(lab: Lab, person: TestClient) -> Text {
+  _ = person.send(Server.team.accept(desk_of(lab.hal, lab.id).invitation))
+  desk_of(lab.hal, lab.id).waiting.last()?.id else panic("nobody is waiting")
+}
+
 test "a stranger with the invitation can't answer for a code, or get the results" with scenarios {
   play(() => {
     (lab, mal) = (new_lab(), joined("mal"))
@@ -131,5 +138,93 @@ test "a stranger with the invitation can't answer for a code, or get the results
     close(lab)
     expect results_of(lab.hal, lab.id).measurers == ["ann", "bo"]
     expect mal.send(Server.study_page.open(lab.id)) fails e and e.kind is :not_found
+  })
+}
+
+test "a latecomer asks once, and gets no codes until the helper lets them in" with scenarios {
+  play(() => {
+    (lab, cy) = (new_lab(), joined("cy"))
+    open_next_session(lab)
+    before = desk_of(lab.hal, lab.id)
+    cy_id = ask_to_join(lab, cy)
+    expect cy.send(Server.team.accept(before.invitation)) == lab.id
+    expect lab.ann.send(Server.team.let_in(lab.id, cy_id)) fails e and e.kind is :forbidden
+    expect cy.send(Server.team.let_in(lab.id, cy_id)) fails e and e.kind is :not_found
+    kill()
+    start([])
+    expect desk_of(lab.hal, lab.id)
+      == Desk { ..before, waiting: [Newcomer { id: cy_id, name: "cy" }] }
+    expect cy.send(Server.study_page.open(lab.id)).content is :waiting
+
+    for _ in 0..2 { lab.hal.send(Server.team.let_in(lab.id, cy_id)) }
+    desk = desk_of(lab.hal, lab.id)
+    expect desk.measurers.map(it => it.name) == ["ann", "bo", "cy"] and desk.waiting.is_empty()
+    expect sheet_of(cy, lab.id).turns.map(turn => turn.code).sorted() == desk.standing.codes
+  })
+}
+
+test "between sessions too, accepting only asks, and the next session opens without them"
+    with scenarios {
+  play(() => {
+    (lab, cy) = (new_lab(), joined("cy"))
+    open_next_session(lab)
+    lab.hal.send(Server.sessions.draw_codes(as_it_stands(lab)))
+    _ = ask_to_join(lab, cy)
+    lab.hal.send(Server.sessions.open(as_it_stands(lab)))
+    expect cy.send(Server.study_page.open(lab.id)).content is :waiting
+  })
+}
+
+test "twelve latecomers race for ten places to wait in, and ten get one" with scenarios {
+  play(() => {
+    lab = new_lab()
+    open_next_session(lab)
+    asking = Server.team.accept(desk_of(lab.hal, lab.id).invitation)
+    crowd = List.filled_by(12, i => joined("student{i}"))
+    replies = tasks.map_index(crowd.size, i => crowd[i].post_call(asking))
+    expect replies.count(reply => reply.contains("This study is full")) == 2
+
+    // Letting one in frees no place, and asking again costs nobody theirs.
+    lab.hal.send(Server.team.let_in(lab.id, desk_of(lab.hal, lab.id).waiting[0].id))
+    for i, student in crowd {
+      expect student.post_call(asking).status() == replies[i].status()
+    }
+
+    desk = desk_of(lab.hal, lab.id)
+    expect desk.measurers.size == 3 and desk.waiting.size == 9
+  })
+}
+
+test "someone who asks under a measurer's name can't pass for them" with scenarios {
+  play(() => {
+    lab = new_lab()
+    open_next_session(lab)
+    _ = ask_to_join(lab, joined_as("Ann", "mal"))
+    expect desk_of(lab.hal, lab.id).waiting.map(it => it.name) == ["Ann (2)"]
+  })
+}
+
+test "a latecomer is told to wait, and their page moves on when they're let in"
+    with scenarios, test_tabs {
+  play(() => {
+    lab = new_lab()
+    open_next_session(lab)
+    link = "/join/{desk_of(lab.hal, lab.id).invitation}"
+    (hal, cy) = (lab.hal.open_tab("/studies/{lab.id}"), joined("cy").open_tab(link))
+    expect cy.is_visible("Measuring has begun, so hal has to let you in.")
+    cy.click("Ask to join")
+    expect cy.is_visible("You're waiting for hal to let you in")
+    expect not cy.screen().contains("Tip to stalk.")
+    cy.visit(link)
+    expect cy.address() == "/studies/{lab.id}"
+
+    expect becomes_true(2s, () => hal.texts(css(".newcomers b")) == ["cy"])
+    expect hal.texts(css(".team b")) == ["ann", "bo"]
+    hal.click("Next session")
+    expect hal.has_text(css("dialog"), "6 readings will stay missing.")
+    hal.click("Cancel")
+    hal.click("Let in cy")
+    expect hal.texts(css(".team b")) == ["ann", "bo", "cy"] and hal.count(css(".newcomers")) == 0
+    expect becomes_true(2s, () => cy.is_visible("0 of 3 measured"))
   })
 }

@@ -1,4 +1,5 @@
 // One study, as the person who is looking may see it.
+import icons { Icon }
 import ../../src/study_page
 import ./bench { Bench }
 import ./desk { HelpersDesk }
@@ -20,6 +21,7 @@ view StudyScreen(id: Text, edit without: List<Int> = []) at "/studies/{id}" in M
     }
   </header>
   match @study.content {
+    :waiting => <AtTheDoor helper_name={@study.helper_name}/>
     :results(results) => <Report
       results={results}
       title={@details.title}
@@ -34,7 +36,17 @@ view StudyScreen(id: Text, edit without: List<Int> = []) at "/studies/{id}" in M
       sheet={sheet}
     />
   }
-  if not @details.method.is_blank() {
+  if @study.content is not :waiting and not @details.method.is_blank() {
     <section><h2>"Method"</h2><p class="method">{@details.method}</p></section>
   }
+}
+
+view AtTheDoor(helper_name: Text) {
+  <div class="card stack notice">
+    <Icon name={icons.hourglass} class="emblem"/>
+    <h2>"You're waiting for {helper_name} to let you in"</h2>
+    <p class="muted">
+      "Measuring has begun, so the helper decides who joins. This page will move on by itself."
+    </p>
+  </div>
 }

@@ -4,7 +4,7 @@ import browser
 import icons { Icon }
 import widgets/dialog
 import widgets/toasts
-import ../../src/desk { Desk, Measurer }
+import ../../src/desk { Desk, Measurer, Newcomer }
 import ../../src/sessions { Standing }
 import ../../src/team
 
@@ -19,6 +19,12 @@ pub view TeamPanel(id: Text, desk: Desk) {
       for measurer in desk.measurers {
         <MeasurerRow id={id} measurer={measurer} standing={desk.standing}/>
       }
+    </ul>
+  }
+  if not desk.waiting.is_empty() {
+    <h3>"Waiting to join " <span class="badge warning">"{desk.waiting.size}"</span></h3>
+    <ul class="list newcomers" tabindex="-1">
+      for newcomer in desk.waiting { <NewcomerRow id={id} newcomer={newcomer}/> }
     </ul>
   }
   <InvitationCard invitation={desk.invitation}/>
@@ -63,6 +69,20 @@ view MeasurerRow(id: Text, measurer: Measurer, standing: Standing) {
         <Icon name={icons.x}/>
       </button>
     }
+  </li>
+}
+
+view NewcomerRow(id: Text, newcomer: Newcomer) {
+  <li>
+    <Avatar name={newcomer.name}/>
+    <div><b>{newcomer.name}</b></div>
+    <button
+      class="small"
+      aria-label="Let in {newcomer.name}"
+      on.click={await Server.team.let_in(id, newcomer.id)}
+    >
+      "Let in"
+    </button>
   </li>
 }
 
