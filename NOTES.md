@@ -43,7 +43,7 @@ What's measured:
 - A session that has codes but was never opened isn't in the results.
 - Someone who is waiting is told so, and sees only what the invitation shows. They count in no progress, missing readings or results. Asking again changes nothing, and closing drops every request.
 - A latecomer can be let in until the study is closed. The sessions that they missed count as missing readings.
-- Removing a measurer replaces the invitation.
+- Removing a measurer, or turning someone away, replaces the invitation. Others who are waiting keep their places. If a request has been answered one way, the other answer is refused.
 - Until a session ends, a measurer can go back to a code that they skipped, or withdraw a reading, which is then missing.
 - A reading that couldn't be sent stays in its field, but a reload loses it. Once its code has left the screen, it's never shown. To be sure of that, a page that has shown a reading's field quotes no lost typing, from any form, until it's reloaded.
 - A reading has up to seven digits and four decimals, and may be zero or negative.

@@ -77,6 +77,25 @@ export mutation let_in(user: User, edit db: State, id: Text, person_id: Text) {
   db.studies.put(id, study)
 }
 
+// This replaces the invitation too, or they could ask again at once.
+export mutation turn_away(_user: User, id: Text, person_id: Text) -> After<Refusal, ()> {
+  After(Refusal { id, person_id, invitation: invitations.draw() })
+}
+
+data Refusal { id: Text, person_id: Text, invitation: Text }
+
+Refusal is backend.Change {
+  fn save(self, user: User, edit db: State, edit _tx: Tx) {
+    var study = access.study_to_manage(db, user, @id)
+    if study.measurer_ids.has(@person_id) { fail calls.invalid("They've been let in already.") }
+    if not study.waiting_ids.has(@person_id) { return }
+
+    study.waiting_ids.retain(other => other != @person_id)
+    study.invitation = @invitation
+    db.studies.put(@id, study)
+  }
+}
+
 // This replaces the invitation too, or they could come straight back.
 export mutation remove(_user: User, id: Text, measurer_id: Text) -> After<Removal, ()> {
   After(Removal { id, measurer_id, invitation: invitations.draw() })

@@ -228,3 +228,71 @@ test "a latecomer is told to wait, and their page moves on when they're let in"
     expect becomes_true(2s, () => cy.is_visible("0 of 3 measured"))
   })
 }
+
+test "turning one away replaces the invitation, and closing drops whoever still waits"
+    with scenarios, test_tabs {
+  play(() => {
+    (lab, mal, di) = (new_lab(), joined("mal"), joined("di"))
+    open_next_session(lab)
+    invitation = desk_of(lab.hal, lab.id).invitation
+    _ = ask_to_join(lab, mal)
+    dis_tab = di.open_tab("/join/{invitation}")
+    dis_tab.click("Ask to join")
+
+    hal = lab.hal.open_tab("/studies/{lab.id}")
+    hal.click("Turn away mal")
+    hal.click("Turn away")
+    expect hal.texts(css(".newcomers b")) == ["di"]
+    expect mal.send(Server.team.accept(invitation)) fails e and e.kind is :not_found
+    expect mal.send(Server.study_page.open(lab.id)) fails e and e.kind is :not_found
+    wait(5s)
+    if each(false, true) { dis_tab.reload() }
+    expect dis_tab.is_visible("You're waiting for hal to let you in")
+
+    close(lab)
+    expect results_of(lab.hal, lab.id).measurers == ["ann", "bo"]
+    expect becomes_true(2s, () => dis_tab.screen().contains("you aren't in it"))
+    for outsider in [copy mal, copy di] {
+      expect outsider.send(Server.study_page.open(lab.id)) fails e and e.kind is :not_found
+    }
+  })
+}
+
+test "only the helper turns someone away, and the rest can still be let in" with scenarios {
+  play(() => {
+    (lab, di) = (new_lab(), joined("di"))
+    open_next_session(lab)
+    (mal_id, di_id) = (ask_to_join(lab, joined("mal")), ask_to_join(lab, di))
+    turning_away = Server.team.turn_away(lab.id, mal_id)
+    expect lab.ann.send(turning_away) fails e and e.kind is :forbidden
+    expect di.send(turning_away) fails e and e.kind is :not_found
+    lab.hal.send(turning_away)
+    desk = desk_of(lab.hal, lab.id)
+    lab.hal.send(turning_away)
+    expect desk_of(lab.hal, lab.id) == desk
+
+    lab.hal.send(Server.team.let_in(lab.id, di_id))
+    expect sheet_of(di, lab.id).turns.size == 3
+  })
+}
+
+test "if two of the helper's devices answer a request differently, the second is told"
+    with scenarios {
+  play(() => {
+    lab = new_lab()
+    open_next_session(lab)
+    cy_id = ask_to_join(lab, joined("cy"))
+    replies = simulate(only: [], () => tasks.map_index(2, i => {
+      if i == 0 { return lab.hal.post_call(Server.team.let_in(lab.id, cy_id)) }
+      lab.hal.post_call(Server.team.turn_away(lab.id, cy_id))
+    }))
+
+    desk = desk_of(lab.hal, lab.id)
+    expect desk.waiting.is_empty()
+    if desk.measurers.any(it => it.id == cy_id) {
+      expect replies[0].status() == 200 and replies[1].contains("let in already")
+    } else {
+      expect replies[1].status() == 200 and replies[0].contains("aren't waiting")
+    }
+  })
+}

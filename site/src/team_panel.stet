@@ -73,6 +73,18 @@ view MeasurerRow(id: Text, measurer: Measurer, standing: Standing) {
 }
 
 view NewcomerRow(id: Text, newcomer: Newcomer) {
+  fn turn_away() {
+    detail = "The invitation will be replaced. Anyone else who is waiting keeps their place."
+    if await dialog.confirm(
+      "Turn {newcomer.name} away?",
+      detail,
+      accept: "Turn away",
+      is_destructive: true,
+    ) {
+      await Server.team.turn_away(id, newcomer.id)
+    }
+  }
+
   <li>
     <Avatar name={newcomer.name}/>
     <div><b>{newcomer.name}</b></div>
@@ -82,6 +94,9 @@ view NewcomerRow(id: Text, newcomer: Newcomer) {
       on.click={await Server.team.let_in(id, newcomer.id)}
     >
       "Let in"
+    </button>
+    <button class="ghost small" aria-label="Turn away {newcomer.name}" on.click={await turn_away()}>
+      "Turn away"
     </button>
   </li>
 }
