@@ -41,7 +41,7 @@ What's measured:
 - The list of specimens is fixed once codes are drawn. Until the first session opens, the helper can discard those codes and change the list, or delete the study.
 - A session opens only if someone has joined. Drawing the next one's codes ends it for good.
 - A session that has codes but was never opened isn't in the results.
-- Someone who is waiting is told so, and sees only what the invitation shows. They count in no progress, missing readings or results. Asking again changes nothing, and closing drops every request.
+- Someone who is waiting is told so, on their home screen too, and sees only what the invitation shows. They count in no progress, missing readings or results. Asking again changes nothing, and closing drops every request.
 - A latecomer can be let in until the study is closed. The sessions that they missed count as missing readings.
 - Removing a measurer, or turning someone away, replaces the invitation. Others who are waiting keep their places. If a request has been answered one way, the other answer is refused.
 - Until a session ends, a measurer can go back to a code that they skipped, or withdraw a reading, which is then missing.

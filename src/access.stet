@@ -26,6 +26,11 @@ pub fn own_studies(db: State, user: User) -> List<(Text, Study)> {
   db.studies.all_with_key(it => it.member, user.id).to_list()
 }
 
+// Those that they're waiting to be let into, of which they may see only what the invitation shows.
+pub fn studies_waited_for(db: State, user: User) -> List<(Text, Study)> {
+  db.studies.all_with_key(it => it.waiting, user.id).to_list()
+}
+
 // A stranger can't tell a study from one that doesn't exist.
 pub fn study(db: State, user: User, id: Str) -> Study {
   claim succeeds

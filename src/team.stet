@@ -56,6 +56,17 @@ export mutation accept(user: User, edit db: State, invitation: Text) -> Text {
   id
 }
 
+pub data Request { key study_id: Text, details: Details, helper_name: Text }
+
+// The studies that the user is waiting to be let into, newest first.
+export query my_requests(user: User, db: State) -> List<Request> {
+  access.studies_waited_for(db, user).reversed().map(((id, study)) => Request {
+    study_id: id,
+    details: study.details,
+    helper_name: account.name_of(db, study.helper_id),
+  })
+}
+
 // Letting someone in again does nothing.
 export mutation let_in(user: User, edit db: State, id: Text, person_id: Text) {
   // Nobody else comes in with them.

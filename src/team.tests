@@ -296,3 +296,30 @@ test "if two of the helper's devices answer a request differently, the second is
     }
   })
 }
+
+test "a request is on its asker's home screen until it's answered or dropped"
+    with scenarios, test_tabs {
+  play(() => {
+    (lab, cy) = (new_lab(), joined("cy"))
+    open_next_session(lab)
+    tab = cy.open_tab("/")
+    tab.type("Invitation", desk_of(lab.hal, lab.id).invitation)
+    tab.click("Join a study")
+    expect tab.is_visible("You're waiting for hal to let you in")
+    tab.click("Blind Repeat")
+    expect tab.texts(css(".standing")) == ["Waiting to join"]
+    expect tab.is_visible("You've asked hal to let you in")
+    expect cy.send(Server.studies.mine()).is_empty()
+    expect lab.ann.send(Server.team.my_requests()).is_empty()
+
+    (cy_id, ending) = (desk_of(lab.hal, lab.id).waiting[0].id, each(0..3))
+    match ending {
+      0 => lab.hal.send(Server.team.let_in(lab.id, cy_id))
+      1 => lab.hal.send(Server.team.turn_away(lab.id, cy_id))
+      else => close(lab)
+    }
+
+    expected: List<Text> = if ending == 0 { ["Your turn: 3 to measure"] } else { [] }
+    expect becomes_true(2s, () => tab.texts(css(".standing")) == expected)
+  })
+}

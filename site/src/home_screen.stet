@@ -3,23 +3,25 @@ import icons { Icon }
 import locale
 import router
 import ../../src/studies { ListedStudy }
-import ../../src/team
+import ../../src/team { Request }
 import ./layout { MemberLayout }
 import ./welcome { HowItWorks }
 
 view HomeScreen() at "/" in MemberLayout {
   live listed = await Server.studies.mine()
+  live requests = await Server.team.my_requests()
 
   <header>
     <h1>"Your studies"</h1>
     <a class="button primary" href="/new"><Icon name={icons.plus}/>"Start a study"</a>
   </header>
-  if @listed.is_empty() {
+  if @listed.is_empty() and @requests.is_empty() {
     <p class="empty">
       "You aren't in a study yet. Start one as its helper, or ask a helper to invite you."
     </p>
   } else {
     <ul class="studies">
+      for request in @requests { <RequestCard request={request}/> }
       for study in @listed { <StudyCard study={study}/> }
     </ul>
   }
@@ -47,6 +49,15 @@ view JoinForm() {
     </div>
     <button>"Join a study"</button>
   </form>
+}
+
+view RequestCard(request: Request) {
+  <li class="card study">
+    <h2><a href="/studies/{request.study_id}">{request.details.title}</a></h2>
+    <p>"{request.details.quantity}, in {request.details.unit}"</p>
+    <small class="muted">"You've asked {request.helper_name} to let you in"</small>
+    <p class="standing"><span class="badge">"Waiting to join"</span></p>
+  </li>
 }
 
 view StudyCard(study: ListedStudy) {
