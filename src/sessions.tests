@@ -1,6 +1,6 @@
 import tasks
 import test_tabs { css }
-import server/scenarios { kill, start }
+import server/scenarios { kill, start, wait }
 import ./account { joined }
 import ./main { play }
 import ./specimens
@@ -169,5 +169,27 @@ test "the helper draws codes, prints them, opens the session and relabels"
     expect tab.texts(css("td .code")) == desk_of(lab.hal, lab.id).labels.map(label => label.code)
     tab.click("Open session 2")
     expect tab.count(css(".code")) == 0
+  })
+}
+
+test "the first session doesn't open with someone whom the helper's screen didn't list"
+    with scenarios, test_tabs {
+  play(() => {
+    (lab, mal) = (new_lab(), joined("mal"))
+    lab.hal.send(Server.sessions.draw_codes(as_it_stands(lab)))
+    tab = lab.hal.open_tab("/studies/{lab.id}")
+    tab.set_network(:late_request(3s))
+    tab.click("Open session 1")
+    _ = mal.send(Server.team.accept(desk_of(lab.hal, lab.id).invitation))
+    wait(5s)
+    expect desk_of(lab.hal, lab.id).standing.stage is :labeling
+    expect tab.screen().contains("Someone has joined since you looked.")
+
+    tab.set_network(:ok)
+    tab.click("Remove mal")
+    tab.click("Remove")
+    tab.click("Open session 1")
+    expect tab.is_visible("Session 1 is being measured")
+    expect tab.texts(css(".team b")) == ["ann", "bo"]
   })
 }
