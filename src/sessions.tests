@@ -1,7 +1,7 @@
 import tasks
 import test_tabs { css }
 import server/scenarios { kill, start, wait }
-import ./account { joined }
+import ./account { joined, joined_as }
 import ./main { play }
 import ./specimens
 import ./studies { leaves }
@@ -191,5 +191,35 @@ test "the first session doesn't open with someone whom the helper's screen didn'
     tab.click("Open session 1")
     expect tab.is_visible("Session 1 is being measured")
     expect tab.texts(css(".team b")) == ["ann", "bo"]
+  })
+}
+
+// What happens to the team while the helper's press is on its way.
+type TeamChange = no_change | someone_joins | someone_is_removed
+
+test "the first session opens just if the screen listed everyone who is then a measurer"
+    with scenarios, test_tabs {
+  set_time_limit(2m)
+  play(() => {
+    lab = new_lab()
+    lab.hal.send(Server.sessions.draw_codes(as_it_stands(lab)))
+    (tab, listed) = (lab.hal.open_tab("/studies/{lab.id}"), desk_of(lab.hal, lab.id).measurers)
+    strangers = [joined_as("bo", "mal"), joined_as("bo", "moe")]  // A name isn't enough to go by.
+    tab.set_network(:late_request(3s))
+    tab.click("Open session 1")
+    for stranger in strangers {
+      desk = desk_of(lab.hal, lab.id)
+      match each(TeamChange.all) {
+        :no_change => {}
+        :someone_joins => { _ = stranger.send(Server.team.accept(desk.invitation)) }
+        :someone_is_removed =>
+          lab.hal.send(Server.team.remove(lab.id, desk.measurers.last()?.id else never))
+      }
+    }
+
+    wait(5s)
+    desk = desk_of(lab.hal, lab.id)
+    all_listed = desk.measurers.all(measurer => listed.any(it => it.id == measurer.id))
+    expect (desk.standing.stage is :measuring) == (all_listed and not desk.measurers.is_empty())
   })
 }
