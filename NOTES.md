@@ -39,7 +39,7 @@ What's measured:
 ## Other rules that a user would notice
 - A study has 2 to 100 specimens, up to 10 sessions, and up to 12 measurers and people waiting together. Specimens' names have to differ by more than case, spacing or invisible characters.
 - The list of specimens is fixed once codes are drawn. Until the first session opens, the helper can discard those codes and change the list, or delete the study.
-- A session opens only if someone has joined. Drawing the next one's codes ends it for good.
+- A session opens only if someone has joined. The first is refused if a measurer has joined whom the helper's screen didn't list. Drawing the next one's codes ends it for good.
 - A session that has codes but was never opened isn't in the results.
 - Someone who is waiting is told so, on their home screen too, and sees only what the invitation shows. They count in no progress, missing readings or results. Asking again changes nothing, and closing drops every request.
 - A latecomer can be let in until the study is closed. The sessions that they missed count as missing readings.

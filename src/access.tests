@@ -7,7 +7,7 @@ import ./main { play }
 import ./people { invited }
 import ./readings { next_turn }
 import ./results { close }
-import ./sessions { Standing, as_it_stands, open_next_session }
+import ./sessions { Standing, as_it_stands, open_labeled, open_next_session }
 import ./specimens
 import ./studies { leaves }
 import ./study { Details }
@@ -111,7 +111,7 @@ fn draw_secretly(edit worlds: two_worlds.Worlds) {
   )
 
   expect as_it_stands(lab).value.codes == ["K7VK", "T9CC"]
-  lab.hal.send(Server.sessions.open(as_it_stands(lab)))
+  open_labeled(lab)
   measure_and_guess(lab, outsiders, ["Torn", "Spotted"])
   reset_passwords(outsiders)
 }

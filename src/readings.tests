@@ -4,7 +4,7 @@ import server/scenarios { TestClient, becomes_true, wait }
 import ./account { joined }
 import ./main { play }
 import ./results { close }
-import ./sessions { as_it_stands, open_next_session }
+import ./sessions { as_it_stands, open_labeled, open_next_session }
 import ./study_page { desk_of, results_of, sheet_of }
 import ./team { new_lab }
 
@@ -60,7 +60,7 @@ test "a reading is refused before its session opens, and after it ends" with sce
       expect lab.ann.send(Server.readings.record(lab.id, early, 5)) fails e and e.kind is :invalid
     }
 
-    lab.hal.send(Server.sessions.open(as_it_stands(lab)))
+    open_labeled(lab)
     expect lab.ann.send(late) fails e and e.message.contains("has ended")
   })
 }

@@ -93,11 +93,22 @@ export mutation discard_codes(user: User, edit db: State, seen: Seen<Standing>) 
   db.studies.put(seen.value.study_id, study)
 }
 
-export mutation open(user: User, edit db: State, seen: Seen<Standing>) {
+// `listed` has the ids of the measurers on the helper's screen. Anyone with the invitation can join
+// before the first session, so opening that one is how the helper approves of them.
+export mutation open(user: User, edit db: State, seen: Seen<Standing>, listed: List<Text>) {
+  spec id = seen.value.study_id
+  claim if succeeds and (old db).studies.row(id)?.sessions.is_empty() == true {
+    db.studies.row(id) is some(opened) and every it in opened.measurer_ids { listed.has(it) }
+  }
+
   var study = study_as_seen(db, user, seen)
   labeled = study.upcoming.take() else fail calls.invalid("Draw the session's codes first.")
   if study.measurer_ids.is_empty() {
     fail calls.invalid("Nobody has joined yet. Share the invitation first.")
+  }
+
+  if not study.has_begun() and not study.measurer_ids.all(it => listed.has(it)) {
+    fail calls.invalid("Someone has joined since you looked. Check the measurers first.")
   }
 
   study.sessions.push(labeled)

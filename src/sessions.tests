@@ -6,13 +6,18 @@ import ./main { play }
 import ./specimens
 import ./studies { leaves }
 import ./study_page { desk_of }
-import ./team { Lab, new_lab }
+import ./team { Lab, ask_to_join, new_lab }
 
 pub fn as_it_stands(lab: Lab) -> Seen<Standing> { Seen.of(desk_of(lab.hal, lab.id).standing) }
 
+pub fn open_labeled(lab: Lab) {
+  desk = desk_of(lab.hal, lab.id)
+  lab.hal.send(Server.sessions.open(Seen.of(desk.standing), desk.measurers.map(it => it.id)))
+}
+
 pub fn open_next_session(lab: Lab) {
   lab.hal.send(Server.sessions.draw_codes(as_it_stands(lab)))
-  lab.hal.send(Server.sessions.open(as_it_stands(lab)))
+  open_labeled(lab)
 }
 
 test "each of ten sessions gives every specimen a new code, and there's no eleventh"
@@ -79,13 +84,14 @@ test "a session needs two specimens, its codes and a measurer" with scenarios {
     hal.send(Server.specimens.add(id, "Torn"))
     seen = Seen.of(desk_of(hal, id).standing)
     expect hal.send(Server.sessions.draw_codes(seen)) fails e and e.message.contains("at least 2")
-    expect hal.send(Server.sessions.open(seen)) fails e and e.message.contains("codes first")
+    expect hal.send(Server.sessions.open(seen, [])) fails e and e.message.contains("codes first")
 
     hal.send(Server.specimens.add(id, "Spotted"))
     hal.send(Server.sessions.draw_codes(Seen.of(desk_of(hal, id).standing)))
     drawn = Seen.of(desk_of(hal, id).standing)
     expect hal.send(Server.sessions.draw_codes(drawn)) fails e and e.message.contains("already")
-    expect hal.send(Server.sessions.open(drawn)) fails e and e.message.contains("Nobody has joined")
+    expect hal.send(Server.sessions.open(drawn, [])) fails e
+      and e.message.contains("Nobody has joined")
   })
 }
 
@@ -131,6 +137,39 @@ test "a screen that's a session behind can't end the current one, and nor can a 
       and e.message.contains("has moved on")
     expect lab.ann.send(Server.sessions.draw_codes(as_it_stands(lab))) fails e
       and e.kind is :forbidden
+  })
+}
+
+test "a later session opens even if the screen didn't list someone whom the helper has let in"
+    with scenarios {
+  play(() => {
+    lab = new_lab()
+    open_next_session(lab)
+    lab.hal.send(Server.sessions.draw_codes(as_it_stands(lab)))
+    listed = desk_of(lab.hal, lab.id).measurers.map(it => it.id)
+    lab.hal.send(Server.team.let_in(lab.id, ask_to_join(lab, joined("cy"))))
+    expect lab.hal.send(Server.sessions.open(as_it_stands(lab), listed)) succeeds
+  })
+}
+
+test "someone who joins as the first session opens either stops that, or has to wait"
+    with scenarios {
+  play(() => {
+    (lab, mal) = (new_lab(), joined("mal"))
+    lab.hal.send(Server.sessions.draw_codes(as_it_stands(lab)))
+    seen = desk_of(lab.hal, lab.id)
+    opening = Server.sessions.open(Seen.of(seen.standing), seen.measurers.map(it => it.id))
+    replies = simulate(only: [], () => tasks.map_index(2, i => {
+      if i == 0 {
+        lab.hal.post_call(opening)
+      } else {
+        mal.post_call(Server.team.accept(seen.invitation))
+      }
+    }))
+
+    desk = desk_of(lab.hal, lab.id)
+    expect (desk.standing.stage, desk.measurers.size, desk.waiting.size)
+      == if replies[0].status() == 200 { (:measuring, 2, 1) } else { (:labeling, 3, 0) }
   })
 }
 

@@ -7,7 +7,7 @@ import ./account { join_by_form, joined, joined_as }
 import ./desk { Desk, Newcomer }
 import ./main { play }
 import ./results { close }
-import ./sessions { as_it_stands, open_next_session }
+import ./sessions { as_it_stands, open_labeled, open_next_session }
 import ./sheet { Turn }
 import ./specimens { disguised }
 import ./studies { leaves }
@@ -170,7 +170,7 @@ test "between sessions too, accepting only asks, and the next session opens with
     open_next_session(lab)
     lab.hal.send(Server.sessions.draw_codes(as_it_stands(lab)))
     _ = ask_to_join(lab, cy)
-    lab.hal.send(Server.sessions.open(as_it_stands(lab)))
+    open_labeled(lab)
     expect cy.send(Server.study_page.open(lab.id)).content is :waiting
   })
 }

@@ -62,9 +62,10 @@ def reading_for(session, specimen, measurer):
 
 
 def run_session(study, session, helper, measurers):
-    for step in ["sessions/draw_codes", "sessions/open"]:
-        helper.call(step, seen=helper.sees(study, "desk")["standing"])
-    key = [label["code"] for label in helper.sees(study, "desk")["labels"]]
+    helper.call("sessions/draw_codes", seen=helper.sees(study, "desk")["standing"])
+    desk = helper.sees(study, "desk")
+    helper.call("sessions/open", seen=desk["standing"], listed=[it["id"] for it in desk["measurers"]])
+    key = [label["code"] for label in desk["labels"]]
 
     def measure(number):
         for turn in measurers[number].sees(study, "sheet")["turns"]:

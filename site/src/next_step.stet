@@ -57,7 +57,7 @@ view Labeling(desk: Desk) {
     } else {
       <CloseButton desk={desk}/>
     }
-    <button class="primary" on.click={await Server.sessions.open(@decision.seen)}>
+    <button class="primary" on.click={await Server.sessions.open(@decision.seen, desk.measurers.map(it => it.id))}>
       "Open session {desk.session_number}"
     </button>
   </div>
