@@ -12,7 +12,7 @@ import ./specimens
 import ./studies { leaves }
 import ./study { Details }
 import ./study_page { desk_of }
-import ./team { Lab, new_lab }
+import ./team { Lab, ask_to_join, new_lab }
 import ./reset
 
 // This fails if a user can see or change what's another's, or use what's only for staff. It finds
@@ -48,7 +48,14 @@ fn record_secretly(edit worlds: two_worlds.Worlds) {
     () => record_in_two_sessions(lab, witness, 0),
   )
 
+  answer_a_request(lab, outsiders)
   reset_passwords(outsiders)
+}
+
+// two_worlds can't make up the id of someone who is waiting.
+fn answer_a_request(lab: Lab, outsiders: [TestClient]) {
+  letting_in = Server.team.let_in(lab.id, ask_to_join(lab, joined("latecomer")))
+  for outsider in outsiders { _ = outsider.post_call(letting_in) }
 }
 
 // two_worlds can't make up a mailed link. Each is for a spare account, since it signs that out.
@@ -85,8 +92,46 @@ test "while a study is open, only its helper can tell what each specimen is call
 
     open_next_session(lab)
     measure_and_guess(lab, outsiders, ["Torn", "Spotted", "Curled", "Large", "Small"])
+    answer_a_request(lab, outsiders)
     reset_passwords(outsiders)
   })
+}
+
+// The worlds differ in their specimens, their sessions, their codes and a reading.
+test "someone who only asked to join learns nothing of the study, even once it's closed"
+    with scenarios {
+  set_time_limit(5m)
+  two_worlds.run(play, worlds => {
+    (lab, cy) = (new_lab(), joined("cy"))
+    _ = worlds.secretly_either(
+      owner: lab.hal,
+      outsiders: [copy cy],
+      () => measure_secretly(lab, "Large", sessions: 1, reading: 61.5),
+      () => measure_secretly(lab, "Small\nTiny", sessions: 2, reading: 0),
+    )
+
+    cy_id = ask_to_join(lab, cy)
+    (seen, turn) = (as_it_stands(lab), next_turn(lab.bo, lab.id))
+    refusals = [
+      cy.post_call(Server.team.let_in(lab.id, cy_id)),
+      cy.post_call(Server.readings.skip(lab.id, turn)),
+      cy.post_call(Server.sessions.close_study(seen)),
+    ]
+
+    for refusal in refusals { expect refusal.status() == 404 }
+
+    _ = cy.send(Server.study_page.open(lab.id))
+    _ = cy.send(Server.team.my_requests())
+    _ = cy.send(Server.studies.mine())
+    close(lab)
+    reset_passwords([cy])
+  })
+}
+
+fn measure_secretly(lab: Lab, names: Str, sessions: Int, reading: Reading) -> Reply {
+  lab.hal.send(Server.specimens.add(lab.id, names))
+  for _ in 0..sessions { open_next_session(lab) }
+  lab.ann.post_call(Server.readings.record(lab.id, next_turn(lab.ann, lab.id), reading))
 }
 
 // A search found these. As seeds, they draw the same two codes in opposite orders.
@@ -113,6 +158,7 @@ fn draw_secretly(edit worlds: two_worlds.Worlds) {
   expect as_it_stands(lab).value.codes == ["K7VK", "T9CC"]
   open_labeled(lab)
   measure_and_guess(lab, outsiders, ["Torn", "Spotted"])
+  answer_a_request(lab, outsiders)
   reset_passwords(outsiders)
 }
 
@@ -181,9 +227,10 @@ fn set_up_users(name: Str) -> Customer {
   ((clerk, _), (leaver, leaver_id)) =
     (invited("clerk-{name}", :staff), invited("left-{name}", :staff))
   partner = joined("partner-{name}")
-  set_up_studies(name, user, partner)
+  latecomer = joined("late-{name}")
+  set_up_studies(name, user, partner, latecomer)
   Customer {
-    people: [user, partner],
+    people: [user, partner, latecomer],
     staff: [copy admin, copy clerk],  // They may see every user's data.
     staff_only: ["/_calls/people/*"],
     refused: [(signed_out, "/_calls/account/my_name"), (clerk, only_for_admins)],
@@ -192,9 +239,12 @@ fn set_up_users(name: Str) -> Customer {
 }
 
 // Leaves a study at each stage, so that every export has something to work on.
-fn set_up_studies(name: Str, helper: TestClient, partner: TestClient) {
+fn set_up_studies(name: Str, helper: TestClient, partner: TestClient, latecomer: TestClient) {
   close(measured(lab_for(name, helper, partner)))
-  open_next_session(measured(lab_for(name, helper, partner)))
+  measuring = measured(lab_for(name, helper, partner))
+  open_next_session(measuring)
+  _ = ask_to_join(measuring, latecomer)
+  _ = ask_to_join(measured(lab_for(name, partner, latecomer)), helper)
   labeling = lab_for(name, helper, partner)
   helper.send(Server.sessions.draw_codes(as_it_stands(labeling)))
   _ = lab_for(name, helper, partner)
