@@ -1,12 +1,15 @@
 import tasks
 import test_tabs { css }
-import server/scenarios { kill, start, wait }
+import server/scenarios { TestClient, kill, start, wait }
 import ./account { joined, joined_as }
+import ./entry { Reading }
 import ./main { play }
+import ./results { measure }
 import ./specimens
 import ./studies { leaves }
-import ./study_page { desk_of }
+import ./study_page { desk_of, sheet_of }
 import ./team { Lab, ask_to_join, new_lab }
+import ./readings
 
 pub fn as_it_stands(lab: Lab) -> Seen<Standing> { Seen.of(desk_of(lab.hal, lab.id).standing) }
 
@@ -260,5 +263,49 @@ test "the first session opens just if the screen listed everyone who is then a m
     desk = desk_of(lab.hal, lab.id)
     all_listed = desk.measurers.all(measurer => listed.any(it => it.id == measurer.id))
     expect (desk.standing.stage is :measuring) == (all_listed and not desk.measurers.is_empty())
+  })
+}
+
+// ## The question before a session ends
+
+table Ending | button: Str       | consent: Str {
+  closing    | "Close the study" | "Close and decode"
+  moving_on  | "Next session"    | "End it and draw codes"
+}
+
+fn is_measuring(lab: Lab) -> Bool { lab.hal.send(Server.studies.mine())[0].stage is :measuring }
+
+// Enters a reading for the measurer's first code, or withdraws it.
+fn answer_first(lab: Lab, measurer: TestClient, reading: Reading?) {
+  turn = Seen.of(sheet_of(measurer, lab.id).turns[0])
+  match reading {
+    some(figure) => measurer.send(Server.readings.record(lab.id, turn, figure))
+    none => measurer.send(Server.readings.skip(lab.id, turn))
+  }
+}
+
+test "a session doesn't end on the word that every reading is in, if one has been withdrawn"
+    with scenarios, test_tabs {
+  play(() => {
+    (lab, ending) = (new_lab(), each(Ending.all))
+    open_next_session(lab)
+    measure(lab, lab.ann, [1, 2, 3])
+    measure(lab, lab.bo, [1, 2, 3])
+    tab = lab.hal.open_tab("/studies/{lab.id}")
+    tab.click(ending.button)
+    answer_first(lab, lab.ann, none)
+    wait(2s)
+    expect tab.has_text(css("dialog"), "Every reading is in.")
+    tab.click(ending.consent)
+    expect is_measuring(lab)
+    expect tab.screen().contains("More readings are missing than you were told. Look again first.")
+
+    wait(1s)
+    tab.click(ending.button)
+    answer_first(lab, lab.ann, 1)
+    wait(2s)
+    expect tab.has_text(css("dialog"), "1 reading will stay missing.")
+    tab.click(ending.consent)
+    expect not is_measuring(lab)
   })
 }
