@@ -309,3 +309,51 @@ test "a session doesn't end on the word that every reading is in, if one has bee
     expect not is_measuring(lab)
   })
 }
+
+// Each of these can change how many readings are missing.
+type Event = ann_withdraws | ann_enters | bo_withdraws | cy_is_let_in | cy_is_removed
+
+// `gaps` has how many readings each person lacks.
+fn act_out(events: [Event], lab: Lab, cy: TestClient, edit gaps: Map<Text, Int>) {
+  for event in events {
+    match event {
+      :ann_withdraws | :ann_enters => {
+        answer_first(lab, lab.ann, if event is :ann_enters { 0 } else { none })
+        gaps["ann"] = if event is :ann_enters { 0 } else { 1 }
+      }
+      :bo_withdraws => {
+        answer_first(lab, lab.bo, none)
+        gaps["bo"] = 1
+      }
+      :cy_is_let_in => if not gaps.has("cy") {
+        lab.hal.send(Server.team.let_in(lab.id, ask_to_join(lab, cy)))
+        gaps["cy"] = 3
+      }
+      :cy_is_removed => if gaps.swap_remove("cy") is not none {
+        lab.hal.send(Server.team.remove(lab.id, desk_of(lab.hal, lab.id).measurers[2].id))
+      }
+    }
+  }
+}
+
+test "a session ends just if no more readings are missing than the question said"
+    with scenarios, test_tabs {
+  set_time_limit(2m)
+  play(() => {
+    (lab, cy, ending) = (new_lab(), joined("cy"), each(Ending.all))
+    open_next_session(lab)
+    measure(lab, lab.ann, [1, 2, 3])
+    measure(lab, lab.bo, [1, 2, 3])
+    var gaps = Map<Text, Int>()
+    if each(false, true) { act_out([:ann_withdraws, :cy_is_let_in], lab, cy, edit gaps) }
+    said = gaps.values().sum()
+
+    tab = lab.hal.open_tab("/studies/{lab.id}")
+    tab.click(ending.button)
+    act_out([each(Event.all), each(Event.all)], lab, cy, edit gaps)
+    wait(2s)
+    expect tab.has_text(css("dialog"), if said == 0 { "Every reading" } else { "{said} reading" })
+    tab.click(ending.consent)
+    expect is_measuring(lab) == (gaps.values().sum() > said)
+  })
+}
