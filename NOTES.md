@@ -9,7 +9,6 @@ The brief leaves these open. Each has the answer that the app gives today.
 - **Should a tendency allow for drift?** It doesn't. If the leaves shrink by 4 mm and Bo comes only to the second session, he seems to read 2 mm below Ann, even if they agreed exactly that day. The report warns of this. The alternative is to put sessions in the model, which would change the headline figure too.
 - **May "what's measured" and the method be reworded once measuring has begun?** Yes, to mend a slip. So "Blade length" can become "Blade width" halfway, and the report shows only the last wording. The alternative is to fix them, as the unit is.
 - **Should one account have a limit on its studies?** It has none, and anyone can make an account. A script added 10,000 studies and about 50 MB of memory in 14 seconds, so a public site can be filled. The alternatives are a limit, or joining by invitation only.
-- **Should ending a session or closing be refused if the count of missing readings has grown since the helper was asked?** It isn't. If someone joins or withdraws a reading while the question is on the screen, it may still say "Every reading is in".
 - **If a specimen's only two readings are far apart, which is the slip?** Both are flagged, and the reader chooses.
 - **Should the report mark the reader's own row?** It doesn't, so two people called Sam have to know who joined first.
 
@@ -40,6 +39,7 @@ What's measured:
 - A study has 2 to 100 specimens, up to 10 sessions, and up to 12 measurers and people waiting together. Specimens' names have to differ by more than case, spacing or invisible characters.
 - The list of specimens is fixed once codes are drawn. Until the first session opens, the helper can discard those codes and change the list, or delete the study.
 - A session opens only if someone has joined. The first is refused if a measurer has joined whom the helper's screen didn't list. Drawing the next one's codes ends it for good.
+- Before the helper ends a session or closes during one, they're told how many of that session's readings will stay missing. If more are missing by the time they agree, it's refused, and they're told to look again. If as many or fewer are, it goes ahead.
 - A session that has codes but was never opened isn't in the results.
 - Someone who is waiting is told so, on their home screen too, and sees only what the invitation shows. They count in no progress, missing readings or results. Asking again changes nothing, and closing drops every request.
 - A latecomer can be let in until the study is closed. The sessions that they missed count as missing readings.

@@ -7,7 +7,7 @@ import ./main { play }
 import ./people { invited }
 import ./readings { next_turn }
 import ./results { close }
-import ./sessions { Standing, as_it_stands, open_labeled, open_next_session }
+import ./sessions { Standing, as_it_stands, draw_next, open_labeled, open_next_session }
 import ./specimens
 import ./studies { leaves }
 import ./study { Details }
@@ -115,7 +115,7 @@ test "someone who only asked to join learns nothing of the study, even once it's
     refusals = [
       cy.post_call(Server.team.let_in(lab.id, cy_id)),
       cy.post_call(Server.readings.skip(lab.id, turn)),
-      cy.post_call(Server.sessions.close_study(seen)),
+      cy.post_call(Server.sessions.close_study(seen, 99)),
     ]
 
     for refusal in refusals { expect refusal.status() == 404 }
@@ -165,7 +165,7 @@ fn draw_secretly(edit worlds: two_worlds.Worlds) {
 fn draw_from(lab: Lab, seed: Str) -> Reply {
   seen = as_it_stands(lab)
   Loading.set(seed)
-  reply = lab.hal.post_call(Server.sessions.draw_codes(seen))
+  reply = lab.hal.post_call(Server.sessions.draw_codes(seen, 0))
   Loading.set("")
   reply
 }
@@ -195,7 +195,7 @@ fn measure_and_guess(lab: Lab, outsiders: [TestClient], names: List<Text>) {
   lab.ann.send(Server.readings.skip(lab.id, next_turn(lab.ann, lab.id)))
   guess = Seen.of(Standing { ..as_it_stands(lab).value, specimens: names })
   for i, outsider in outsiders {
-    expect outsider.send(Server.sessions.close_study(guess)) fails e
+    expect outsider.send(Server.sessions.close_study(guess, 99)) fails e
       and e.kind == if i == 0 { :forbidden } else { :not_found }
   }
 }
@@ -246,7 +246,7 @@ fn set_up_studies(name: Str, helper: TestClient, partner: TestClient, latecomer:
   _ = ask_to_join(measuring, latecomer)
   _ = ask_to_join(measured(lab_for(name, partner, latecomer)), helper)
   labeling = lab_for(name, helper, partner)
-  helper.send(Server.sessions.draw_codes(as_it_stands(labeling)))
+  draw_next(labeling)
   _ = lab_for(name, helper, partner)
 }
 

@@ -14,6 +14,7 @@ pub data Desk {
   why_not_draw: Text?,
   labels: List<Label>,
   measurers: List<Measurer>,
+  missing: Int,  // readings, in the session that's being measured
   waiting: List<Newcomer>,
   invitation: Text,
 }
@@ -43,6 +44,7 @@ pub fn of(db: State, user: User, id: Str) -> Desk {
       names.size,
       i => progress(db, id, study, study.measurer_ids[i], names[i]),
     ),
+    missing: sessions.count_missing(db, id, study),
     waiting: newcomers(db, study),
     invitation: study.invitation,
   }

@@ -115,7 +115,7 @@ pub type Request =
   | remove(Text)
   | discard(Seen<Standing>)
   | open(Seen<Standing>, List<Text>)
-  | close(Seen<Standing>)
+  | close(Seen<Standing>, Int)
 
 pub fn refusals_hide_keys(
   db: State,
@@ -128,7 +128,7 @@ pub fn refusals_hide_keys(
   claim result
 
   changed = with_keys(db, user, id, other) else return proof_only(true)
-  if request is :discard(seen) | :open(seen, _) | :close(seen) and seen.value.study_id != id {
+  if request is :discard(seen) | :open(seen, _) | :close(seen, _) and seen.value.study_id != id {
     return proof_only(true)
   }
 
@@ -139,6 +139,6 @@ pub fn refusals_hide_keys(
     :remove(name) => specimens.remove(user, edit it, id, name)
     :discard(seen) => sessions.discard_codes(user, edit it, seen)
     :open(seen, listed) => sessions.open(user, edit it, seen, listed)
-    :close(seen) => sessions.close_study(user, edit it, edit tx, seen)
+    :close(seen, missing) => sessions.close_study(user, edit it, edit tx, seen, missing)
   })
 }

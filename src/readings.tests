@@ -4,7 +4,7 @@ import server/scenarios { TestClient, becomes_true, wait }
 import ./account { joined }
 import ./main { play }
 import ./results { close }
-import ./sessions { as_it_stands, open_labeled, open_next_session }
+import ./sessions { as_it_stands, draw_next, open_labeled, open_next_session }
 import ./study_page { desk_of, results_of, sheet_of }
 import ./team { new_lab }
 
@@ -52,7 +52,7 @@ test "a reading is refused before its session opens, and after it ends" with sce
     lab = new_lab()
     open_next_session(lab)
     late = Server.readings.record(lab.id, next_turn(lab.ann, lab.id), 5)
-    lab.hal.send(Server.sessions.draw_codes(as_it_stands(lab)))
+    draw_next(lab)
     expect lab.ann.send(late) fails e and e.message.contains("has ended")
     expect sheet_of(lab.ann, lab.id).turns.is_empty()
     for label in desk_of(lab.hal, lab.id).labels {
@@ -375,7 +375,7 @@ test "a measurer is told if the session ends while their reading is on its way"
     ann = lab.ann.open_tab("/studies/{lab.id}")
     ann.set_network(:late_request(3s))
     enter(ann, "50")
-    lab.hal.send(Server.sessions.draw_codes(as_it_stands(lab)))
+    draw_next(lab)
     wait(5s)
     expect ann.screen().contains("has ended, so this wasn't saved")
     expect ann.is_visible("hal is labeling for session 2")

@@ -7,7 +7,7 @@ import ./account { joined, signed_in }
 import ./entry { Reading }
 import ./main { play }
 import ./readings { next_turn }
-import ./sessions { as_it_stands, open_next_session }
+import ./sessions { as_it_stands, draw_next, open_next_session }
 import ./specimens
 import ./study_page { desk_of, results_of, sheet_of }
 import ./team { Lab, ask_to_join, new_lab }
@@ -24,7 +24,10 @@ pub fn measure(lab: Lab, measurer: TestClient, readings: List<Reading?>) {
   }
 }
 
-pub fn close(lab: Lab) { lab.hal.send(Server.sessions.close_study(as_it_stands(lab))) }
+pub fn close(lab: Lab) {
+  desk = desk_of(lab.hal, lab.id)
+  lab.hal.send(Server.sessions.close_study(Seen.of(desk.standing), desk.missing))
+}
 
 fn readings_in(results: Results, session: Int, measurer: Int) -> List<Figure?> {
   slots = results.slots.filter(slot => slot.session == session and slot.measurer == measurer)
@@ -66,9 +69,9 @@ test "only the helper closes a study, and a session that never opened doesn't co
     lab = new_lab()
     expect close(lab) fails e and e.message.contains("No session")
     open_next_session(lab)
-    expect lab.ann.send(Server.sessions.close_study(as_it_stands(lab))) fails e
+    expect lab.ann.send(Server.sessions.close_study(as_it_stands(lab), 6)) fails e
       and e.kind is :forbidden
-    lab.hal.send(Server.sessions.draw_codes(as_it_stands(lab)))
+    draw_next(lab)
     close(lab)
     expect results_of(lab.ann, lab.id).session_count == 1
   })
@@ -83,7 +86,7 @@ test "a closed study refuses every change, and says why" with scenarios {
     replies = [
       lab.ann.post_call(Server.readings.record(lab.id, turn, 5)),
       lab.ann.post_call(Server.readings.skip(lab.id, turn)),
-      lab.hal.post_call(Server.sessions.draw_codes(seen)),
+      lab.hal.post_call(Server.sessions.draw_codes(seen, 6)),
       lab.hal.post_call(Server.specimens.add(lab.id, "Late")),
       lab.hal.post_call(Server.team.remove(lab.id, desk.measurers[0].id)),
       joined("cy").post_call(Server.team.accept(desk.invitation)),
@@ -101,7 +104,10 @@ test "a reading that races the closing is in the results just if its measurer wa
     (seen, measurers) = (as_it_stands(lab), [copy lab.ann, copy lab.bo])
     turns = measurers.map(it => next_turn(it, lab.id))
     replies = simulate(only: [], () => tasks.map_index(3, i => {
-      if i == 2 { return lab.hal.post_call(Server.sessions.close_study(seen)) }
+      if i == 2 {
+        return lab.hal.post_call(Server.sessions.close_study(seen, 6))
+      }
+
       measurers[i].post_call(Server.readings.record(lab.id, turns[i], 5))
     }))
 

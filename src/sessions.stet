@@ -34,17 +34,46 @@ fn study_as_seen(db: State, user: User, seen: Seen<Standing>) -> Study {
   study
 }
 
+// The readings that the session being measured still lacks. There are none between sessions.
+pub fn count_missing(db: State, id: Str, study: Study) -> Int {
+  // This is when the helper is told that every reading is in.
+  claim (result <= 0) == every measurer_id in study.measurer_ids {
+    every code in study.codes_being_measured() {
+      db.entries.row((id, measurer_id, code))?.reading is not none
+    }
+  }
+
+  due = study.codes_being_measured()
+  study.measurer_ids.sum(measurer_id => {
+    due.count(code => db.entries.get((id, measurer_id, code))?.reading is none)
+  })
+}
+
+// `missing` is how many readings the helper was told would stay missing. It isn't part of the
+// Standing, since it changes as they watch, and they can't mind if it has fallen.
+fn check_missing(db: State, id: Str, study: Study, missing: Int) {
+  if count_missing(db, id, study) > missing {
+    fail calls.invalid("More readings are missing than you were told. Look again first.")
+  }
+}
+
+pub spec fn lacks_at_most(db: State, id: Text, missing: Int) -> Bool {
+  db.studies.row(id) is some(study) and count_missing(db, id, study) <= missing
+}
+
 // Ends the session that's being measured, if there is one, and draws the next one's codes.
-export mutation draw_codes(_user: User, seen: Seen<Standing>) -> After<Draw, ()> {
+export mutation draw_codes(_user: User, seen: Seen<Standing>, missing: Int) -> After<Draw, ()> {
   // Anyone who could guess the seed could work out the key.
   claim if succeeds {
     any Random.bytes(count) returned bytes { count >= 16 and result.value.seed == codec.hex(bytes) }
   }
 
-  After(Draw { seen, seed: codec.hex(Random.bytes(32)) })
+  claim if succeeds { result.value.missing == missing }
+
+  After(Draw { seen, missing, seed: codec.hex(Random.bytes(32)) })
 }
 
-data Draw { seen: Seen<Standing>, seed: Text }
+data Draw { seen: Seen<Standing>, missing: Int, seed: Text }
 
 Draw is backend.Change {
   fn save(self, user: User, edit db: State, edit _tx: Tx) {
@@ -55,9 +84,12 @@ Draw is backend.Change {
         and saved.upcoming?.key == Private(@seen.value.study_id, drawn)
     }
 
+    claim if succeeds { lacks_at_most(old db, @seen.value.study_id, @missing) }
+
     id = @seen.value.study_id
     var study = study_as_seen(db, user, @seen)
     if why_not_draw(study) is some(reason) { fail calls.invalid(reason) }
+    check_missing(db, id, study, @missing)
     key = codes.draw(study.specimens.size, study.used_codes(), @seed)
       else panic("the limits leave codes to spare")
     next = Session(id, key)
@@ -115,12 +147,21 @@ export mutation open(user: User, edit db: State, seen: Seen<Standing>, listed: L
   db.studies.put(seen.value.study_id, study)
 }
 
-export mutation close_study(user: User, edit db: State, edit tx: Tx, seen: Seen<Standing>) {
+export mutation close_study(
+  user: User,
+  edit db: State,
+  edit tx: Tx,
+  seen: Seen<Standing>,
+  missing: Int,
+) {
+  claim if succeeds { lacks_at_most(old db, seen.value.study_id, missing) }
+
   var study = study_as_seen(db, user, seen)
   if study.sessions.is_empty() {
     fail calls.invalid("No session has been opened, so there's nothing to decode.")
   }
 
+  check_missing(db, seen.value.study_id, study, missing)
   study.upcoming = none
   study.waiting_ids.clear()
   study.closed_at = tx.now

@@ -13,13 +13,18 @@ import ./readings
 
 pub fn as_it_stands(lab: Lab) -> Seen<Standing> { Seen.of(desk_of(lab.hal, lab.id).standing) }
 
+pub fn draw_next(lab: Lab) {
+  desk = desk_of(lab.hal, lab.id)
+  lab.hal.send(Server.sessions.draw_codes(Seen.of(desk.standing), desk.missing))
+}
+
 pub fn open_labeled(lab: Lab) {
   desk = desk_of(lab.hal, lab.id)
   lab.hal.send(Server.sessions.open(Seen.of(desk.standing), desk.measurers.map(it => it.id)))
 }
 
 pub fn open_next_session(lab: Lab) {
-  lab.hal.send(Server.sessions.draw_codes(as_it_stands(lab)))
+  draw_next(lab)
   open_labeled(lab)
 }
 
@@ -36,8 +41,7 @@ test "each of ten sessions gives every specimen a new code, and there's no eleve
       for label in desk.labels { expect seen_codes.add(label.code) }
     }
 
-    expect lab.hal.send(Server.sessions.draw_codes(as_it_stands(lab))) fails e
-      and e.message == "A study can have up to 10 sessions."
+    expect draw_next(lab) fails e and e.message == "A study can have up to 10 sessions."
   })
 }
 
@@ -76,7 +80,7 @@ test "no key comes up again, in the same study, in another or after a restart" w
 }
 
 fn draw_key(lab: Lab) -> List<Text> {
-  lab.hal.send(Server.sessions.draw_codes(as_it_stands(lab)))
+  draw_next(lab)
   desk_of(lab.hal, lab.id).labels.map(label => label.code)
 }
 
@@ -86,13 +90,14 @@ test "a session needs two specimens, its codes and a measurer" with scenarios {
     id = hal.send(Server.studies.create(leaves()))
     hal.send(Server.specimens.add(id, "Torn"))
     seen = Seen.of(desk_of(hal, id).standing)
-    expect hal.send(Server.sessions.draw_codes(seen)) fails e and e.message.contains("at least 2")
+    expect hal.send(Server.sessions.draw_codes(seen, 0)) fails e
+      and e.message.contains("at least 2")
     expect hal.send(Server.sessions.open(seen, [])) fails e and e.message.contains("codes first")
 
     hal.send(Server.specimens.add(id, "Spotted"))
-    hal.send(Server.sessions.draw_codes(Seen.of(desk_of(hal, id).standing)))
+    hal.send(Server.sessions.draw_codes(Seen.of(desk_of(hal, id).standing), 0))
     drawn = Seen.of(desk_of(hal, id).standing)
-    expect hal.send(Server.sessions.draw_codes(drawn)) fails e and e.message.contains("already")
+    expect hal.send(Server.sessions.draw_codes(drawn, 0)) fails e and e.message.contains("already")
     expect hal.send(Server.sessions.open(drawn, [])) fails e
       and e.message.contains("Nobody has joined")
   })
@@ -101,7 +106,7 @@ test "a session needs two specimens, its codes and a measurer" with scenarios {
 test "the list can change again if its codes are discarded, until measuring begins" with scenarios {
   play(() => {
     lab = new_lab()
-    lab.hal.send(Server.sessions.draw_codes(as_it_stands(lab)))
+    draw_next(lab)
     expect lab.hal.send(Server.specimens.add(lab.id, "Late")) fails e
       and e.message.contains("have codes")
     lab.hal.send(Server.sessions.discard_codes(as_it_stands(lab)))
@@ -120,7 +125,7 @@ test "two devices that draw at once get one set of codes, which outlasts a resta
   play(() => {
     lab = new_lab()
     seen = as_it_stands(lab)
-    replies = tasks.map_index(2, _ => lab.hal.post_call(Server.sessions.draw_codes(seen)))
+    replies = tasks.map_index(2, _ => lab.hal.post_call(Server.sessions.draw_codes(seen, 0)))
     expect replies.count(reply => reply.contains("has moved on")) == 1
     desk = desk_of(lab.hal, lab.id)
     kill()
@@ -136,9 +141,9 @@ test "a screen that's a session behind can't end the current one, and nor can a 
     open_next_session(lab)
     behind = as_it_stands(lab)
     open_next_session(lab)
-    expect lab.hal.send(Server.sessions.draw_codes(behind)) fails e
+    expect lab.hal.send(Server.sessions.draw_codes(behind, 6)) fails e
       and e.message.contains("has moved on")
-    expect lab.ann.send(Server.sessions.draw_codes(as_it_stands(lab))) fails e
+    expect lab.ann.send(Server.sessions.draw_codes(as_it_stands(lab), 6)) fails e
       and e.kind is :forbidden
   })
 }
@@ -148,7 +153,7 @@ test "a later session opens even if the screen didn't list someone whom the help
   play(() => {
     lab = new_lab()
     open_next_session(lab)
-    lab.hal.send(Server.sessions.draw_codes(as_it_stands(lab)))
+    draw_next(lab)
     listed = desk_of(lab.hal, lab.id).measurers.map(it => it.id)
     lab.hal.send(Server.team.let_in(lab.id, ask_to_join(lab, joined("cy"))))
     expect lab.hal.send(Server.sessions.open(as_it_stands(lab), listed)) succeeds
@@ -159,7 +164,7 @@ test "someone who joins as the first session opens either stops that, or has to 
     with scenarios {
   play(() => {
     (lab, mal) = (new_lab(), joined("mal"))
-    lab.hal.send(Server.sessions.draw_codes(as_it_stands(lab)))
+    draw_next(lab)
     seen = desk_of(lab.hal, lab.id)
     opening = Server.sessions.open(Seen.of(seen.standing), seen.measurers.map(it => it.id))
     replies = simulate(only: [], () => tasks.map_index(2, i => {
@@ -218,7 +223,7 @@ test "the first session doesn't open with someone whom the helper's screen didn'
     with scenarios, test_tabs {
   play(() => {
     (lab, mal) = (new_lab(), joined("mal"))
-    lab.hal.send(Server.sessions.draw_codes(as_it_stands(lab)))
+    draw_next(lab)
     tab = lab.hal.open_tab("/studies/{lab.id}")
     tab.set_network(:late_request(3s))
     tab.click("Open session 1")
@@ -244,7 +249,7 @@ test "the first session opens just if the screen listed everyone who is then a m
   set_time_limit(2m)
   play(() => {
     lab = new_lab()
-    lab.hal.send(Server.sessions.draw_codes(as_it_stands(lab)))
+    draw_next(lab)
     (tab, listed) = (lab.hal.open_tab("/studies/{lab.id}"), desk_of(lab.hal, lab.id).measurers)
     strangers = [joined_as("bo", "mal"), joined_as("bo", "moe")]  // A name isn't enough to go by.
     tab.set_network(:late_request(3s))
@@ -355,5 +360,38 @@ test "a session ends just if no more readings are missing than the question said
     expect tab.has_text(css("dialog"), if said == 0 { "Every reading" } else { "{said} reading" })
     tab.click(ending.consent)
     expect is_measuring(lab) == (gaps.values().sum() > said)
+  })
+}
+
+test "if a withdrawal races the closing, just one of them goes through" with scenarios {
+  play(() => {
+    lab = new_lab()
+    open_next_session(lab)
+    measure(lab, lab.ann, [1, 2, 3])
+    measure(lab, lab.bo, [1, 2, 3])
+    closing = Server.sessions.close_study(as_it_stands(lab), 0)
+    withdrawing = Server.readings.skip(lab.id, Seen.of(sheet_of(lab.ann, lab.id).turns[0]))
+    replies = simulate(only: [], () => tasks.map_index(2, i => {
+      if i == 0 { lab.hal.post_call(closing) } else { lab.ann.post_call(withdrawing) }
+    }))
+
+    if is_measuring(lab) {
+      expect replies[0].contains("Look again") and replies[1].status() == 200
+    } else {
+      expect replies[0].status() == 200 and replies[1].contains("study has been closed")
+    }
+  })
+}
+
+test "a study closes between sessions, whatever the last one lacked" with scenarios, test_tabs {
+  play(() => {
+    lab = new_lab()
+    open_next_session(lab)
+    draw_next(lab)
+    tab = lab.hal.open_tab("/studies/{lab.id}")
+    tab.click("Close the study")
+    expect not tab.has_text(css("dialog"), "Every reading is in.")
+    tab.click("Close and decode")
+    expect tab.texts(css(".stats dd")) == ["3", "2", "1", "0", "6"]
   })
 }

@@ -13,7 +13,11 @@ import ./study { Study }
 pub type UserName = Text
   where not it.is_blank() and it.char_count() <= 100, "Enter a name of up to 100 characters."
 
-pub data StudyIndexes { member: store.Index<Text>, waiting: store.Index<Text>, invitation: store.Index<Text> }
+pub data StudyIndexes {
+  member: store.Index<Text>,
+  waiting: store.Index<Text>,
+  invitation: store.Index<Text>,
+}
 
 pub StudyIndexes is store.Indexes<Text, Study> {
   fn add_keys(edit self, _id: Text, study: Study) {

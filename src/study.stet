@@ -37,7 +37,7 @@ pub data Study {
   created_at: Moment,
   invitation: Text,
   measurer_ids: List<Text> = [],  // in the order that they joined
-  waiting_ids: List<Text> = [],  // those who have asked to join, in the order that they asked
+  waiting_ids: List<Text> = [],   // those who have asked to join, in the order that they asked
   specimens: List<SpecimenName> = [],
   sessions: List<Session> = [],  // those that have been opened to the measurers
   upcoming: Session? = none,     // the one that the helper is labeling for

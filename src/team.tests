@@ -7,7 +7,7 @@ import ./account { join_by_form, joined, joined_as }
 import ./desk { Desk, Newcomer }
 import ./main { play }
 import ./results { close }
-import ./sessions { as_it_stands, open_labeled, open_next_session }
+import ./sessions { as_it_stands, draw_next, open_labeled, open_next_session }
 import ./sheet { Turn }
 import ./specimens { disguised }
 import ./studies { leaves }
@@ -168,7 +168,7 @@ test "between sessions too, accepting only asks, and the next session opens with
   play(() => {
     (lab, cy) = (new_lab(), joined("cy"))
     open_next_session(lab)
-    lab.hal.send(Server.sessions.draw_codes(as_it_stands(lab)))
+    draw_next(lab)
     _ = ask_to_join(lab, cy)
     open_labeled(lab)
     expect cy.send(Server.study_page.open(lab.id)).content is :waiting

@@ -62,7 +62,7 @@ def reading_for(session, specimen, measurer):
 
 
 def run_session(study, session, helper, measurers):
-    helper.call("sessions/draw_codes", seen=helper.sees(study, "desk")["standing"])
+    helper.call("sessions/draw_codes", seen=helper.sees(study, "desk")["standing"], missing=0)
     desk = helper.sees(study, "desk")
     helper.call("sessions/open", seen=desk["standing"], listed=[it["id"] for it in desk["measurers"]])
     key = [label["code"] for label in desk["labels"]]
@@ -85,7 +85,7 @@ def run_study(helper):
         measurer.call("team/accept", invitation=helper.sees(study, "desk")["invitation"])
     for session in range(SESSIONS):
         run_session(study, session, helper, measurers)
-    helper.call("sessions/close_study", seen=helper.sees(study, "desk")["standing"])
+    helper.call("sessions/close_study", seen=helper.sees(study, "desk")["standing"], missing=0)
     return study
 
 

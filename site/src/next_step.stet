@@ -27,7 +27,7 @@ view Listing(desk: Desk) {
   <button
     class="primary"
     disabled={desk.why_not_draw is not none}
-    on.click={await Server.sessions.draw_codes(@decision.seen)}
+    on.click={await Server.sessions.draw_codes(@decision.seen, desk.missing)}
   >
     "Draw codes for session 1"
   </button>
@@ -57,7 +57,10 @@ view Labeling(desk: Desk) {
     } else {
       <CloseButton desk={desk}/>
     }
-    <button class="primary" on.click={await Server.sessions.open(@decision.seen, desk.measurers.map(it => it.id))}>
+    <button
+      class="primary"
+      on.click={await Server.sessions.open(@decision.seen, desk.measurers.map(it => it.id))}
+    >
       "Open session {desk.session_number}"
     </button>
   </div>
@@ -67,13 +70,14 @@ view Measuring(desk: Desk) {
   live decision = calls.deciding_on(desk.standing)
 
   fn end_session() {
-    detail = "{missing_note(desk)} Nobody can add to the session afterward."
+    missing = desk.missing  // The desk may change while they're being asked.
+    detail = "{missing_note(missing)} Nobody can add to the session afterward."
     if await dialog.confirm(
       "End session {desk.session_number}?",
       detail,
       accept: "End it and draw codes",
     ) {
-      await Server.sessions.draw_codes(@decision.seen)
+      await Server.sessions.draw_codes(@decision.seen, missing)
     }
   }
 
@@ -93,24 +97,24 @@ view CloseButton(desk: Desk) {
   live decision = calls.deciding_on(desk.standing)
 
   fn close() {
+    missing = desk.missing  // The desk may change while they're being asked.
     warning =
       "Everyone in the study will see the key and all the readings, so it can't be reopened."
     detail = if desk.standing.stage is :measuring {
-      "{missing_note(desk)} {warning}"
+      "{missing_note(missing)} {warning}"
     } else {
       warning
     }
 
     if await dialog.confirm("Close the study?", detail, accept: "Close and decode") {
-      await Server.sessions.close_study(@decision.seen)
+      await Server.sessions.close_study(@decision.seen, missing)
     }
   }
 
   <button on.click={await close()}>"Close the study"</button>
 }
 
-fn missing_note(desk: Desk) -> Text {
-  missing = desk.measurers.sum(measurer => desk.standing.specimens.size - measurer.sealed)
+fn missing_note(missing: Int) -> Text {
   if missing == 0 { return "Every reading is in." }
   "{missing.with_noun("reading", "readings")} will stay missing."
 }
