@@ -377,6 +377,53 @@ test "a slip counts until a reader leaves it out, which changes nobody else's vi
   })
 }
 
+// Ann and Bo have read five leaves once, and Bo has lost a decimal point on the third.
+fn lab_with_lost_point() -> Lab {
+  lab = new_lab()
+  lab.hal.send(Server.specimens.add(lab.id, "Large\nSmall"))
+  open_next_session(lab)
+  measure(lab, lab.ann, [61.2, 48.0, 55.1, 70.3, 66.0])
+  measure(lab, lab.bo, [61.5, 48.4, 553, 70.1, 66.6])
+  lab
+}
+
+test "a leaf's only two readings are said to disagree, and either or both can be left out"
+    with scenarios, test_tabs {
+  play(() => {
+    lab = lab_with_lost_point()
+    close(lab)
+
+    tab = lab.ann.open_tab("/studies/{lab.id}")
+    expect tab.texts(css(".slips h2")) == ["1 pair of readings disagrees"]
+    expect tab.texts(css(".slips legend"))
+      == ["The only two readings of Curled disagree, and the report can't tell which is wrong."]
+    (anns, bos) = ("Leave out ann's 55.1 mm in session 1.", "Leave out bo's 553.0 mm in session 1.")
+    expect tab.texts(css(".slips label")) == [anns, bos]
+    expect not tab.has_text(css(".slips"), "median") and not tab.has_text(css(".slips"), "304")
+
+    tab.click(bos)
+    expect tab.texts(css(".headline")) == ["0.1%"]
+    tab.click(anns)
+    expect tab.texts(css(".stats dd")) == ["5", "2", "1", "8", "0", "2"]
+    tab.click(bos)
+    expect tab.is_checked(anns) and tab.texts(css(".stats dd")) == ["5", "2", "1", "9", "0", "1"]
+  })
+}
+
+test "a third reading of the leaf tells which one is the slip" with scenarios, test_tabs {
+  play(() => {
+    (lab, cy) = (lab_with_lost_point(), joined("cy"))
+    lab.hal.send(Server.team.let_in(lab.id, ask_to_join(lab, cy)))
+    measure(lab, cy, [61.0, 48.1, 55.2, 70.2, 66.1])
+    close(lab)
+
+    tab = lab.ann.open_tab("/studies/{lab.id}")
+    expect tab.texts(css(".slips h2")) == ["1 reading looks like a slip"]
+    expect tab.texts(css(".slips label"))
+      == ["Leave out bo's 553.0 mm for Curled in session 1. That specimen's median is 55.20 mm."]
+  })
+}
+
 test "a visitor can read the example, which fits a phone" with scenarios, test_tabs {
   set_time_limit(120s)
   play(() => {
