@@ -424,6 +424,42 @@ test "a third reading of the leaf tells which one is the slip" with scenarios, t
   })
 }
 
+// Of eight leaves, the first is read twice, 500 apart, by any two of four turns. The second is read
+// in the same way or has an ordinary slip, or neither.
+test "a reading is called a slip only if its leaf has others to judge it by"
+    with scenarios, test_tabs {
+  set_time_limit(2m)
+  play(() => {
+    lab = new_lab()
+    lab.hal.send(Server.specimens.add(lab.id, "D\nE\nF\nG\nH"))
+    (good, bad) = (each(0..4), each(0..4))
+    if good == bad { return }
+    second = each("ordinary", "slip", "pair")
+    for turn in 0..4 {
+      if turn % 2 == 0 { open_next_session(lab) }
+      var readings: List<Reading?> = [none, 20, 30, 40, 50, 60, 70, 80]
+      if turn == good { readings[0] = 10 }
+      if turn == bad { readings[0] = 510 }
+      if second != "ordinary" and turn == bad { readings[1] = 520 }
+      if second == "pair" and turn != good and turn != bad { readings[1] = none }
+      measure(lab, if turn % 2 == 0 { lab.ann } else { lab.bo }, readings)
+    }
+
+    close(lab)
+    tab = lab.ann.open_tab("/studies/{lab.id}")
+    (heading, pairs, slips) = match second {
+      "ordinary" => ("1 pair of readings disagrees", 1, 0)
+      "slip" => ("1 reading looks like a slip, and 1 pair of readings disagrees", 1, 1)
+      else => ("2 pairs of readings disagree", 2, 0)
+    }
+
+    offers = tab.texts(css(".slips label"))
+    expect offers.size == 2 * pairs + slips
+    expect offers.count(offer => offer.contains("median")) == slips
+    expect tab.count(css(".slips fieldset")) == pairs and tab.texts(css(".slips h2")) == [heading]
+  })
+}
+
 test "a visitor can read the example, which fits a phone" with scenarios, test_tabs {
   set_time_limit(120s)
   play(() => {
