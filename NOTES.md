@@ -9,7 +9,6 @@ The brief leaves these open. Each has the answer that the app gives today.
 - **Should a tendency allow for drift?** It doesn't. If the leaves shrink by 4 mm and Bo comes only to the second session, he seems to read 2 mm below Ann, even if they agreed exactly that day. The report warns of this. The alternative is to put sessions in the model, which would change the headline figure too.
 - **May "what's measured" and the method be reworded once measuring has begun?** Yes, to mend a slip. So "Blade length" can become "Blade width" halfway, and the report shows only the last wording. The alternative is to fix them, as the unit is.
 - **Should one account have a limit on its studies?** It has none, and anyone can make an account. A script added 10,000 studies and about 50 MB of memory in 14 seconds, so a public site can be filled. The alternatives are a limit, or joining by invitation only.
-- **If a specimen's only two readings are far apart, which is the slip?** Both are flagged, and the reader chooses.
 - **Should the report mark the reader's own row?** It doesn't, so two people called Sam have to know who joined first.
 
 ## Rules that always hold
@@ -50,4 +49,5 @@ What's measured:
 - A tendency is measured from the group, and not from a true value. A figure that the readings can't give is explained, and never shown as zero.
 - Drift is worked out only from repeats, where one person measured one specimen in several sessions. A session with none gets no figure. If the rest fall into groups that no repeat links, none gets one.
 - A reading is flagged as a likely slip, but still counts, if its gap from its specimen's median is over six times the upper quartile of all such gaps, and over six of the readings' last decimal place. Each person's habit of reading high or low is taken out first, and a specimen's only reading has no gap. A reader can leave out flagged readings, and no others. That choice is kept only in their page's address.
+- If both of a specimen's only two readings are flagged, they're one item, which says that they disagree and gives no median. The heading counts it as a pair, and not as slips. Either or both can be left out.
 - A second measurer called Sam is shown as "Sam (2)", whatever case or spacing they typed.

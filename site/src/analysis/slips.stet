@@ -75,6 +75,28 @@ fn center(cells: [List<F64>], habits: [F64?]) -> F64? {
 
 fn quantile(values: [F64], fraction: F64) -> F64? { sorted.quantiles(values, [fraction])?.first() }
 
+// A specimen's only two readings, both flagged. Nothing says which of them is wrong.
+pub data Pair { key specimen: Int, positions: List<Int> }
+
+pub data Grouped { lone: List<Slip>, pairs: List<Pair> }
+
+pub fn group(results: Results, flagged: [Slip]) -> Grouped {
+  var by_specimen = List.filled(results.specimens.size, List<Int>())
+  for position, slot in results.slots {
+    if slot.reading is not none { by_specimen[slot.specimen].push(position) }
+  }
+
+  var pairs = List<Pair>()
+  for specimen, positions in by_specimen {
+    if positions.size == 2 and positions.all(it => flagged.any(slip => slip.position == it)) {
+      pairs.push(Pair { specimen, positions })
+    }
+  }
+
+  lone = flagged.filter(slip => not pairs.any(pair => pair.positions.has(slip.position)))
+  Grouped { lone, pairs }
+}
+
 // Treats the readings at these positions as missing.
 pub fn without(results: Results, positions: [Int]) -> Results {
   claim result.slots.size == results.slots.size

@@ -87,3 +87,26 @@ test "with any gaps, one slip among plenty of readings is flagged, and nothing e
   results.slots[position].reading = 9_000
   expect find(results, 1.0).map(slip => slip.position) == [position]
 }
+
+test "with any gaps, each flagged reading is listed once, and paired just if it's one of only two" (
+  seed: u32,
+) {
+  var rng = random.new(seed)
+  results = results_with_gaps(edit rng, (_, _, _) => 1)
+  var slips = List<Slip>()
+  for position, slot in results.slots {
+    if slot.reading is not none and rng.chance(0.7) { slips.push(Slip { position, usual: 1.0 }) }
+  }
+
+  Grouped { lone, pairs } = group(results, slips)
+  listed = lone.map(slip => slip.position) + pairs.flat_map(pair => pair.positions)
+  expect listed.sorted() == slips.map(slip => slip.position)
+  for slip in slips {
+    specimen = results.slots[slip.position].specimen
+    is_one_of_two = results.slots.count(it => it.specimen == specimen and it.reading is not none)
+        == 2
+      and slips.count(it => results.slots[it.position].specimen == specimen) == 2
+    expect pairs.any(it => it.specimen == specimen and it.positions.has(slip.position))
+      == is_one_of_two
+  }
+}
