@@ -38,6 +38,7 @@ progress { width: 100% }
 /* A card that has the screen to itself. */
 .notice { width: 100%; max-width: 34rem; margin-inline: auto; padding: 2.5rem 1.5rem; align-items: center; justify-items: center; text-align: center }
 .notice > * { align-self: center; justify-self: center }
+.emblem { width: 2.5rem; height: 2.5rem; color: var(--primary-text) }
 
 .sign-in { width: 100%; max-width: 24rem; margin-inline: auto }
 .signed-out { visibility: hidden }

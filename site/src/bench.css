@@ -4,7 +4,6 @@
   align-items: start;
   gap: 2rem 3rem;
 }
-.emblem { width: 2.5rem; height: 2.5rem; color: var(--primary-text) }
 
 .turns {
   display: grid;

@@ -87,17 +87,23 @@ view NewcomerRow(id: Text, newcomer: Newcomer) {
 
   <li>
     <Avatar name={newcomer.name}/>
-    <div><b>{newcomer.name}</b></div>
-    <button
-      class="small"
-      aria-label="Let in {newcomer.name}"
-      on.click={await Server.team.let_in(id, newcomer.id)}
-    >
-      "Let in"
-    </button>
-    <button class="ghost small" aria-label="Turn away {newcomer.name}" on.click={await turn_away()}>
-      "Turn away"
-    </button>
+    <b>{newcomer.name}</b>
+    <span class="row end">
+      <button
+        class="small"
+        aria-label="Let in {newcomer.name}"
+        on.click={await Server.team.let_in(id, newcomer.id)}
+      >
+        "Let in"
+      </button>
+      <button
+        class="ghost small"
+        aria-label="Turn away {newcomer.name}"
+        on.click={await turn_away()}
+      >
+        "Turn away"
+      </button>
+    </span>
   </li>
 }
 
