@@ -52,6 +52,11 @@ pub fn screen_hides_readings(
   claim result
 
   changed = with_reading(db, key, other)
+  // The same readings are missing in both.
+  prove every at: EntryKey {
+    (db.entries.row(at)?.reading is none) == (changed.entries.row(at)?.reading is none)
+  }
+
   desks_agree = agree(db, changed, (edit it) => desk.of(it, user, key.0))
   prove desks_agree  // The helper's screen is the hard case.
   agree(db, changed, (edit it) => study_page.open(user, it, key.0))
