@@ -4,7 +4,7 @@ import ./account { joined }
 import ./main { play }
 import ./readings { next_turn }
 import ./results { close }
-import ./sessions { open_next_session }
+import ./sessions { draw_next, open_labeled, open_next_session }
 import ./team { new_lab }
 
 pub fn leaves() -> Details {
@@ -48,6 +48,35 @@ test "once measuring has begun, the title can change but the unit can't" with sc
     tab.type("Unit", "mm")
     tab.click("Save")
     expect tab.texts(css("h1")) == ["Elm leaves"]
+  })
+}
+
+test "what's measured can be reworded until the first session opens, and the form says so"
+    with scenarios, test_tabs {
+  play(() => {
+    lab = new_lab()
+    draw_next(lab)
+    wider = Details { ..leaves(), quantity: "Blade width" }
+    expect lab.hal.send(Server.studies.update(lab.id, Edit.of(leaves(), wider))) == wider
+    expect lab.hal.send(Server.studies.update(lab.id, Edit.of(wider, leaves()))) == leaves()
+
+    tab = lab.hal.open_tab("/studies/{lab.id}/edit")
+    open_labeled(lab)
+    tab.type("Title", "Elm leaves")
+    tab.type("What's measured", "Blade width")
+    tab.type("Method (optional)", "Lay it flat.")
+    tab.click("Save")
+    expect lab.hal.send(Server.studies.settings(lab.id)).details == leaves()
+    expect tab.is_visible("What's measured can't change once measuring has begun.")
+    tab.type("What's measured", "Blade length")
+    tab.click("Save")
+    expect lab.hal.send(Server.studies.settings(lab.id)).details
+      == Details { ..leaves(), title: "Elm leaves", method: "Lay it flat." }
+
+    for address in ["/new", "/studies/{lab.id}/edit"] {
+      tab.visit(address)
+      expect tab.is_visible("What's measured and its unit are fixed once the first session opens.")
+    }
   })
 }
 
