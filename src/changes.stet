@@ -1,7 +1,7 @@
 // How a study may change. `State.rules` and `State.invariants` ask these about every row that a
 // mutation touches. They don't use access.stet, so a mistake there isn't repeated here.
 import ./codes
-import ./study { Study }
+import ./study { Details, Study }
 
 pub fn keeps_helper(user_id: Str, was: Study?, now: Study?) -> Bool {
   study = now else return true
@@ -49,7 +49,12 @@ pub fn keeps_sessions(was: Study?, now: Study?) -> Bool {
   is_opening = earlier.upcoming is some(next) and study.sessions == earlier.sessions + [next]
   (study.sessions == earlier.sessions or is_opening)
     and study.specimens == earlier.specimens
-    and study.details.unit == earlier.details.unit
+    and only_rewords(earlier.details, study.details)
+}
+
+// Any other detail says what the readings mean.
+fn only_rewords(was: Details, now: Details) -> Bool {
+  now == Details { ..was, title: now.title, method: now.method }
 }
 
 pub fn is_being_measured(saved: Study?, measurer_id: Str, code: Str) -> Bool {

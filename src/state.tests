@@ -142,6 +142,8 @@ test "a session is opened only with the codes that were drawn, for the same spec
 test "what's being measured is fixed once measuring begins" {
   expect not may_edit("hal", study => study.specimens.reverse())
   expect not may_edit("hal", study => { study.details.unit = "cm" })
+  expect not may_edit("hal", study => { study.details.quantity = "Blade width" })
+  expect may_edit("hal", study => { study.details.method = "Lay it flat." })
   expect not may_edit("hal", study => { study.sessions[0] = Session("oak", ["A", "B"]) })
   expect not may_edit("hal", study => study.sessions.push(Session("oak", ["A", "B"])))
   expect not may_edit("hal", study => study.sessions.clear())
