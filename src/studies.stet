@@ -69,7 +69,11 @@ export query settings(user: User, db: State, id: Text) -> Settings {
 export mutation update(user: User, edit db: State, id: Text, change: Edit<Details>) -> Details {
   var study = access.study_to_manage(db, user, id)
   details = change.over(study.details)
-  if details.unit != study.details.unit and not study.sessions.is_empty() {
+  if details.quantity != study.details.quantity and study.has_begun() {
+    fail calls.invalid("What's measured can't change once measuring has begun.", field: "quantity")
+  }
+
+  if details.unit != study.details.unit and study.has_begun() {
     fail calls.invalid("The unit can't change once measuring has begun.", field: "unit")
   }
 

@@ -18,6 +18,7 @@ pub view DetailsFields(edit details: Draft<Details>) {
     required
   />
   <Field label="Unit" value={edit @details.unit} placeholder="mm" required/>
+  <p class="muted">"What's measured and its unit are fixed once the first session opens."</p>
   <div>
     <label>
       "Method (optional)"
