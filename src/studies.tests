@@ -1,3 +1,4 @@
+import tasks
 import test_tabs { css }
 import server/scenarios
 import ./account { joined }
@@ -5,6 +6,7 @@ import ./main { play }
 import ./readings { next_turn }
 import ./results { close }
 import ./sessions { draw_next, open_labeled, open_next_session }
+import ./study_page { desk_of }
 import ./team { new_lab }
 
 pub fn leaves() -> Details {
@@ -105,5 +107,34 @@ test "the home screen says where each study stands, and whose turn it is"
     expect lab.hal.open_tab("/").texts(css(".standing")) == ["Session 1 is open"]
     close(lab)
     expect lab.ann.open_tab("/").texts(css(".standing")) == ["Results are in"]
+  })
+}
+
+test "an account is the helper of 200 studies at most, whatever it measures in"
+    with scenarios, test_tabs {
+  set_time_limit(2m)
+  play(() => {
+    lab = new_lab()
+    (hal, ann) = (lab.hal, lab.ann)
+    open_next_session(lab)
+    close(lab)
+    starting = Server.studies.create(leaves())
+    unbegun = List.filled_by(199, _ => hal.send(starting))
+    expect hal.send(starting) fails e and e.kind is :invalid
+
+    tab = hal.open_tab("/new")
+    tab.type("Title", "Snails")
+    tab.type("What's measured", "Shell width")
+    tab.type("Unit", "cm")
+    tab.click("Create study")
+    expect tab.screen().contains("You can be the helper of up to 200 studies, open or closed.")
+    tab.close()
+
+    _ = hal.send(Server.team.accept(desk_of(ann, ann.send(starting)).invitation))
+    hal.send(Server.studies.delete(unbegun[0]))
+    replies = tasks.map_index(3, _ => hal.post_call(starting))
+    expect replies.count(reply => reply.status() == 200) == 1
+    expect replies.count(reply => reply.contains("up to 200 studies")) == 2
+    expect hal.send(Server.studies.mine()).size == 201
   })
 }
