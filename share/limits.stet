@@ -5,3 +5,6 @@ pub const max_sessions = 10
 
 // It takes two specimens to see a difference between them.
 pub const min_specimens = 2
+
+// How many studies one account can be the helper of, open or closed.
+pub const max_studies = 200

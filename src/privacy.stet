@@ -52,6 +52,7 @@ pub fn screen_hides_readings(
   claim result
 
   changed = with_reading(db, key, other)
+
   // The same readings are missing in both.
   prove every at: EntryKey {
     (db.entries.row(at)?.reading is none) == (changed.entries.row(at)?.reading is none)

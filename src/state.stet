@@ -3,6 +3,7 @@
 import server/members
 import server/saved_state
 import server/store
+import ../share/limits { max_studies }
 import ./changes
 import ./entry { Entry, EntryKey }
 import ./keys
@@ -14,6 +15,7 @@ pub type UserName = Text
   where not it.is_blank() and it.char_count() <= 100, "Enter a name of up to 100 characters."
 
 pub data StudyIndexes {
+  helper: store.Index<Text>,
   member: store.Index<Text>,
   waiting: store.Index<Text>,
   invitation: store.Index<Text>,
@@ -21,6 +23,7 @@ pub data StudyIndexes {
 
 pub StudyIndexes is store.Indexes<Text, Study> {
   fn add_keys(edit self, _id: Text, study: Study) {
+    @helper.add(study.helper_id)
     @member.add(study.helper_id)
     for id in study.measurer_ids { @member.add(id) }
     for id in study.waiting_ids { @waiting.add(id) }
@@ -73,6 +76,15 @@ pub State is saved_state.Stored {
     )
     kept_helper = tx.keeps_rule("a study's helper is whoever started it", same_helper)
     proved require kept_helper
+
+    // This looks only at new studies, so an account that already has more keeps them.
+    within_limit = studies.all_new_values(
+      before.studies,
+      study => study.helper_id,
+      id => studies.count_by(it => it.helper, id) <= max_studies,
+    )
+    kept_within_limit = tx.keeps_rule("nobody starts a study beyond their limit", within_limit)
+    proved require kept_within_limit
 
     by_helper = studies.all_changes(
       before.studies,

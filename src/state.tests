@@ -24,17 +24,25 @@ fn between_sessions() -> Study {
 // Hal is labeling for the first session.
 fn not_begun() -> Study { Study { ..between_sessions(), sessions: [] } }
 
+fn another() -> Study { Study { ..hals_study(), invitation: "ELM", sessions: [] } }
+
 fn skipped() -> Entry { Entry { reading: none, corrections: 0 } }
 
-// Returns whether the rules let `user_id` make this edit, starting from Hal's study.
+// Returns whether the rules let `user_id` make this edit, starting from Hal's study and `others`
+// more of his.
 fn is_allowed(
   user_id: Str,
   role: Int = 0,
   study: Study = hals_study(),
+  others: Int = 0,
   make_edit: fn(edit State),
 ) -> Bool {
   var before = State {}
   before.studies.insert("oak", study)
+  for i in 0..others {
+    before.studies.insert("ash {i}", Study { ..another(), invitation: "ASH {i}" })
+  }
+
   before.entries.insert(("oak", "ann", "A"), skipped())
   var after = copy before, tx = saved_state.fake_tx(user_id, Moment.epoch(), role)
   make_edit(edit after)
@@ -53,10 +61,23 @@ fn may_edit(user_id: Str, from: Study = hals_study(), make_edit: fn(edit Study))
 }
 
 test "a study's helper is whoever started it" {
-  another = Study { ..hals_study(), invitation: "ELM", sessions: [] }
-  expect is_allowed("hal", db => db.studies.put("elm", another))
-  expect not is_allowed("ann", db => db.studies.put("elm", another))
+  expect is_allowed("hal", db => db.studies.put("elm", another()))
+  expect not is_allowed("ann", db => db.studies.put("elm", another()))
   expect not may_edit(each("hal", "cy"), study => { study.helper_id = "cy" })
+}
+
+test "nobody starts a study beyond their limit" {
+  expect is_allowed("hal", others: 198, db => db.studies.put("elm", another()))
+  expect not is_allowed("hal", others: each(199, 250), db => db.studies.put("elm", another()))
+
+  // Ann measures in every one of Hal's.
+  anns = Study { ..another(), helper_id: "ann", measurer_ids: [] }
+  expect is_allowed("ann", others: 250, db => db.studies.put("elm", anns))
+}
+
+test "an account that's over the limit can go on with its studies" {
+  expect is_allowed("hal", others: 250, db => db.studies.put("oak", between_sessions()))
+  expect is_allowed("hal", others: 250, db => db.studies.remove("ash 0"))
 }
 
 test "only the helper changes a study, but others may join" {
