@@ -7,7 +7,6 @@ The brief leaves these open. Each has the answer that the app gives today.
 - **Does "exactly once" forbid mending a typing slip?** No. Until the session ends, a measurer may replace a reading, without seeing it. Only the last one counts, and the results say that it was re-entered.
 - **Is a code new for each measurer, or for each session?** For each session, since a specimen wears one label at a time. Each measurer gets the codes in an order of their own.
 - **Should a tendency allow for drift?** It doesn't. If the leaves shrink by 4 mm and Bo comes only to the second session, he seems to read 2 mm below Ann, even if they agreed exactly that day. The report warns of this. The alternative is to put sessions in the model, which would change the headline figure too.
-- **Should one account have a limit on its studies?** It has none, and anyone can make an account. A script added 10,000 studies and about 50 MB of memory in 14 seconds, so a public site can be filled. The alternatives are a limit, or joining by invitation only.
 - **Should the report mark the reader's own row?** It doesn't, so two people called Sam have to know who joined first.
 
 ## Rules that always hold
@@ -35,6 +34,7 @@ What's measured:
 
 ## Other rules that a user would notice
 - A study has 2 to 100 specimens, up to 10 sessions, and up to 12 measurers and people waiting together. Specimens' names have to differ by more than case, spacing or invisible characters.
+- An account can be the helper of up to 200 studies, open or closed. Deleting one frees its place, and measuring in one takes none. An account that already has more keeps them.
 - The list of specimens is fixed once codes are drawn. Until the first session opens, the helper can discard those codes and change the list, or delete the study.
 - The title and the method can be reworded until the study is closed, and the report shows their last wording. An edit that's refused changes nothing that was sent with it.
 - A session opens only if someone has joined. The first is refused if a measurer has joined whom the helper's screen didn't list. Drawing the next one's codes ends it for good.

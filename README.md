@@ -7,6 +7,8 @@ Is it the leaf, or whoever held the calipers? A helper lists some specimens, and
 
 Create an account with the printed code, and start a study. A helper can't measure, so join from a second account, in a private window. The built server starts with no settings too, but nobody can sign up until it has the mail settings below, or SMTP=log.
 
+An account can be the helper of up to 200 studies, open or closed. The number of accounts isn't limited, so someone who makes many can still fill a public server. To have staff invite everyone instead, see share/joining.stet.
+
 ## What's proved, and what's only tested
 NOTES.md has the rules in full.
 

@@ -1,6 +1,7 @@
 // Listing, starting, editing and deleting studies.
 import calls { Edit }
 import server/backend { After, Tx, User }
+import ../share/limits { max_studies }
 import ./access
 import ./invitations
 import ./sheet
@@ -46,6 +47,12 @@ data NewStudy { details: Details, invitation: Text }
 
 NewStudy is backend.Change {
   fn save(self, user: User, edit db: State, edit tx: Tx) -> Text {
+    if db.studies.count_by(it => it.helper, user.id) >= max_studies {
+      fail calls.invalid(
+        "You can be the helper of up to {max_studies} studies, open or closed. Deleting one that never began frees its place."
+      )
+    }
+
     id = tx.new_id()
     study = Study {
       helper_id: user.id,
