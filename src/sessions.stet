@@ -36,7 +36,7 @@ fn study_as_seen(db: State, user: User, seen: Seen<Standing>) -> Study {
 
 // The readings that the session being measured still lacks. There are none between sessions.
 pub fn count_missing(db: State, id: Str, study: Study) -> Int {
-  // This is when the helper is told that every reading is in.
+  // The helper is told that every reading is in just when it is.
   claim (result <= 0) == every measurer_id in study.measurer_ids {
     every code in study.codes_being_measured() {
       db.entries.row((id, measurer_id, code))?.reading is not none
@@ -117,7 +117,7 @@ pub fn why_not_draw(study: Study) -> Text? {
 // Throws away the first session's codes, which no measurer has seen, so that the list can change.
 export mutation discard_codes(user: User, edit db: State, seen: Seen<Standing>) {
   var study = study_as_seen(db, user, seen)
-  if not study.sessions.is_empty() {
+  if study.has_begun() {
     fail calls.invalid("The specimens can't change once measuring has begun.")
   }
 
@@ -157,7 +157,7 @@ export mutation close_study(
   claim if succeeds { lacks_at_most(old db, seen.value.study_id, missing) }
 
   var study = study_as_seen(db, user, seen)
-  if study.sessions.is_empty() {
+  if not study.has_begun() {
     fail calls.invalid("No session has been opened, so there's nothing to decode.")
   }
 

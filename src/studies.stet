@@ -92,7 +92,7 @@ export mutation update(user: User, edit db: State, id: Text, change: Edit<Detail
 // Once measuring has begun, a study holds other people's work.
 export mutation delete(user: User, edit db: State, id: Text) {
   study = access.study_to_manage(db, user, id)
-  if not study.sessions.is_empty() {
+  if study.has_begun() {
     fail calls.invalid("Measuring has begun, so this study can be closed but not deleted.")
   }
 

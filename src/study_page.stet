@@ -28,7 +28,7 @@ export query open(user: User, db: State, id: Text) -> StudyPage {
         }
   }
 
-  // Nobody outside the study gets even that, unless they're waiting to be let in.
+  // Nobody outside the study is sent anything, unless they're waiting to be let in.
   claim if succeeds and result.content is :waiting {
     db.studies.row(id) is some(study) and study.waiting_ids.has(user.id)
   }
