@@ -1,20 +1,14 @@
 # Notes
 
 ## Open questions
-The brief leaves these open. Each has the answer that the app gives today.
-
-- **May the helper see readings while the study is open?** No. They handle the specimens in front of the measurers, and could give a value away. They see only how far each person has got.
-- **Does "exactly once" forbid mending a typing slip?** No. Until the session ends, a measurer may replace a reading, without seeing it. Only the last one counts, and the results say that it was re-entered.
-- **Is a code new for each measurer, or for each session?** For each session, since a specimen wears one label at a time. Each measurer gets the codes in an order of their own.
-- **Should a tendency allow for drift?** It doesn't. If the leaves shrink by 4 mm and Bo comes only to the second session, he seems to read 2 mm below Ann, even if they agreed exactly that day. The report warns of this. The alternative is to put sessions in the model, which would change the headline figure too.
-- **Should the report mark the reader's own row?** It doesn't, so two people called Sam have to know who joined first.
+There are none.
 
 ## Rules that always hold
 Whoever starts a study is its **helper**. Whoever accepts its invitation before the first session opens is a **measurer**. Whoever accepts it later is **waiting**, until the helper answers. To anyone else, including the site's staff and admins, the study doesn't exist.
 
 Who sees what:
 1. While a study is open, only its helper sees which code is which specimen, or what the specimens are called.
-2. While a study is open, nobody sees a reading, not even the person who entered it.
+2. While a study is open, nobody sees a reading, not even the person who entered it. The helper, who could give a value away, sees only how far each person has got.
 3. Once it's closed, its helper and its measurers see everything, decoded. Someone who only asked to join gets no code, specimen's name or reading, before or after.
 
 Who does what:
@@ -26,8 +20,8 @@ Who does what:
 
 What's measured:
 
-8. In each session, every specimen has exactly one code, and no code is used twice in a study. Codes are drawn at random, so they say nothing of the list's order or of another study's key.
-9. Each measurer gets each specimen exactly once per session, in a shuffled order, and can't jump ahead in it.
+8. In each session, every specimen has exactly one code, which is the same for every measurer, and no code is used twice in a study. Codes are drawn at random, so they say nothing of the list's order or of another study's key.
+9. Each measurer gets each specimen exactly once per session, in a shuffled order of their own, and can't jump ahead in it.
 10. Once measuring has begun, the specimens, what's measured and the unit never change, and nor do the codes of a session that has been opened.
 11. A missing reading never counts as zero, and a reading of zero never counts as missing.
 12. A closed study never changes, and never reopens.
@@ -37,17 +31,18 @@ What's measured:
 - An account can be the helper of up to 200 studies, open or closed. Deleting one frees its place, and measuring in one takes none. An account that already has more keeps them.
 - The list of specimens is fixed once codes are drawn. Until the first session opens, the helper can discard those codes and change the list, or delete the study.
 - The title and the method can be reworded until the study is closed, and the report shows their last wording. An edit that's refused changes nothing that was sent with it.
-- A session opens only if someone has joined. The first is refused if a measurer has joined whom the helper's screen didn't list. Drawing the next one's codes ends it for good.
+- A session opens only if someone has joined. The first is refused if a measurer has joined whom the helper's screen didn't list. Drawing the next one's codes ends a session for good.
 - Before the helper ends a session or closes during one, they're told how many of that session's readings will stay missing. If more are missing by the time they agree, it's refused, and they're told to look again. If as many or fewer are, it goes ahead.
 - A session that has codes but was never opened isn't in the results.
 - Someone who is waiting is told so, on their home screen too, and sees only what the invitation shows. They count in no progress, missing readings or results. Asking again changes nothing, and closing drops every request.
 - A latecomer can be let in until the study is closed. The sessions that they missed count as missing readings.
 - Removing a measurer, or turning someone away, replaces the invitation. Others who are waiting keep their places. If a request has been answered one way, the other answer is refused.
-- Until a session ends, a measurer can go back to a code that they skipped, or withdraw a reading, which is then missing.
+- Until a session ends, a measurer can go back to a code that they skipped, or withdraw a reading, which is then missing. They can also replace one, without seeing it. Only the last counts, and the results say that it was re-entered.
 - A reading that couldn't be sent stays in its field, but a reload loses it. Once its code has left the screen, it's never shown. To be sure of that, a page that has shown a reading's field quotes no lost typing, from any form, until it's reloaded.
 - A reading has up to seven digits and four decimals, and may be zero or negative.
 - A tendency is measured from the group, and not from a true value. A figure that the readings can't give is explained, and never shown as zero.
+- A tendency doesn't allow for drift, and the report warns of that. If the leaves shrink by 4 mm and Bo comes only to the second session, he seems to read 2 mm below Ann, even if they agreed exactly that day.
 - Drift is worked out only from repeats, where one person measured one specimen in several sessions. A session with none gets no figure. If the rest fall into groups that no repeat links, none gets one.
 - A reading is flagged as a likely slip, but still counts, if its gap from its specimen's median is over six times the upper quartile of all such gaps, and over six of the readings' last decimal place. Each person's habit of reading high or low is taken out first, and a specimen's only reading has no gap. A reader can leave out flagged readings, and no others. That choice is kept only in their page's address.
 - If both of a specimen's only two readings are flagged, they're one item, which says that they disagree and gives no median. The heading counts it as a pair, and not as slips. Either or both can be left out.
-- A second measurer called Sam is shown as "Sam (2)", whatever case or spacing they typed.
+- A second measurer called Sam is shown as "Sam (2)", whatever case or spacing they typed, and people who are waiting are numbered after the measurers. The report doesn't mark the reader's own row, so two Sams have to know who joined first.

@@ -5,7 +5,7 @@ Is it the leaf, or whoever held the calipers? A helper lists some specimens, and
     stet run --watch    # serves it at http://127.0.0.1:8081, and prints the mail that it would send
     stet test           # both need Node 22.15 or later
 
-Create an account with the printed code, and start a study. A helper can't measure, so join from a second account, in a private window. The built server starts with no settings too, but nobody can sign up until it has the mail settings below, or SMTP=log.
+Create an account with the printed code, and start a study. A helper can't measure, so join from a second account, in a private window. Once the first session has opened, the invitation only asks to join, and the helper lets each person in or turns them away. The built server starts with no settings too, but nobody can sign up until it has the mail settings below, or SMTP=log.
 
 An account can be the helper of up to 200 studies, open or closed. The number of accounts isn't limited, so someone who makes many can still fill a public server. To have staff invite everyone instead, see share/joining.stet.
 
@@ -13,13 +13,20 @@ An account can be the helper of up to 200 studies, open or closed. The number of
 NOTES.md has the rules in full.
 
 **Proved for every mutation,** and checked again as it's saved (src/state.stet):
-- Only its helper changes a study, apart from someone adding themselves as a measurer. The helper never changes, and is never a measurer. That nobody gets in without the invitation is only tested.
+- Only its helper changes a study, apart from someone adding themselves as a measurer, or to those waiting. The helper never changes, and is never a measurer. That nobody joins or waits without the invitation is only tested.
+- Once measuring begins, only the helper adds a measurer, and only from those waiting. Closing leaves nobody waiting.
+- No study is started that would make an account the helper of more than 200.
 - Each session has as many codes as there are specimens, and no code is used twice among a study's sessions.
 - A measurer changes only their own entries, for the codes of the session that's being measured. Nobody who has an entry is removed.
-- Once measuring begins, the specimens, the unit and the opened sessions never change. A closed study and its entries never change.
+- Once measuring begins, the specimens, what's measured, the unit and the opened sessions never change. A closed study and its entries never change.
 - Each key and reading is sealed under its own study, and no measurer is listed twice. Only these are also checked on the rows that an earlier release saved.
 
 It's also proved that every mutation leaves each key with a different code for each specimen, and with just the codes that the measurers get (src/keys.stet). Nothing checks that at run time, so it takes an earlier release's keys on trust.
+
+**Proved about the helper's steps** (src/sessions.stet and src/team.stet):
+- The first session opens only if each measurer is among those that the helper's page said it listed.
+- Letting someone in adds them and nobody else.
+- A session ends, or the study closes, only if the server's count of missing readings is no more than the page said it showed. That count is zero just when every reading of the session is in. That any other count is right, and that the page sends what it showed, is only tested.
 
 **Proved along a reading's way:**
 - A key is drawn from a seed of at least 16 fresh random bytes, and is saved in the order that it was drawn. That the seed shuffles well, so that a code says nothing of its specimen's place in the list, is only tested.
@@ -30,14 +37,15 @@ It's also proved that every mutation leaves each key with a different code for e
 
 **Proved about the secrets:**
 - A saved key opens only for its study's helper, or for a measurer once that's closed. A saved reading opens only once its study is closed, for the people in it. No other code can open either, though any could compare one with a guess (src/access.stet).
+- A study's screen is refused to anyone outside it who isn't waiting. Someone who's waiting is sent no desk, sheet or results (src/study_page.stet).
 - While a study is open, a reading's value makes no difference to what anyone is sent for that study's screen or their list of studies, or to the reply when they record or skip in it (src/privacy.stet).
 - For anyone but its helper, its keys and its specimens' names make no difference to what's sent for its screen. Nor do they change the refusal to show its settings or labels, edit its specimens, discard its codes, open a session or close it.
 
-That no other reply depends on a secret is only tested, by playing scenes twice with a reading, the names or the key changed (src/access.tests). Nothing covers how long a reply takes. The proofs assume that sign-in finds the right user, and that Stet's store works as it says.
+That no other reply depends on a secret is only tested, by playing scenes twice with a reading, the names or the key changed (src/access.tests). One such scene is played for someone who only asked to join. Nothing covers how long a reply takes. The proofs assume that sign-in finds the right user, and that Stet's store works as it says.
 
 **Only checked at run time:** that only staff can set someone else's name.
 
-**Only tested:** all the statistics, which readings look like slips, which names count as the same, the limits on a study's size, that the helper's steps and invitations are accepted when they should be, accounts, and every screen. That includes keeping a browser from storing, suggesting or quoting a reading. The statistics are compared with answers worked out separately, with the textbook's formulas, and with generated studies whose drift and slips are known. The scenes cover stale screens, races, lost replies, strangers and crashes, and test/largest_study.py runs 12,000 readings through the built server.
+**Only tested:** all the statistics, which readings look like slips and which are shown as a pair, which names count as the same, the limits on a study's size, that an invitation is hard to guess and is replaced when someone is removed or turned away, that new studies, the helper's steps and invitations are accepted when they should be, accounts, and every screen. That includes keeping a browser from storing, suggesting or quoting a reading. The statistics are compared with answers worked out separately, with the textbook's formulas, and with generated studies whose drift and slips are known. The scenes cover stale screens, races, lost replies, strangers and crashes, and test/largest_study.py runs 12,000 readings through the built server.
 
 The app can't stop a helper from telling, or from measuring under a second account, or a measurer from recognizing a leaf. Whoever can read the server's disk can read everything.
 
