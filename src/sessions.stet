@@ -96,6 +96,7 @@ Draw is backend.Change {
     prove keys.fits(next, study.specimens.size)
     prove every session in study.sessions { keys.share_no_code(next, session) }
     study.upcoming = next
+    prove if keys.are_sound(db) { keys.are_sound_in(study) }
     db.studies.put(id, study)
   }
 }
@@ -144,6 +145,7 @@ export mutation open(user: User, edit db: State, seen: Seen<Standing>, listed: L
   }
 
   study.sessions.push(labeled)
+  prove if keys.are_sound(db) { keys.are_sound_in(study) }
   db.studies.put(seen.value.study_id, study)
 }
 
@@ -165,6 +167,7 @@ export mutation close_study(
   study.upcoming = none
   study.waiting_ids.clear()
   study.closed_at = tx.now
+  prove if keys.are_sound(db) { keys.are_sound_in(study) }
   db.studies.put(seen.value.study_id, study)
 }
 
