@@ -14,6 +14,7 @@ import ./state { State }
 import ./studies
 import ./study { Study }
 import ./study_page
+import ./team
 
 type Outcome<T, E> = replied(T) | refused(E)
 
@@ -53,9 +54,11 @@ pub fn screen_hides_readings(
 
   changed = with_reading(db, key, other)
 
-  // The same readings are missing in both.
-  prove every at: EntryKey {
-    (db.entries.row(at)?.reading is none) == (changed.entries.row(at)?.reading is none)
+  if db.studies.get(key.0) is some(study) {
+    counts_agree = agree(db, changed, (edit it) => sessions.count_missing(it, key.0, study))
+    prove counts_agree  // The same readings are missing in both.
+    names_agree = agree(db, changed, (edit it) => team.waiting_names(it, study))
+    prove names_agree
   }
 
   desks_agree = agree(db, changed, (edit it) => desk.of(it, user, key.0))
