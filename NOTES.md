@@ -1,7 +1,7 @@
 # Notes
 
 ## Open questions
-There are none.
+- Should leaving out a slip ever decide whether drift can be taken out? If it did, it would change which readings are flagged, which it mustn't. So that's decided once, from the readings that set the shifts. If a session has no shift without the flagged readings, or the shifts would use up the other repeats' degrees of freedom, the report is as if unticked, whatever is left out.
 
 ## Rules that always hold
 Whoever starts a study is its **helper**. Whoever accepts its invitation before the first session opens is a **measurer**. Whoever accepts it later is **waiting**, until the helper answers. To anyone else, including the site's staff and admins, the study doesn't exist.
@@ -26,6 +26,13 @@ What's measured:
 11. A missing reading never counts as zero, and a reading of zero never counts as missing.
 12. A closed study never changes, and never reopens.
 
+What the report says:
+
+13. While drift is taken out, adding one amount to every reading of a session changes no share, range, tendency, inconsistency or flag, apart from the decimals that it brings.
+14. The range includes the headline, stays within 0% to 100%, and is the same whenever the same choices are made.
+15. Leaving out a reading never changes which are flagged. While drift is taken out, a flagged reading never moves a shift.
+16. The table and the CSV file keep every reading as entered, and a missing one stays missing.
+
 ## Other rules that a user would notice
 - A study has 2 to 100 specimens, up to 10 sessions, and up to 12 measurers and people waiting together. Specimens' names have to differ by more than case, spacing or invisible characters.
 - An account can be the helper of up to 200 studies, open or closed. Deleting one frees its place, and measuring in one takes none. An account that already has more keeps them.
@@ -41,8 +48,15 @@ What's measured:
 - A reading that couldn't be sent stays in its field, but a reload loses it. Once its code has left the screen, it's never shown. To be sure of that, a page that has shown a reading's field quotes no lost typing, from any form, until it's reloaded.
 - A reading has up to seven digits and four decimals, and may be zero or negative.
 - A tendency is measured from the group, and not from a true value. A figure that the readings can't give is explained, and never shown as zero.
-- A tendency doesn't allow for drift, and the report warns of that. If the leaves shrink by 4 mm and Bo comes only to the second session, he seems to read 2 mm below Ann, even if they agreed exactly that day.
+- "Allow for drift" is ticked at first, and that choice is kept only in the page's address. Ticked, each session's shift, as the drift chart gives it, is subtracted from its readings. Shares, sizes, tendencies, inconsistencies and their dots come from what remains, and drift is nobody's share. The verdict gives the gap between the highest and lowest session, and warns that a change in everyone's technique also counts as drift. If nothing else varies, it says so, with no percentage.
+- The shifts use up one fewer of the repeats' degrees of freedom than there are sessions with readings. Pooled inconsistency allows for that, and each person's is scaled by the same factor.
+- Unticked, a tendency doesn't allow for drift, and the report warns of that. If the leaves shrink by 4 mm and Bo comes only to the second session, he seems to read 2 mm below Ann, even if they agreed exactly that day.
 - Drift is worked out only from repeats, where one person measured one specimen in several sessions. A session with none gets no figure. If the rest fall into groups that no repeat links, none gets one.
 - A reading is flagged as a likely slip, but still counts, if its gap from its specimen's median is over six times the upper quartile of all such gaps, and over six of the readings' last decimal place. Each person's habit of reading high or low is taken out first, and a specimen's only reading has no gap. A reader can leave out flagged readings, and no others. That choice is kept only in their page's address.
+- While drift is taken out, slips are looked for without it too, going by each session's median shift. So a session's only reading is never flagged. A flagged reading has no dot in the drift chart, and the median that's quoted beside it is of the readings as entered.
 - If both of a specimen's only two readings are flagged, they're one item, which says that they disagree and gives no median. The heading counts it as a pair, and not as slips. Either or both can be left out.
+- The headline has a 90% range. If its ends have different ratings, the verdict names both, and says that more specimens would narrow it. The size beside each share is called a standard deviation.
+- The smallest difference to trust between two specimens' single readings, at 95%, is 2.77 times the square root of a variance: all of the people's if different people measured the two, and that less "Reading high or low" if one person did. Neither is less than one in the readings' last decimal place. While drift is taken out, they're for two readings from the same session.
+- The report gives the fewest people, each measuring once, whose average would rate Excellent, with their variance divided by their number and the share rounded as the headline is. It says if one will do, and to tighten the method if 12 won't. If only one person's readings count, it gives only the one-person difference.
+- The range and this advice follow the box and the readings left out, and are absent when there's no percentage.
 - A second measurer called Sam is shown as "Sam (2)", whatever case or spacing they typed, and people who are waiting are numbered after the measurers. The report doesn't mark the reader's own row, so two Sams have to know who joined first.
