@@ -150,8 +150,9 @@ test "when the helper closes the study, a measurer's screen shows the verdict"
     expect ann.has_text(css(".verdict"), "Good: ")
     expect ann.texts(css(".parts h3"))
       == ["The specimens", "Reading high or low", "Disagreement", "Inconsistency"]
-    expect ann.texts(css(".share"))
-      == ["88.5% ±10.0 mm", "7.1% ±2.8 mm", "0.0% ±0.0 mm", "4.4% ±2.2 mm"]
+    expect ann.texts(css(".share")) == ["88.5%", "7.1%", "0.0%", "4.4%"]
+    expect ann.texts(css(".deviation"))
+      == ["10.0", "2.8", "0.0", "2.2"].map(size => "Standard deviation {size} mm")
     expect ann.attribute(css(".split-bar .source-tendency"), "style")?.contains("7.1%") == true
     expect ann.texts(css(".stats dd")) == ["3", "2", "2", "12", "0"]
   })

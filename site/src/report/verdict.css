@@ -18,5 +18,4 @@
   list-style: none;
 }
 .parts li, .parts p { margin: 0 }
-.share { color: var(--muted-foreground) }
-.share b { margin-inline-end: 0.25rem; font-size: 1.5rem; color: var(--foreground) }
+.share { font-size: 1.5rem; font-weight: 600 }

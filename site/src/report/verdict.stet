@@ -37,7 +37,8 @@ view Breakdown(parts: List<Part>, format: Format) {
     for part in parts {
       <li>
         <h3><span class="swatch source-{part.source.name}"></span>{title(part.source)}</h3>
-        <p class="share"><b>"{part.percent}%"</b> " ±{format.amount(part.variance.sqrt())}"</p>
+        <p class="share">"{part.percent}%"</p>
+        <p class="deviation">"Standard deviation {format.amount(part.variance.sqrt())}"</p>
         <p class="muted">{meaning(part.source)}</p>
       </li>
     }
