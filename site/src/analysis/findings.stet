@@ -21,7 +21,7 @@ pub data Findings {
 }
 
 pub fn of(results: Results) -> Findings {
-  readings = Grid(results.specimens.size, results.measurers.size, results.slots)
+  readings = Grid(results, grid.no_shifts(results))
   fitted = fit.of(readings)
   var sizes = List.filled_by(results.specimens.size, it => size(readings.of_specimen(it), fitted))
   var by_measurer = List.filled(results.measurers.size, List<Mark>())
@@ -46,18 +46,9 @@ pub fn of(results: Results) -> Findings {
   }
 }
 
-// Only a repeat can show drift. So the sessions are fitted as the people are, from a row for each
-// person and specimen that has more than one reading.
+// The sessions are fitted as the people are, from the repeats.
 fn drifts(results: Results) -> List<Finding> {
-  var repeats = Map<(Size, Size), List<List<F64>>>()
-  no_readings = List.filled(results.session_count, List<F64>())
-  for slot in results.slots {
-    value = F64(slot.reading else continue)
-    repeats.get_or_insert((slot.specimen, slot.measurer), no_readings)[slot.session].push(value)
-  }
-
-  repeats.retain((_, cells) => grid.count(cells) > 1)
-
+  repeats = grid.repeats(results)
   var by_session = List.filled(results.session_count, List<Mark>())
   if fit.of_rows(repeats.values(), results.session_count) is some(fitted) {
     for (_, measurer), cells in repeats {

@@ -52,7 +52,7 @@ test "with any gaps, two sessions' figures are as far apart as the sessions real
   }
 
   // It's enough that one person measured one specimen every time.
-  if Grid(5, 3, results.slots).rows().flatten().any(cell => cell.size == 4) {
+  if Grid(results, grid.no_shifts(results)).rows().flatten().any(cell => cell.size == 4) {
     expect drifts.all(drift => drift.estimate is not none)
   }
 }

@@ -1,6 +1,6 @@
 // A study's readings, by specimen and measurer. Every statistic is worked out from these.
 import /src/entry { Figure }
-import /src/results { Slot }
+import /src/results { Results, Slot }
 
 // The readings that were taken. A missing one adds nothing, and no other is dropped.
 pub fn taken(slots: [Slot]) -> List<Figure> {
@@ -25,14 +25,20 @@ pub type Grid {
   cells: List<List<List<F64>>>,
 }
 
-pub fn Grid.new(specimen_count: Size, measurer_count: Size, slots: [Slot]) -> Grid {
+// `shifts` has an amount for each session, which is subtracted from its readings.
+pub fn Grid.new(results: Results, shifts: [F64]) -> Grid {
   // Each cell has just the readings that its measurer took of its specimen.
-  claim every specimen in 0..specimen_count {
-    every measurer in 0..measurer_count {
-      identical(result.of_specimen(specimen)[measurer], readings_by(slots, specimen, measurer))
+  claim every specimen in 0..results.specimens.size {
+    every measurer in 0..results.measurers.size {
+      identical(
+        result.of_specimen(specimen)[measurer],
+        readings_by(results.slots, shifts, specimen, measurer),
+      )
     }
   }
 
+  (specimen_count, measurer_count, slots) =
+    (results.specimens.size, results.measurers.size, results.slots)
   var grouped = List.filled(specimen_count, List.filled(measurer_count, List<Slot>()))
   for at, slot in slots {
     invariant grouped.size == specimen_count and every specimen, row in grouped {
@@ -43,12 +49,18 @@ pub fn Grid.new(specimen_count: Size, measurer_count: Size, slots: [Slot]) -> Gr
     grouped[slot.specimen][slot.measurer].push(slot)
   }
 
-  cells = grouped.map(row => row.map(cell => taken(cell).map(figure => F64(figure))))
+  cells = grouped.map(row => row.map(cell => cell.filter_map(slot => remainder(slot, shifts))))
   Grid { specimen_count, measurer_count, cells }
 }
 
-pub spec fn readings_by(slots: [Slot], specimen: Int, measurer: Int) -> [F64] {
-  slots_by(slots, specimen, measurer).filter_map(slot => slot.reading).map(figure => F64(figure))
+pub fn no_shifts(results: Results) -> List<F64> { List.filled(results.session_count, 0.0) }
+
+// A reading less its session's shift. A missing one stays missing.
+pub fn remainder(slot: Slot, shifts: [F64]) -> F64? { F64(try slot.reading) - shifts[slot.session] }
+
+pub spec fn readings_by(slots: [Slot], shifts: [F64], specimen: Int, measurer: Int) -> [F64] {
+  slots_by(slots, specimen, measurer)
+    .filter_map(slot => slot.reading.map(figure => F64(figure) - shifts[slot.session]))
 }
 
 pub spec fn slots_by(slots: [Slot], specimen: Int, measurer: Int) -> [Slot] {
@@ -72,3 +84,17 @@ pub fn Grid.columns(self) -> List<List<List<F64>>> {
 }
 
 pub fn count(cells: [List<F64>]) -> Int { cells.sum(cell => cell.size) }
+
+// Only a repeat can show drift. This has a row for each specimen and measurer with more than one
+// reading, and the row has a cell for each session.
+pub fn repeats(results: Results) -> Map<(Size, Size), List<List<F64>>> {
+  var rows = Map<(Size, Size), List<List<F64>>>()
+  no_readings = List.filled(results.session_count, List<F64>())
+  for slot in results.slots {
+    value = F64(slot.reading else continue)
+    rows.get_or_insert((slot.specimen, slot.measurer), no_readings)[slot.session].push(value)
+  }
+
+  rows.retain((_, cells) => count(cells) > 1)
+  rows
+}

@@ -3,11 +3,12 @@
 import sorted
 import /src/results { Results, Slot }
 import ./grid { Grid }
+import ./origins
 
-// `position` is among the slots, and `usual` is the median reading of its specimen.
+// `position` is among the slots, and `usual` is the median of its specimen's readings as entered.
 pub data Slip { key position: Int, usual: F64 }
 
-data Gap { position: Int, usual: F64, size: F64 }
+data Gap { position: Int, size: F64 }
 
 // With ordinary scatter and plenty of readings, this is about seven standard deviations.
 const times_the_upper_quartile = 6.0
@@ -15,41 +16,55 @@ const times_the_upper_quartile = 6.0
 // `resolution` is the readings' last decimal place. Without it, a study in which nearly everyone
 // agrees exactly would have every small difference flagged.
 pub fn find(results: Results, resolution: F64) -> List<Slip> {
-  all_gaps = gaps(results)
+  far_out(results, gaps(results, grid.no_shifts(results)), resolution)
+}
+
+// A session's shift is found as a person's habit is, from the repeats.
+pub fn find_without_drift(results: Results, resolution: F64) -> List<Slip> {
+  rebased = origins.subtract(results, origins.of(results))
+  shifts = habits_in(grid.repeats(rebased).values(), results.session_count)
+  far_out(results, gaps(rebased, shifts), resolution)
+}
+
+fn far_out(results: Results, all_gaps: [Gap], resolution: F64) -> List<Slip> {
   typical = max(quantile(all_gaps.map(gap => gap.size.abs()), 0.75) else return [], resolution)
-  all_gaps
-    .filter(gap => gap.size.abs() > times_the_upper_quartile * typical)
-    .map(gap => Slip { position: gap.position, usual: gap.usual })
+  entered = Grid(results, grid.no_shifts(results))
+  medians =
+    List.filled_by(entered.specimen_count, it => quantile(entered.of_specimen(it).flatten(), 0.5))
+  all_gaps.filter(gap => gap.size.abs() > times_the_upper_quartile * typical).map(gap => Slip {
+    position: gap.position,
+    usual: medians[results.slots[gap.position].specimen] else panic("it has this reading"),
+  })
 }
 
 // How far each reading is from its specimen's, once they're all without their measurers' habits.
 // These go by medians, which a slip hardly moves. A specimen's only reading has no gap.
-fn gaps(results: Results) -> List<Gap> {
-  readings = Grid(results.specimens.size, results.measurers.size, results.slots)
-  habits = habits_in(readings)
-  compared = List.filled_by(readings.specimen_count, specimen => {
+fn gaps(results: Results, shifts: [F64]) -> List<Gap> {
+  readings = Grid(results, shifts)
+  habits = habits_in(readings.rows(), readings.measurer_count)
+  known = habits.map(it => some(it))
+  middles = List.filled_by(readings.specimen_count, specimen => {
     cells = readings.of_specimen(specimen)
-    if grid.count(cells) < 2 { return none }
-    some((try center(cells, habits), try quantile(cells.flatten(), 0.5)))
+    if grid.count(cells) < 2 { none } else { center(cells, known) }
   })
 
   var found = List<Gap>()
   for position, slot in results.slots {
-    (some(reading), some((middle, usual))) = (slot.reading, compared[slot.specimen]) else continue
-    habit = habits[slot.measurer] else panic("everyone has been given one")
-    found.push(Gap { position, usual, size: F64(reading) - habit - middle })
+    (some(value), some(middle)) =
+      (grid.remainder(slot, shifts), middles[slot.specimen]) else continue
+    found.push(Gap { position, size: value - habits[slot.measurer] - middle })
   }
 
   found
 }
 
-// How high each person reads. People are added one at a time, beginning with whoever can best be
-// compared with those so far, so that it doesn't matter who missed which specimen.
-fn habits_in(readings: Grid) -> List<F64?> {
-  rows = readings.rows()
-  var habits = List<F64?>.filled(readings.measurer_count, none)
-  for _ in 0..readings.measurer_count {
-    var excesses = List.filled(readings.measurer_count, List<F64>())
+// How high each person reads, from rows with a cell for each. People are added one at a time,
+// beginning with whoever can best be compared with those so far, so that it doesn't matter who
+// missed which specimen.
+fn habits_in(rows: [List<List<F64>>], size: Size) -> List<F64> {
+  var habits = List<F64?>.filled(size, none)
+  for _ in 0..size {
+    var excesses = List.filled(size, List<F64>())
     for cells in rows {
       middle = center(cells, habits) else continue
       for measurer, cell in cells { excesses[measurer].extend(cell.map(it => it - middle)) }
@@ -60,7 +75,7 @@ fn habits_in(readings: Grid) -> List<F64?> {
     habits[next] = quantile(excesses[next], 0.5) else 0.0
   }
 
-  habits
+  habits.map(habit => habit else panic("everyone has been given one"))
 }
 
 // The median of a specimen's readings without their habits, among the people whose habit is known.

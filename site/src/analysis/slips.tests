@@ -1,6 +1,6 @@
 import random
 import /src/results { Slot }
-import ./grid { results_from, results_with_gaps }
+import ./grid { drying_leaves, results_from, results_with_gaps, shifted }
 
 test "a lost decimal point is flagged, and nothing else is" {
   results = results_from(["10.1 10.3 | 10.6 -", "20.2 201 | 20.9 20.5", "30.0 30.4 | 30.5 31.1"])
@@ -80,7 +80,7 @@ test "with any gaps, one slip among plenty of readings is flagged, and nothing e
   var results =
     results_with_gaps(edit rng, (specimen, measurer, _) => 100 * specimen + 30 * measurer)
   position = rng.below(results.slots.size)
-  readings = Grid(5, 3, results.slots)
+  readings = Grid(results, grid.no_shifts(results))
   is_plenty = every specimen in 0..5 { grid.count(readings.of_specimen(specimen)) >= 6 }
   if not is_plenty { return }
 
@@ -109,4 +109,50 @@ test "with any gaps, each flagged reading is listed once, and paired just if it'
     expect pairs.any(it => it.specimen == specimen and it.positions.has(slip.position))
       == is_one_of_two
   }
+}
+
+// ## With drift taken out
+
+test "a slip that drift hides is found, and is quoted with the median as entered" {
+  var results = drying_leaves()
+  expect find_without_drift(results, 0.1).is_empty()
+  results.slots[3].reading = 66.6
+  expect find(results, 0.1).is_empty()
+  expect find_without_drift(results, 0.1) == [Slip { position: 3, usual: 62.05 }]
+}
+
+test "a small session that drifted isn't a set of slips" {
+  results = results_from(List.filled(8, Text("10 10 - | 11 11 -")) + ["20 20 0 | 21 21 1"])
+  expect find(results, 1.0).size == 2 and find_without_drift(results, 1.0).is_empty()
+}
+
+test "with any gaps, readings that are just a size, a tendency and a shift have no slip" (
+  seed: u32,
+) {
+  var rng = random.new(seed)
+  (sizes, tendencies) =
+    (List.filled_by(5, _ => rng.below(1_000)), List.filled_by(3, _ => rng.below(100)))
+  shifts = List.filled_by(4, _ => rng.below(100))
+  results = results_with_gaps(
+    edit rng,
+    (specimen, measurer, session) => sizes[specimen] + tendencies[measurer] + shifts[session],
+  )
+  is_linked = grid.repeats(results).any((_, cells) => grid.count(cells) == 4)
+  if is_linked { expect find_without_drift(results, 1.0).is_empty() }
+}
+
+test "with any drift, one slip is flagged wherever it is, and nothing else is" (seed: u32) {
+  var rng = random.new(seed)
+  var results = drying_leaves()
+  position = rng.below(results.slots.size)
+  results.slots[position].reading = if rng.chance(0.5) { 600 } else { 6 }
+  drifted = shifted(results, rng.below(2), tenths: rng.between(-999, 999))
+  expect find_without_drift(drifted, 0.1).map(slip => slip.position) == [position]
+}
+
+// In floating point, six tenths is a hair over the limit or under it, depending on the readings.
+test "adding to a session doesn't tip a gap that's on the limit" (tenths: i16) {
+  results = results_from(["1.1 1.1 1.1", "2.2 2.2 2.2", "3.3 3.3 3.3", "4.4 4.4 5.0"])
+  drifted = shifted(results, each(0..3), tenths)
+  expect find_without_drift(drifted, 0.1).size == find_without_drift(results, 0.1).size
 }
