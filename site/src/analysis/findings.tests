@@ -1,5 +1,5 @@
 import random
-import ./grid { is_close, results_from, results_with_gaps }
+import ./grid { drying_leaves, is_close, results_from, results_with_gaps, shifted }
 
 test "someone who measured alone has an inconsistency, but no tendency" {
   found = of(results_from(["9 11 | - -", "19 21 | - -"]))
@@ -54,5 +54,87 @@ test "with any gaps, two sessions' figures are as far apart as the sessions real
   // It's enough that one person measured one specimen every time.
   if Grid(results, grid.no_shifts(results)).rows().flatten().any(cell => cell.size == 4) {
     expect drifts.all(drift => drift.estimate is not none)
+  }
+}
+
+// ## With drift taken out
+
+// What the report finds at first, or none if drift can't be taken out.
+pub fn drift_free(results: Results) -> Findings? {
+  if drift.of(results, 0.1) is :possible(it) { without_drift(results, it) } else { none }
+}
+
+fn figures(found: [Finding]) -> List<Text> { found.map(it => it.estimate?.to_fixed(2) else "none") }
+
+test "the drying leaves' shrinking is nobody's share" {
+  found = drift_free(drying_leaves()) else panic("everything was repeated")
+  expect found.variation is :parts(parts) and parts.map(it => it.percent) == [93.8, 4.1, 1.6, 0.5]
+  for i, size in [59.9, 53.475, 57.0, 62.725] { expect is_close(found.sizes[i].estimate, size) }
+  expect figures(found.tendencies) == ["-0.61", "0.61"]
+  expect figures(found.inconsistencies) == ["0.40", "0.10"]
+  expect figures(found.drifts) == ["2.00", "-2.00"]
+}
+
+test "readings that only drift are told from those that are all the same" {
+  expect drift_free(results_from(["0.1 0.7 | 0.1 -", "0.1 0.7 | - 0.7"]))?.variation
+    == some(:blocked(:only_drift))
+  expect drift_free(results_from(["0.1 0.1 | 0.1 -", "0.1 0.1 | - 0.1"]))?.variation
+    == some(:blocked(:no_variation))
+}
+
+test "only drift is left once a slip is left out, even if that was its session's first reading" {
+  results = results_from(["9.3 0.7 | 0.1 0.7"] + List.filled(3, Text("0.1 0.7 | 0.1 0.7")))
+  :possible(it) = drift.of(results, 0.1) else panic("there are plenty of repeats")
+  expect without_drift(results, it).variation is :parts(_)
+  expect without_drift(slips.without(results, [0]), it).variation is :blocked(:only_drift)
+}
+
+// A study with gaps, drift and the odd slip.
+pub fn untidy_study(edit rng: random.Rng) -> Results {
+  errors = List.filled_by(60, _ => if rng.chance(0.04) { 900 } else { rng.below(12) })
+  results_with_gaps(
+    edit rng,
+    (specimen, measurer, session) => 20 * specimen
+      + 3 * measurer
+      - 9 * session
+      + errors[12 * specimen + 4 * measurer + session],
+  )
+}
+
+test "with any gaps, each dot is its reading less the shift that the drift chart gives" (
+  seed: u32,
+) {
+  var rng = random.new(seed)
+  results = untidy_study(edit rng)
+  found = drift_free(results) else return
+  for specimen, size in found.sizes {
+    expected = results.slots.filter(slot => slot.specimen == specimen).filter_map(slot => {
+      F64(try slot.reading) - (found.drifts[slot.session].estimate else panic("it has no shift"))
+    })
+
+    expect size.marks.size == expected.size
+    for i, mark in size.marks { expect is_close(mark.value, expected[i]) }
+  }
+}
+
+// These are compared to the last bit, so no figure can be rounded another way.
+test "with any gaps, adding to a session changes no flag, share, tendency or inconsistency" (
+  seed: u32,
+  tenths: i16,
+) {
+  var rng = random.new(seed)
+  results = untidy_study(edit rng)
+  drifted = shifted(results, rng.below(4), tenths)
+  match (drift.of(results, 0.1), drift.of(drifted, 0.1)) {
+    (:possible(before), :possible(after)) => {
+      flagged = before.flagged.map(slip => slip.position)
+      expect after.flagged.map(slip => slip.position) == flagged
+      left_out = flagged.filter(_ => rng.chance(0.5))
+      plain = without_drift(slips.without(results, left_out), before)
+      moved = without_drift(slips.without(drifted, left_out), after)
+      expect moved.variation == plain.variation
+      expect moved.tendencies == plain.tendencies and moved.inconsistencies == plain.inconsistencies
+    }
+    (before, after) => expect after == before
   }
 }

@@ -18,21 +18,27 @@ pub type Percent = Decimal(1)
 pub data Part { key source: Source, variance: F64, percent: Percent }
 
 // Why the readings can't be split.
-pub type Obstacle = too_few_specimens | nothing_shared | nothing_repeated | no_variation
+pub type Obstacle =
+  | too_few_specimens
+  | nothing_shared
+  | nothing_repeated
+  | no_variation
+  | only_drift
 
 pub type Outcome = parts(List<Part>) | blocked(Obstacle)
 
-pub fn of(grid: Grid) -> Outcome {
-  :parts(split(grid) catch obstacle { return :blocked(obstacle) })
+// `used` is how many of the repeats' degrees of freedom went on taking drift out of the grid.
+pub fn of(grid: Grid, used: Int) -> Outcome {
+  :parts(split(grid, used) catch obstacle { return :blocked(obstacle) })
 }
 
 // The specimens' part is first. The percentages add up to exactly 100.
-fn split(grid: Grid) -> List<Part> {
+fn split(grid: Grid, used: Int = 0) -> List<Part> {
   rows = grid.rows()
   readings = rows.flatten().flatten()
   if rows.size < 2 { fail Obstacle.too_few_specimens }
   fitted = fit.of(grid) else fail Obstacle.nothing_shared
-  estimates = estimate(rows, grid.columns(), fitted)
+  estimates = estimate(rows, grid.columns(), fitted, used)
 
   // This goes by the readings, since rounding can leave an estimate a hair above zero.
   if readings.all(it => it == readings[0]) { fail Obstacle.no_variation }
@@ -44,11 +50,11 @@ type Line = List<List<F64>>
 
 // Each source's sum of squares is set equal to its expected value. That includes some of the
 // sources that come before it here, so they're solved in turn.
-fn estimate(rows: [Line], columns: [Line], fitted: Fit) -> List<(Source, F64)> {
+fn estimate(rows: [Line], columns: [Line], fitted: Fit, used: Int) -> List<(Source, F64)> {
   misfit = math.sum_of(rows, row => scatter(fitted.corrected(row)))
   absorbed = math.sum_of(rows, row => absorbed_weight(row, fitted))
-  inconsistency = pooled_variance(rows.flatten())
-  disagreement = interaction(rows, columns.size, misfit, absorbed, inconsistency else 0.0)
+  inconsistency = pooled_variance(rows.flatten(), used)
+  disagreement = interaction(rows, columns.size, misfit, absorbed, inconsistency else 0.0, used)
   noise = Noise {
     misfit,
     absorbed,
@@ -81,11 +87,18 @@ fn absorbed_weight(row: Line, fitted: Fit) -> F64 {
 }
 
 // This is none if the fit has as many unknowns as there are cells, and so matches them all.
-fn interaction(rows: [Line], people: Int, misfit: F64, absorbed: F64, inconsistency: F64) -> F64? {
+fn interaction(
+  rows: [Line],
+  people: Int,
+  misfit: F64,
+  absorbed: F64,
+  inconsistency: F64,
+  used: Int,
+) -> F64? {
   cells = rows.flatten().filter(cell => not cell.is_empty())
   unknowns = rows.size + people - 1
   if cells.size <= unknowns { return none }
-  (misfit - F64(count(cells) - unknowns) * inconsistency) / (F64(count(cells)) - absorbed)
+  (misfit - F64(count(cells) - unknowns - used) * inconsistency) / (F64(count(cells)) - absorbed)
 }
 
 // The variance among the specimens, from what they explain within each measurer's line, or the

@@ -84,4 +84,5 @@ table explanation(obstacle: Obstacle) -> Str {
   :nothing_shared    => "Some measurers have no specimen in common with the rest, so they can't be compared."
   :nothing_repeated  => "Too few specimens were measured more than once."
   :no_variation      => "Every reading is the same. Try a finer instrument, or more varied specimens."
+  :only_drift        => "Nothing varies but drift: within each session, every reading is the same. Try a finer instrument, or more varied specimens."
 }
