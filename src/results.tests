@@ -143,10 +143,9 @@ test "when the helper closes the study, a measurer's screen shows the verdict"
     expect hal.has_text(css("dialog"), "Every reading is in.")
     hal.click("Close and decode")
 
-    expect becomes_true(
-      2s,
-      () => ann.is_visible("11.5% of the variation comes from the people measuring"),
-    )
+    expect becomes_true(2s, () => ann.is_visible("Allow for drift"))
+    ann.click("Allow for drift")
+    expect ann.is_visible("11.5% of the variation comes from the people measuring")
     expect ann.has_text(css(".verdict"), "Good: ")
     expect ann.texts(css(".parts h3"))
       == ["The specimens", "Reading high or low", "Disagreement", "Inconsistency"]
@@ -243,6 +242,7 @@ test "the charts show each leaf's size, and each person's tendency and inconsist
     lab = measured_lab()
     close(lab)
     tab = lab.bo.open_tab("/studies/{lab.id}")
+    tab.click("Allow for drift")
     expect tab.texts(css("#sizes .name")) == ["Curled", "Torn", "Spotted"]
     expect tab.texts(css("#sizes .figure")) == ["32.0 mm", "22.0 mm", "12.0 mm"]
     expect tab.texts(css("#sizes .axis span")) == ["5", "10", "15", "20", "25", "30", "35", "40"]
@@ -364,6 +364,7 @@ test "a slip counts until a reader leaves it out, which changes nobody else's vi
     close(lab)
 
     tab = lab.ann.open_tab("/studies/{lab.id}")
+    tab.click("Allow for drift")
     with_slip = tab.texts(css(".headline"))
     expect with_slip != ["11.5%"]
     tab.click("Leave out bo's 240 mm for Torn in session 3. That specimen's median is 22.0 mm.")
@@ -373,7 +374,7 @@ test "a slip counts until a reader leaves it out, which changes nobody else's vi
     expect tab.count(css("#records td .badge", text: "Left out")) == 1
 
     // An address can't leave out an ordinary reading.
-    other = lab.bo.open_tab("/studies/{lab.id}?without=0&without=-1&without=999")
+    other = lab.bo.open_tab("/studies/{lab.id}?allow_drift=false&without=0&without=-1&without=999")
     expect other.texts(css(".headline")) == with_slip
   })
 }
@@ -469,5 +470,8 @@ test "a visitor can read the example, which fits a phone" with scenarios, test_t
     tab.click("See an example")
     expect tab.texts(css(".stats dd")) == ["8", "3", "3", "70", "2"]
     expect not tab.overflows_horizontally(css("html"))
+    ticked = tab.texts(css(".headline"))
+    tab.click("Allow for drift")
+    expect tab.texts(css(".headline")) != ticked and tab.address() == "/example?allow_drift=false"
   })
 }

@@ -6,7 +6,7 @@ import ./desk { HelpersDesk }
 import ./layout { MemberLayout }
 import ./report/report { Report }
 
-view StudyScreen(id: Text, edit without: List<Int> = []) at "/studies/{id}" in MemberLayout {
+view StudyScreen(id: Text, edit without: List<Int> = [], edit allow_drift: Bool = true) at "/studies/{id}" in MemberLayout {
   live study = await Server.study_page.open(id)
   live details = @study.details
 
@@ -27,6 +27,7 @@ view StudyScreen(id: Text, edit without: List<Int> = []) at "/studies/{id}" in M
       title={@details.title}
       unit={@details.unit}
       without={edit @without}
+      allow_drift={edit @allow_drift}
     />
     :desk(desk) => <HelpersDesk id={id} desk={desk}/>
     :sheet(sheet) => <Bench

@@ -1,8 +1,10 @@
 // What a closed study found.
 import /src/results { Results }
+import ../analysis/drift
 import ../analysis/findings
 import ../analysis/grid
 import ../analysis/slips
+import ./drift_choice { DriftChoice }
 import ./format { Format }
 import ./record_table { RecordTable }
 import ./records
@@ -12,22 +14,28 @@ import ./verdict { Verdict }
 import ./workings { Workings }
 
 // `without` has the positions of the slips that the reader has chosen to leave out.
-pub view Report(results: Results, title: Text, unit: Text, edit without: List<Int>) {
+pub view Report(results: Results, title: Text, unit: Text, edit without: List<Int>, edit allow_drift: Bool) {
   live format = Format(unit, grid.taken(results.slots))
-  live suspects = slips.find(results, @format.resolution())
+  live allowance = drift.of(results, @format.resolution())
+  live taken_out = if @allow_drift and @allowance is :possible(it) { some(copy it) } else { none }
+  live is_drift_out = @taken_out is not none
+  live suspects = @taken_out?.flagged else slips.find(results, @format.resolution())
   live left_out = @suspects.map(slip => slip.position).filter(it => @without.has(it))
-  live found = findings.of(slips.without(results, @left_out))
+  live counted = slips.without(results, @left_out)
+  live found = if @taken_out is some(it) { findings.without_drift(@counted, it) } else { findings.of(@counted) }
 
   if not @suspects.is_empty() {
-    <SlipList suspects={@suspects} results={results} format={@format} without={edit @without}/>
+    <SlipList suspects={@suspects} results={results} format={@format} is_drift_out={@is_drift_out} without={edit @without}/>
   }
-  <Verdict outcome={@found.variation} format={@format}/>
+  <Verdict outcome={@found.variation} format={@format}>
+    <DriftChoice allowance={@allowance} sessions={@found.drifts} format={@format} allow_drift={edit @allow_drift}/>
+  </Verdict>
   <Totals results={results} left_out={@left_out.size}/>
-  <sections.Sizes results={results} found={@found.sizes} format={@format}/>
-  <sections.Tendencies results={results} found={@found.tendencies} format={@format}/>
-  <sections.Inconsistencies results={results} found={@found.inconsistencies} format={@format}/>
-  <sections.Drifts results={results} found={@found.drifts} format={@format}/>
-  <Workings/>
+  <sections.Sizes results={results} found={@found.sizes} format={@format} is_drift_out={@is_drift_out}/>
+  <sections.Tendencies results={results} found={@found.tendencies} format={@format} is_drift_out={@is_drift_out}/>
+  <sections.Inconsistencies results={results} found={@found.inconsistencies} format={@format} is_drift_out={@is_drift_out}/>
+  <sections.Drifts results={results} found={@found.drifts} format={@format} is_drift_out={@is_drift_out}/>
+  <Workings is_drift_out={@is_drift_out}/>
   <RecordTable rows={records.of(results, @left_out)} title={title} format={@format}/>
 }
 

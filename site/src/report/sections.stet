@@ -4,7 +4,7 @@ import ../analysis/findings { Finding }
 import ./chart { Chart, Legend, Row, Style }
 import ./format { Format }
 
-pub view Sizes(results: Results, found: List<Finding>, format: Format) {
+pub view Sizes(results: Results, found: List<Finding>, format: Format, is_drift_out: Bool) {
   live rows = List.filled_by(found.size, i => Row {
     label: results.specimens[i],
     figure: found[i].estimate.map(it => format.amount(it)) else "No readings",
@@ -17,7 +17,7 @@ pub view Sizes(results: Results, found: List<Finding>, format: Format) {
   <section id="sizes">
     <h2>"How the specimens differ"</h2>
     <p class="muted">
-      "Each dot is a reading, and the line is the best estimate. Where two rows' dots overlap, one reading can't tell those specimens apart."
+      "Each dot is a reading{proviso(is_drift_out)}, and the line is the best estimate. Where two rows' dots overlap, one reading can't tell those specimens apart."
     </p>
     <Legend measurers={results.measurers}/>
     <ChartOr rows={@largest_first} style={:dots} results={results} format={format}>
@@ -26,7 +26,7 @@ pub view Sizes(results: Results, found: List<Finding>, format: Format) {
   </section>
 }
 
-pub view Tendencies(results: Results, found: List<Finding>, format: Format) {
+pub view Tendencies(results: Results, found: List<Finding>, format: Format, is_drift_out: Bool) {
   live rows = List.filled_by(found.size, i => Row {
     label: results.measurers[i],
     figure: found[i].estimate.map(it => format.offset(it)) else "No readings",
@@ -37,7 +37,7 @@ pub view Tendencies(results: Results, found: List<Finding>, format: Format) {
   <section id="tendencies">
     <h2>"Who reads high, and who reads low"</h2>
     <p class="muted">
-      "Each dot is how far a reading fell from the group's estimate for that specimen. This compares people with each other, and can't say who is right."
+      "Each dot is how far a reading fell from the group's estimate for that specimen{proviso(is_drift_out)}. This compares people with each other, and can't say who is right."
     </p>
     <ChartOr rows={@rows} style={:dots_around_zero} results={results} format={format}>
       "This takes two or more people who measured the same specimens."
@@ -45,7 +45,7 @@ pub view Tendencies(results: Results, found: List<Finding>, format: Format) {
   </section>
 }
 
-pub view Inconsistencies(results: Results, found: List<Finding>, format: Format) {
+pub view Inconsistencies(results: Results, found: List<Finding>, format: Format, is_drift_out: Bool) {
   live rows = List.filled_by(found.size, i => Row {
     label: results.measurers[i],
     figure: found[i].estimate.map(it => "±{format.amount(it)}") else "No repeats",
@@ -56,7 +56,7 @@ pub view Inconsistencies(results: Results, found: List<Finding>, format: Format)
   <section id="inconsistencies">
     <h2>"How inconsistent each person is"</h2>
     <p class="muted">
-      "The standard deviation of their own readings of one specimen, from session to session. A shorter bar is a steadier hand."
+      "The standard deviation of their own readings of one specimen, from session to session{proviso(is_drift_out)}. A shorter bar is a steadier hand."
     </p>
     <ChartOr rows={@rows} style={:bars} results={results} format={format}>
       "This takes someone who measured the same specimen in two sessions."
@@ -64,7 +64,7 @@ pub view Inconsistencies(results: Results, found: List<Finding>, format: Format)
   </section>
 }
 
-pub view Drifts(results: Results, found: List<Finding>, format: Format) {
+pub view Drifts(results: Results, found: List<Finding>, format: Format, is_drift_out: Bool) {
   live rows = List.filled_by(found.size, i => Row {
     label: "Session {i + 1}",
     figure: found[i].estimate.map(it => format.offset(it)) else "No repeats",
@@ -74,13 +74,20 @@ pub view Drifts(results: Results, found: List<Finding>, format: Format) {
   <section id="drifts">
     <h2>"Did anything drift?"</h2>
     <p class="muted">
-      "Each dot is how far a reading fell from that person's usual one for that specimen. If whole sessions shift, as when leaves dry out, that has been counted as inconsistency, and anyone who missed a session may seem to read high or low."
+      "Each dot is how far a reading fell from that person's usual one for that specimen. "
+      if is_drift_out {
+        "Each line is that session's shift, which has been subtracted from its readings for the figures above. A reading that's flagged as a slip isn't used in this chart."
+      } else {
+        "If whole sessions shift, as when leaves dry out, that has been counted as inconsistency, and anyone who missed a session may seem to read high or low."
+      }
     </p>
     <ChartOr rows={@rows} style={:dots_around_zero} results={results} format={format}>
       "This takes sessions that are linked by someone measuring the same specimen again."
     </ChartOr>
   </section>
 }
+
+fn proviso(is_drift_out: Bool) -> Str { if is_drift_out { ", with drift taken out" } else { "" } }
 
 // Draws the chart, or else its children, which say why there's nothing to draw.
 view ChartOr(rows: List<Row>, style: Style, results: Results, format: Format, children: view()) {

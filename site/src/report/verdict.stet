@@ -2,7 +2,8 @@
 import ../analysis/variation { Obstacle, Outcome, Part, Percent, Source }
 import ./format { Format }
 
-pub view Verdict(outcome: Outcome, format: Format) {
+// The children say what was done about drift.
+pub view Verdict(outcome: Outcome, format: Format, children: view()) {
   <div class="card stack verdict">
     match outcome {
       :parts(parts) => <Breakdown parts={parts} format={format}/>
@@ -11,6 +12,7 @@ pub view Verdict(outcome: Outcome, format: Format) {
         <p>{explanation(obstacle)}</p>
       }
     }
+    children()
   </div>
 }
 

@@ -1,11 +1,16 @@
 // How the figures were worked out, for a lab report's methods section.
 
-pub view Workings() {
+pub view Workings(is_drift_out: Bool) {
   <details>
     <summary>"How these figures were worked out"</summary>
     <div class="stack">
+      if is_drift_out {
+        <p>
+          "First, each session's shift is subtracted from its readings. The shifts add up to zero, and are fitted by least squares from repeats, where one person measured one specimen in several sessions, without any reading that's flagged as a slip. They use up one fewer of the repeats' degrees of freedom than there are sessions with readings. Pooled inconsistency allows for that, and each person's is scaled by the same factor."
+        </p>
+      }
       <p>
-        "Each reading is modeled as its specimen's size, plus its measurer's tendency, plus their own view of that specimen, plus chance. That's a two-way analysis of variance with random effects, as in a gauge R&R study. Each percentage is a share of the variance, and each ± is a standard deviation."
+        "Each reading is modeled as its specimen's size, plus its measurer's tendency, plus their own view of that specimen, plus chance. That's a two-way analysis of variance with random effects, as in a gauge R&R study. Each percentage is a share of the variance, and each standard deviation is the square root of a variance. The ± on a person's inconsistency is one standard deviation."
       </p>
       <p>
         "Missing readings are left out, and never filled in. Sizes and tendencies are fitted by least squares, and variances by Henderson's method III, so someone who skipped a large specimen doesn't seem to read low. A variance that comes out below zero is shown as zero."

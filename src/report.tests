@@ -1,0 +1,216 @@
+// How far the report says that the readings can be trusted, read back from the page.
+import test_tabs { BrowserTab, css }
+import server/scenarios
+import ./account { joined }
+import ./entry { Reading }
+import ./main { play }
+import ./results { close, measure }
+import ./sessions { open_next_session }
+import ./specimens
+import ./team { Lab, ask_to_join, new_lab }
+
+const box = "Allow for drift"
+
+// One person's readings in one session. It's empty if they didn't come.
+type Round = List<Reading?>
+
+const anns_first: Round = [61.4, 54.8, 58.2, 64.3]
+const anns_second: Round = [56.9, 51.4, 53.6, 60.7]
+const bos_first: Round = [62.7, 55.8, 60.0, 65.0]
+const bos_second: Round = [58.6, 51.9, 56.2, 60.9]
+
+// Each session has Ann's readings and then Bo's, of three leaves or four.
+fn lab_with(sessions: List<(Round, Round)>) -> Lab {
+  lab = new_lab()
+  if sessions[0].0.size == 4 { lab.hal.send(Server.specimens.add(lab.id, "Large")) }
+  for (anns, bos) in sessions {
+    open_next_session(lab)
+    if not anns.is_empty() { measure(lab, lab.ann, anns) }
+    if not bos.is_empty() { measure(lab, lab.bo, bos) }
+  }
+
+  lab
+}
+
+fn drying_leaves() -> Lab {
+  lab_with([(anns_first, bos_first), (anns_second, bos_second)])
+}
+
+// Closes the study, and opens it for Ann.
+fn report_of(lab: Lab) -> BrowserTab {
+  close(lab)
+  lab.ann.open_tab("/studies/{lab.id}")
+}
+
+fn headline(tab: BrowserTab) -> Text { tab.texts(css(".headline")).join(" ") }
+
+fn figures(tab: BrowserTab, chart: Str) -> List<Text> { tab.texts(css("#{chart} .figure")) }
+
+// What the drying leaves give, whatever has been added to a session.
+fn expect_drying_figures(tab: BrowserTab) {
+  expect headline(tab) == "6.2%" and tab.has_text(css(".verdict"), "Excellent: ")
+  expect tab.texts(css(".share")) == ["93.8%", "4.1%", "1.6%", "0.5%"]
+  expect figures(tab, "tendencies") == ["0.61 mm low", "0.61 mm high"]
+  expect figures(tab, "inconsistencies") == ["±0.40 mm", "±0.10 mm"]
+}
+
+test "the people aren't blamed for leaves that dry out, unless the box is unticked"
+    with scenarios, test_tabs {
+  play(() => {
+    tab = report_of(drying_leaves())
+    expect tab.is_checked(box)
+    expect_drying_figures(tab)
+    expect tab.has_text(css(".drift"), "highest and lowest session is 4.00 mm")
+    expect tab.has_text(
+      css(".drift"),
+      "technique changed between sessions, that also counts as drift",
+    )
+    expect figures(tab, "sizes")[1] == "59.90 mm"
+    expect tab.texts(css("#sizes .axis span")) == ["52", "54", "56", "58", "60", "62", "64"]
+    expect not tab.has_text(css("#drifts"), "counted as inconsistency")
+
+    tab.click(box)
+    expect headline(tab) == "36.0%" and tab.has_text(css(".verdict"), "Moderate: ")
+    expect figures(tab, "inconsistencies") == ["±2.87 mm", "±2.81 mm"]
+    expect tab.has_text(css("#drifts"), "counted as inconsistency")
+    expect not tab.screen().contains("taken out")
+  })
+}
+
+test "the box is kept only in the address, and changes no reading in the table or the file"
+    with scenarios, test_tabs {
+  play(() => {
+    lab = drying_leaves()
+    tab = report_of(lab)
+    listed = tab.texts(css("#records td b"))
+    tab.click("Download CSV")
+    tab.click(box)
+    tab.click("Download CSV")
+    expect listed.has("56.9") and tab.texts(css("#records td b")) == listed
+    expect tab.downloads() is [ticked, unticked]
+      and ticked == unticked
+      and ticked.text().contains(",56.9,")
+
+    tab.reload()
+    expect not tab.is_checked(box) and headline(tab) == "36.0%"
+    expect lab.bo.open_tab("/studies/{lab.id}").is_checked(box)
+    expect not lab.bo.open_tab(tab.address()).is_checked(box)
+    tab.visit("/studies/{lab.id}")
+    expect tab.is_checked(box) and headline(tab) == "6.2%"
+  })
+}
+
+test "adding 7 mm to a session changes only the gap and the sizes" with scenarios, test_tabs {
+  play(() => {
+    tab = report_of(lab_with([
+      (anns_first, bos_first),
+      ([63.9, 58.4, 60.6, 67.7], [65.6, 58.9, 63.2, 67.9]),
+    ]))
+    expect_drying_figures(tab)
+    expect tab.has_text(css(".drift"), "highest and lowest session is 3.00 mm")
+    expect figures(tab, "sizes")[1] == "63.40 mm"
+  })
+}
+
+test "someone who came only after the leaves shrank doesn't seem to read low"
+    with scenarios, test_tabs {
+  play(() => {
+    tab = report_of(lab_with([([60, 50, 40], []), ([56, 46, 36], [56, 46, 36])]))
+    expect headline(tab) == "0.0%" and figures(tab, "tendencies") == ["Level", "Level"]
+    expect figures(tab, "sizes") == ["58.0 mm", "48.0 mm", "38.0 mm"]
+    expect tab.count(css("#records td .badge", text: "Missing")) == 3
+
+    tab.click(box)
+    expect headline(tab) == "9.0%" and figures(tab, "tendencies")[1] == "1.0 mm low"
+  })
+}
+
+test "a slip that drift hid is flagged, and counts, but moves no shift" with scenarios, test_tabs {
+  play(() => {
+    tab = report_of(lab_with([(anns_first, bos_first), (anns_second, [66.6, 51.9, 56.2, 60.9])]))
+    slip = "Leave out bo's 66.6 mm for Torn in session 2. That specimen's median is 62.05 mm."
+    expect tab.texts(css(".slips label")) == [slip] and headline(tab) == "27.8%"
+    expect figures(tab, "drifts") == ["1.99 mm high", "1.99 mm low"]
+    expect figures(tab, "inconsistencies")[0] == "±0.40 mm"
+
+    tab.click(slip)
+    expect tab.texts(css(".slips label")) == [slip] and headline(tab) == "5.9%"
+    expect figures(tab, "drifts") == ["1.99 mm high", "1.99 mm low"]
+
+    // It isn't flagged now, so it can't be left out.
+    tab.click(box)
+    expect tab.count(css(".slips")) == 0
+      and tab.texts(css(".stats dd")) == ["4", "2", "2", "16", "0"]
+  })
+}
+
+test "if a session has no repeats, the verdict says so in place of the box"
+    with scenarios, test_tabs {
+  play(() => {
+    (lab, cy) = (drying_leaves(), joined("cy"))
+    open_next_session(lab)
+    lab.hal.send(Server.team.let_in(lab.id, ask_to_join(lab, cy)))
+    measure(lab, cy, [55.0, 48.9, 52.2, 58.0])
+    tab = report_of(lab)
+    expect not tab.is_visible(box) and headline(tab) == "47.4%"
+    expect tab.has_text(
+      css(".verdict"),
+      "Drift couldn't be taken out, because nobody measured a specimen both in session 3 and",
+    )
+    expect tab.has_text(css("#drifts"), "counted as inconsistency")
+  })
+}
+
+test "one repeat can't tell drift from inconsistency" with scenarios, test_tabs {
+  play(() => {
+    tab = report_of(lab_with([(anns_first, bos_first), ([56.9, none, none, none], [])]))
+    expect not tab.is_visible(box) and headline(tab) == "46.7%"
+    expect tab.has_text(
+      css(".verdict"),
+      "Drift couldn't be taken out, because there are too few repeats",
+    )
+  })
+}
+
+// The third session's two readings are 162 mm apart, so either could be the one that shows its
+// shift.
+test "leaving out a slip doesn't bring the box back, which would change what's flagged"
+    with scenarios, test_tabs {
+  play(() => {
+    third: (Round, Round) = ([55.9, none, none, none], [218.6, none, none, none])
+    tab = report_of(lab_with([(anns_first, bos_first), (anns_second, bos_second), third]))
+    offers = tab.texts(css(".slips label"))
+    expect offers is [slip] and slip.contains("218.6")
+    tab.click(offers[0])
+    expect tab.texts(css(".slips label")) == offers and not tab.is_visible(box)
+    expect tab.has_text(css(".verdict"), "repeats that would show it could be slips")
+  })
+}
+
+test "with readings in one session, the verdict says nothing of drift" with scenarios, test_tabs {
+  play(() => {
+    lab = lab_with([(anns_first, bos_first)])
+    if each(false, true) { open_next_session(lab) }
+    tab = report_of(lab)
+    expect headline(tab) == "4.8%"
+      and not tab.texts(css(".verdict"))[0].lower_ascii().contains("drift")
+  })
+}
+
+test "if nothing varies but drift, there's no percentage" with scenarios, test_tabs {
+  play(() => {
+    tab = report_of(lab_with([([5, 5, 5], [5, 5, 5]), ([6, 6, 6], [6, 6, 6])]))
+    expect tab.has_text(css(".verdict"), "Nothing varies but drift")
+    expect not tab.has_text(css(".verdict"), "%")
+
+    tab.click(box)
+    expect headline(tab) == "100.0%"
+  })
+}
+
+test "drift is taken out for someone who measured alone" with scenarios, test_tabs {
+  play(() => {
+    tab = report_of(lab_with([(anns_first, []), (anns_second, [])]))
+    expect headline(tab) == "1.1%" and figures(tab, "inconsistencies") == ["±0.43 mm", "No repeats"]
+  })
+}
