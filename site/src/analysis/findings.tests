@@ -68,7 +68,8 @@ fn figures(found: [Finding]) -> List<Text> { found.map(it => it.estimate?.to_fix
 
 test "the drying leaves' shrinking is nobody's share" {
   found = drift_free(drying_leaves()) else panic("everything was repeated")
-  expect found.variation is :parts(parts) and parts.map(it => it.percent) == [93.8, 4.1, 1.6, 0.5]
+  expect found.variation is :split(split)
+    and split.parts.map(it => it.percent) == [93.8, 4.1, 1.6, 0.5]
   for i, size in [59.9, 53.475, 57.0, 62.725] { expect is_close(found.sizes[i].estimate, size) }
   expect figures(found.tendencies) == ["-0.61", "0.61"]
   expect figures(found.inconsistencies) == ["0.40", "0.10"]
@@ -85,7 +86,7 @@ test "readings that only drift are told from those that are all the same" {
 test "only drift is left once a slip is left out, even if that was its session's first reading" {
   results = results_from(["9.3 0.7 | 0.1 0.7"] + List.filled(3, Text("0.1 0.7 | 0.1 0.7")))
   :possible(it) = drift.of(results, 0.1) else panic("there are plenty of repeats")
-  expect without_drift(results, it).variation is :parts(_)
+  expect without_drift(results, it).variation is :split(_)
   expect without_drift(slips.without(results, [0]), it).variation is :blocked(:only_drift)
 }
 

@@ -16,10 +16,9 @@ pub fn squared(value: F64) -> F64 { value * value }
 // The degrees of freedom within the groups.
 pub fn freedom_within(groups: [List<F64>]) -> Int { groups.sum(group => max(group.size - 1, 0)) }
 
-// The variance within the groups, or none if no group has two values to compare. `used` is how many
-// of their degrees of freedom have gone on something else.
-pub fn pooled_variance(groups: [List<F64>], used: Int = 0) -> F64? {
-  freedom = freedom_within(groups) - used
+// The variance within the groups, or none if no group has two values to compare.
+pub fn pooled_variance(groups: [List<F64>]) -> F64? {
+  freedom = freedom_within(groups)
   if freedom == 0 { none } else { math.sum_of(groups, group => scatter(group)) / F64(freedom) }
 }
 
@@ -49,5 +48,4 @@ pub fn unit_vector(size: Size, at: Size) -> List<F64> {
 expect inverse([[2.0, 1.0], [1.0, 1.0]]) == [[1.0, -1.0], [-1.0, 2.0]]
 expect inverse([[1.0, 1.0], [1.0, 1.0]]) is none
 expect pooled_variance([[1.0, 3.0], [9.0], [], [2.0, 4.0, 6.0]]) == 10.0 / 3.0
-expect pooled_variance([[1.0, 3.0], [2.0, 4.0, 6.0]], used: 1) == 5.0
 expect pooled_variance([[9.0], []]) is none

@@ -7,7 +7,7 @@
 import math
 import ./fit { Fit }
 import ./grid { Grid, count }
-import ./numbers { pooled_variance, scatter, squared }
+import ./numbers { freedom_within, scatter, squared }
 
 // Unless someone has repeated a reading, disagreement and inconsistency can't be told apart, and
 // are given together as `either`.
@@ -25,98 +25,133 @@ pub type Obstacle =
   | no_variation
   | only_drift
 
-pub type Outcome = parts(List<Part>) | blocked(Obstacle)
+// The specimens' part is first, and the percentages add up to exactly 100.
+pub data Split { parts: List<Part>, equations: Equations }
+
+pub type Outcome = split(Split) | blocked(Obstacle)
 
 // `used` is how many of the repeats' degrees of freedom went on taking drift out of the grid.
 pub fn of(grid: Grid, used: Int) -> Outcome {
-  :parts(split(grid, used) catch obstacle { return :blocked(obstacle) })
+  :split(split(grid, used) catch obstacle { return :blocked(obstacle) })
 }
 
-// The specimens' part is first. The percentages add up to exactly 100.
-fn split(grid: Grid, used: Int = 0) -> List<Part> {
+fn split(grid: Grid, used: Int = 0) -> Split {
   rows = grid.rows()
   readings = rows.flatten().flatten()
   if rows.size < 2 { fail Obstacle.too_few_specimens }
   fitted = fit.of(grid) else fail Obstacle.nothing_shared
-  estimates = estimate(rows, grid.columns(), fitted, used)
+  equations = equations_for(rows, grid.columns(), fitted, used)
+  if equations.repeats is none and equations.misfit is none { fail Obstacle.nothing_repeated }
 
   // This goes by the readings, since rounding can leave an estimate a hair above zero.
   if readings.all(it => it == readings[0]) { fail Obstacle.no_variation }
-  as_parts(estimates)
+  Split { parts: as_parts(equations.solve()) else fail Obstacle.no_variation, equations }
+}
+
+// A sum of squares, set equal to its expected value. That's `own` times its source's variance, plus
+// `freedom` times inconsistency and `crossed` times disagreement.
+pub data Equation { squares: F64, own: F64, freedom: Int, crossed: F64 = 0.0 }
+
+// The sum of squares within the cells.
+pub data Repeats { squares: F64, freedom: Int }
+
+// Each is none if the readings say nothing of it. `misfit` is all that the fit leaves, so it
+// includes the repeats' squares and degrees of freedom.
+pub data Equations {
+  repeats: Repeats?,
+  misfit: Equation?,
+  specimens: Equation,
+  tendency: Equation?,
 }
 
 // The cells of one specimen, or of one measurer.
 type Line = List<List<F64>>
 
-// Each source's sum of squares is set equal to its expected value. That includes some of the
-// sources that come before it here, so they're solved in turn.
-fn estimate(rows: [Line], columns: [Line], fitted: Fit, used: Int) -> List<(Source, F64)> {
-  misfit = math.sum_of(rows, row => scatter(fitted.corrected(row)))
+fn equations_for(rows: [Line], columns: [Line], fitted: Fit, used: Int) -> Equations {
+  cells = rows.flatten().filter(cell => not cell.is_empty())
+  repeats = Repeats {
+    squares: math.sum_of(cells, cell => scatter(cell)),
+    freedom: freedom_within(cells) - used,
+  }
+
+  unknowns = rows.size + columns.size - 1
+
+  // This is how many readings' worth of disagreement the fit takes for sizes and tendencies.
   absorbed = math.sum_of(rows, row => absorbed_weight(row, fitted))
-  inconsistency = pooled_variance(rows.flatten(), used)
-  disagreement = interaction(rows, columns.size, misfit, absorbed, inconsistency else 0.0, used)
-  noise = Noise {
-    misfit,
-    absorbed,
-    inconsistency: inconsistency else 0.0,
-    disagreement: disagreement else 0.0,
+  misfit = Equation {
+    squares: math.sum_of(rows, row => scatter(fitted.corrected(row))),
+    own: F64(count(cells)) - absorbed,
+    freedom: count(cells) - unknowns - used,
   }
 
-  var estimates: List<(Source, F64)> = [(:specimens, main_effect(rows.size, columns, noise))]
-  if columns.size > 1 {
-    estimates.push((:tendency, main_effect(columns.size, rows, noise)))
-  }
+  Equations {
+    repeats: if repeats.freedom > 0 { repeats } else { none },
 
-  match (disagreement, inconsistency) {
-    (some(between), some(within)) =>
-      estimates.extend([(:disagreement, between), (:inconsistency, within)])
-    (some(both), none) => estimates.push((:either, both))
-    (none, some(within)) => estimates.push((:inconsistency, within))
-    (none, none) => fail Obstacle.nothing_repeated
+    // A fit with as many unknowns as there are cells matches them all.
+    misfit: if cells.size > unknowns { misfit } else { none },
+    specimens: main_effect(rows.size, columns, misfit.squares, absorbed),
+    tendency: if columns.size > 1 {
+      main_effect(columns.size, rows, misfit.squares, absorbed)
+    } else {
+      none
+    },
   }
-
-  estimates
 }
-
-// `misfit` is the sum of squares that the fit leaves, and `absorbed` is how many readings' worth of
-// disagreement it takes for sizes and tendencies.
-data Noise { misfit: F64, absorbed: F64, inconsistency: F64, disagreement: F64 }
 
 fn absorbed_weight(row: Line, fitted: Fit) -> F64 {
   math.sum(List.filled_by(row.size, it => squared(F64(row[it].size)) * fitted.leverage(row, it)))
 }
 
-// This is none if the fit has as many unknowns as there are cells, and so matches them all.
-fn interaction(
-  rows: [Line],
-  people: Int,
-  misfit: F64,
-  absorbed: F64,
-  inconsistency: F64,
-  used: Int,
-) -> F64? {
-  cells = rows.flatten().filter(cell => not cell.is_empty())
-  unknowns = rows.size + people - 1
-  if cells.size <= unknowns { return none }
-  (misfit - F64(count(cells) - unknowns - used) * inconsistency) / (F64(count(cells)) - absorbed)
-}
-
-// The variance among the specimens, from what they explain within each measurer's line, or the
-// other way round.
-fn main_effect(levels: Int, lines: [Line], noise: Noise) -> F64 {
-  explained = math.sum_of(lines, line => scatter(line.flatten())) - noise.misfit
+// What the specimens explain within each measurer's line, or the other way round.
+fn main_effect(levels: Int, lines: [Line], misfit: F64, absorbed: F64) -> Equation {
   own_weight =
     math.sum_of(lines, line => F64(line.sum(cell => cell.size * cell.size)) / F64(count(line)))
-  by_chance =
-    F64(levels - 1) * noise.inconsistency + (noise.absorbed - own_weight) * noise.disagreement
-  (explained - by_chance) / (F64(count(lines.flatten())) - own_weight)
+  Equation {
+    squares: math.sum_of(lines, line => scatter(line.flatten())) - misfit,
+    own: F64(count(lines.flatten())) - own_weight,
+    freedom: levels - 1,
+    crossed: absorbed - own_weight,
+  }
+}
+
+// The two variances that the other sources' sums of squares include.
+pub data Noise { inconsistency: F64, disagreement: F64 }
+
+pub fn Equations.noise(self) -> Noise {
+  within = Noise {
+    inconsistency: @repeats.map(it => it.squares / F64(it.freedom)) else 0.0,
+    disagreement: 0.0,
+  }
+
+  Noise { ..within, disagreement: @misfit?.variance(within) else 0.0 }
+}
+
+// How much of the sum of squares is expected from the noise alone.
+pub fn Equation.by_chance(self, noise: Noise) -> F64 {
+  F64(@freedom) * noise.inconsistency + @crossed * noise.disagreement
+}
+
+fn Equation.variance(self, noise: Noise) -> F64 { (@squares - @by_chance(noise)) / @own }
+
+// Each source's variance, with the specimens' first.
+pub fn Equations.solve(self) -> List<(Source, F64)> {
+  noise = @noise()
+  var estimates: List<(Source, F64)> = [(:specimens, @specimens.variance(noise))]
+  if @tendency is some(tendency) { estimates.push((:tendency, tendency.variance(noise))) }
+  if @misfit is not none {
+    estimates.push((if @repeats is none { :either } else { :disagreement }, noise.disagreement))
+  }
+
+  if @repeats is not none { estimates.push((:inconsistency, noise.inconsistency)) }
+  estimates
 }
 
 // A small source's estimate can come out below zero by chance. As is usual, it then counts as none.
-fn as_parts(estimates: [(Source, F64)]) -> List<Part> {
+// There are no parts if that leaves nothing.
+pub fn as_parts(estimates: [(Source, F64)]) -> List<Part>? {
   variances = estimates.map(((_, variance)) => max(variance, 0.0))
   total = math.sum(variances)
-  if total <= 0.0 { fail Obstacle.no_variation }
+  if total <= 0.0 { return none }
 
   weights = variances.map(it => (it / total * 1e9).to_int_clamped(0, 1_000_000_000))
   whole: Percent = 100

@@ -2,7 +2,7 @@ import random
 import ./grid { grid_from, is_close }
 
 fn percents(rows: [Text]) -> List<Text> {
-  split(grid_from(rows)).map(part => "{part.source.name} {part.percent}")
+  split(grid_from(rows)).parts.map(part => "{part.source.name} {part.percent}")
 }
 
 // The mean squares are 400 for leaves, 48 for people, 0 for their interaction and 5 for repeats. So
@@ -19,7 +19,7 @@ test "a study with many gaps matches the definition of Henderson's method" {
     "20 22 - | 21 22 21 | 17 16 18",
     "35 - - | - - - | 27 29 -",
     "41 40 43 | 48 47 - | - 39 -",
-  ]))
+  ])).parts
 
   for i, expected in [210.45694472, 8.33693075, 2.67005528, 1.19444444] {
     expect is_close(parts[i].variance, expected)
@@ -79,10 +79,21 @@ test "any complete study matches the textbook" (seed: u32) {
     ),
   )
   typed = rows.map(row => row.map(cell => cell.map(it => it.to_fixed(0)).join(" ")).join("|"))
-  parts = split(grid_from(typed))
+  parts = split(grid_from(typed)).parts
   for i, expected in textbook_variances(rows) {
     expect is_close(parts[i].variance, max(expected, 0.0))
   }
+}
+
+// The repeats' sum of squares is 20, and the interaction's mean square is 7.
+test "a degree of freedom that's used up raises inconsistency, and lowers disagreement to match" {
+  grid = grid_from(["9 11 | 17 15", "22 18 | 20 24", "30 30 | 37 37"])
+  (plain, allowed) = (split(grid).parts, split(grid, used: 1).parts)
+  expect is_close(plain[3].variance, 20.0 / 6.0) and is_close(allowed[3].variance, 20.0 / 5.0)
+  expect is_close(plain[2].variance, (7.0 - 20.0 / 6.0) / 2.0)
+  expect is_close(allowed[2].variance, (7.0 - 20.0 / 5.0) / 2.0)
+  expect is_close(allowed[0].variance, plain[0].variance)
+    and is_close(allowed[1].variance, plain[1].variance)
 }
 
 // A missing reading that counted as any fixed number would stay behind, and change the answer.
@@ -105,5 +116,5 @@ fn variances_with_gaps(seed: u32, shift: Int) -> List<F64> {
       })
       .join("|"),
   )
-  split(grid_from(typed)).map(part => part.variance) catch _ { [] }
+  split(grid_from(typed)).parts.map(part => part.variance) catch _ { [] }
 }

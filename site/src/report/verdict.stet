@@ -6,7 +6,7 @@ import ./format { Format }
 pub view Verdict(outcome: Outcome, format: Format, children: view()) {
   <div class="card stack verdict">
     match outcome {
-      :parts(parts) => <Breakdown parts={parts} format={format}/>
+      :split(split) => <Breakdown parts={split.parts} format={format}/>
       :blocked(obstacle) => {
         <h2>"These readings can't say where the variation comes from"</h2>
         <p>{explanation(obstacle)}</p>
