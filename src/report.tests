@@ -46,10 +46,16 @@ fn headline(tab: BrowserTab) -> Text { tab.texts(css(".headline")).join(" ") }
 
 fn figures(tab: BrowserTab, chart: Str) -> List<Text> { tab.texts(css("#{chart} .figure")) }
 
+fn range(tab: BrowserTab) -> Text { tab.texts(css(".range")).join(" ") }
+
 // What the drying leaves give, whatever has been added to a session.
 fn expect_drying_figures(tab: BrowserTab) {
   expect headline(tab) == "6.2%" and tab.has_text(css(".verdict"), "Excellent: ")
   expect tab.texts(css(".share")) == ["93.8%", "4.1%", "1.6%", "0.5%"]
+
+  // Worked out separately, with 400,000 draws, this is 0.8% to 28.3%.
+  expect range(tab)
+    == "90% range: 0.8% to 28.4%. That's for these same people, measuring other specimens like these. It runs from Excellent to Moderate, and more specimens would narrow it."
   expect figures(tab, "tendencies") == ["0.61 mm low", "0.61 mm high"]
   expect figures(tab, "inconsistencies") == ["±0.40 mm", "±0.10 mm"]
 }
@@ -71,6 +77,8 @@ test "the people aren't blamed for leaves that dry out, unless the box is untick
 
     tab.click(box)
     expect headline(tab) == "36.0%" and tab.has_text(css(".verdict"), "Moderate: ")
+    expect range(tab).starts_with("90% range: 6.3% to 71.2%.")
+      and range(tab).contains("Excellent to Poor")
     expect figures(tab, "inconsistencies") == ["±2.87 mm", "±2.81 mm"]
     expect tab.has_text(css("#drifts"), "counted as inconsistency")
     expect not tab.screen().contains("taken out")
@@ -117,6 +125,8 @@ test "someone who came only after the leaves shrank doesn't seem to read low"
   play(() => {
     tab = report_of(lab_with([([60, 50, 40], []), ([56, 46, 36], [56, 46, 36])]))
     expect headline(tab) == "0.0%" and figures(tab, "tendencies") == ["Level", "Level"]
+    expect range(tab)
+      == "90% range: 0.0% to 0.0%. That's for these same people, measuring other specimens like these."
     expect figures(tab, "sizes") == ["58.0 mm", "48.0 mm", "38.0 mm"]
     expect tab.count(css("#records td .badge", text: "Missing")) == 3
 
@@ -130,11 +140,13 @@ test "a slip that drift hid is flagged, and counts, but moves no shift" with sce
     tab = report_of(lab_with([(anns_first, bos_first), (anns_second, [66.6, 51.9, 56.2, 60.9])]))
     slip = "Leave out bo's 66.6 mm for Torn in session 2. That specimen's median is 62.05 mm."
     expect tab.texts(css(".slips label")) == [slip] and headline(tab) == "27.8%"
+    expect range(tab).starts_with("90% range: 5.6% to 87.9%.")
     expect figures(tab, "drifts") == ["1.99 mm high", "1.99 mm low"]
     expect figures(tab, "inconsistencies")[0] == "±0.40 mm"
 
     tab.click(slip)
     expect tab.texts(css(".slips label")) == [slip] and headline(tab) == "5.9%"
+    expect range(tab).starts_with("90% range: 0.8% to 28.4%.")
     expect figures(tab, "drifts") == ["1.99 mm high", "1.99 mm low"]
 
     // It isn't flagged now, so it can't be left out.
@@ -212,5 +224,6 @@ test "drift is taken out for someone who measured alone" with scenarios, test_ta
   play(() => {
     tab = report_of(lab_with([(anns_first, []), (anns_second, [])]))
     expect headline(tab) == "1.1%" and figures(tab, "inconsistencies") == ["±0.43 mm", "No repeats"]
+    expect range(tab).contains("this same person")
   })
 }

@@ -28,6 +28,8 @@ pub type Obstacle =
 // The specimens' part is first, and the percentages add up to exactly 100.
 pub data Split { parts: List<Part>, equations: Equations }
 
+pub fn Split.is_one_person(self) -> Bool { @equations.tendency is none }
+
 pub type Outcome = split(Split) | blocked(Obstacle)
 
 // `used` is how many of the repeats' degrees of freedom went on taking drift out of the grid.
@@ -161,4 +163,9 @@ pub fn as_parts(estimates: [(Source, F64)]) -> List<Part>? {
     variance: variances[i],
     percent: percents[i],
   })
+}
+
+// The headline.
+pub fn people_share(parts: [Part]) -> Percent {
+  parts.filter(part => part.source is not :specimens).sum(part => part.percent)
 }

@@ -1,12 +1,14 @@
 // The answer to the study's question: how much of the variation comes from the people.
-import ../analysis/variation { Obstacle, Outcome, Part, Percent, Source }
+import ../analysis/range
+import ../analysis/rating { Rating }
+import ../analysis/variation { Obstacle, Outcome, Source, Split }
 import ./format { Format }
 
 // The children say what was done about drift.
 pub view Verdict(outcome: Outcome, format: Format, children: view()) {
   <div class="card stack verdict">
     match outcome {
-      :split(split) => <Breakdown parts={split.parts} format={format}/>
+      :split(split) => <Breakdown split={split} format={format}/>
       :blocked(obstacle) => {
         <h2>"These readings can't say where the variation comes from"</h2>
         <p>{explanation(obstacle)}</p>
@@ -16,27 +18,29 @@ pub view Verdict(outcome: Outcome, format: Format, children: view()) {
   </div>
 }
 
-view Breakdown(parts: List<Part>, format: Format) {
-  live people = parts.filter(part => part.source is not :specimens).sum(part => part.percent)
+view Breakdown(split: Split, format: Format) {
+  live people = variation.people_share(split.parts)
+  live rated = rating.of(@people)
 
   <h2>
     <span class="headline">"{@people}%"</span> " of the variation comes from the people measuring"
   </h2>
+  <Uncertainty split={split}/>
   <p>
-    {judgment(@people)}
-    if parts.all(part => part.source is not :tendency) {
+    "{@rated.title}: {judgment(@rated)}"
+    if split.is_one_person() {
       " Only one person's readings count here, so this leaves out any difference between people."
-    } else if parts.all(part => part.source is not :disagreement | :either) {
+    } else if split.parts.all(part => part.source is not :disagreement | :either) {
       " People have too few specimens in common, so this leaves out any disagreement about particular ones."
     }
   </p>
   <div class="split-bar" aria-hidden="true">
-    for part in parts {
+    for part in split.parts {
       <span class="source-{part.source.name}" style.width="{F64(part.percent)}%"></span>
     }
   </div>
   <ul class="parts">
-    for part in parts {
+    for part in split.parts {
       <li>
         <h3><span class="swatch source-{part.source.name}"></span>{title(part.source)}</h3>
         <p class="share">"{part.percent}%"</p>
@@ -47,23 +51,26 @@ view Breakdown(parts: List<Part>, format: Format) {
   </ul>
 }
 
-// These are Koo and Li's bands for the intraclass correlation, which is the specimens' share.
-fn judgment(people: Percent) -> Str {
-  if people < 10 { return "Excellent: these readings reflect the specimens." }
+view Uncertainty(split: Split) {
+  live span = range.of(split)
+  live best = rating.of(@span.low)
+  live worst = rating.of(@span.high)
 
-  if people < 25 {
-    return "Good: the readings mostly reflect the specimens, but treat small differences with care."
-  }
-
-  if people < 50 {
-    return "Moderate: only large differences between specimens can be trusted. Agree on a tighter method."
-  }
-
-  "Poor: the readings say at least as much about the measuring as about the specimens."
+  <p class="range">
+    <b>"90% range: {@span.low}% to {@span.high}%."</b>
+    " That's for {if split.is_one_person() { "this same person" } else { "these same people" }}, measuring other specimens like these."
+    if @best != @worst {
+      " It runs from {@best.title} to {@worst.title}, and more specimens would narrow it."
+    }
+  </p>
 }
 
-expect judgment(9.9).starts_with("Excellent") and judgment(10).starts_with("Good")
-expect judgment(25).starts_with("Moderate") and judgment(50).starts_with("Poor")
+table judgment(rated: Rating) -> Str {
+  :excellent => "these readings reflect the specimens."
+  :good => "the readings mostly reflect the specimens, but treat small differences with care."
+  :moderate => "only large differences between specimens can be trusted. Agree on a tighter method."
+  :poor => "the readings say at least as much about the measuring as about the specimens."
+}
 
 table title(source: Source) -> Str {
   :specimens     => "The specimens"

@@ -1,4 +1,5 @@
 // How the figures were worked out, for a lab report's methods section.
+import ../analysis/range
 
 pub view Workings(is_drift_out: Bool) {
   <details>
@@ -16,7 +17,11 @@ pub view Workings(is_drift_out: Bool) {
         "Missing readings are left out, and never filled in. Sizes and tendencies are fitted by least squares, and variances by Henderson's method III, so someone who skipped a large specimen doesn't seem to read low. A variance that comes out below zero is shown as zero."
       </p>
       <p>
-        "The specimens' share is the intraclass correlation for a single reading, rated here by Koo and Li's (2016) bands. It depends on how varied your specimens are, and it's rough when there are only a few people."
+        "The specimens' share is the intraclass correlation for a single reading, rated here by Koo and Li's (2016) bands. It depends on how varied your specimens are."
+      </p>
+      <p>
+        "The 90% range is a generalized confidence interval (Weerahandi, 1993), from {range.draws.with_commas()} simulated draws with a fixed seed, and is widened if need be to include the headline. It treats the specimens as a sample and the people as fixed, so it says nothing of other people. It assumes that sizes and errors are roughly normal."
+        if is_drift_out { " It takes the shifts as known, so it can be too narrow if very few repeats link the sessions." }
       </p>
     </div>
   </details>
