@@ -48,6 +48,9 @@ fn figures(tab: BrowserTab, chart: Str) -> List<Text> { tab.texts(css("#{chart} 
 
 fn range(tab: BrowserTab) -> Text { tab.texts(css(".range")).join(" ") }
 
+// The smallest differences, and then what's said of averaging.
+fn advice(tab: BrowserTab) -> List<Text> { tab.texts(css("#advice b")) }
+
 // What the drying leaves give, whatever has been added to a session.
 fn expect_drying_figures(tab: BrowserTab) {
   expect headline(tab) == "6.2%" and tab.has_text(css(".verdict"), "Excellent: ")
@@ -58,6 +61,12 @@ fn expect_drying_figures(tab: BrowserTab) {
     == "90% range: 0.8% to 28.4%. That's for these same people, measuring other specimens like these. It runs from Excellent to Moderate, and more specimens would narrow it."
   expect figures(tab, "tendencies") == ["0.61 mm low", "0.61 mm high"]
   expect figures(tab, "inconsistencies") == ["±0.40 mm", "±0.10 mm"]
+  expect advice(tab) == ["1.64 mm", "2.80 mm", "One reading is enough."]
+  expect tab.has_text(
+    css("#advice"),
+    "1.64 mm if one person measured both, or 2.80 mm if different people did.",
+  )
+  expect tab.has_text(css("#advice"), "in the same session")
 }
 
 test "the people aren't blamed for leaves that dry out, unless the box is unticked"
@@ -80,6 +89,7 @@ test "the people aren't blamed for leaves that dry out, unless the box is untick
     expect range(tab).starts_with("90% range: 6.3% to 71.2%.")
       and range(tab).contains("Excellent to Poor")
     expect figures(tab, "inconsistencies") == ["±2.87 mm", "±2.81 mm"]
+    expect advice(tab) == ["7.87 mm", "8.19 mm", "Average 6 people's readings."]
     expect tab.has_text(css("#drifts"), "counted as inconsistency")
     expect not tab.screen().contains("taken out")
   })
@@ -128,6 +138,7 @@ test "someone who came only after the leaves shrank doesn't seem to read low"
     expect range(tab)
       == "90% range: 0.0% to 0.0%. That's for these same people, measuring other specimens like these."
     expect figures(tab, "sizes") == ["58.0 mm", "48.0 mm", "38.0 mm"]
+    expect advice(tab) == ["1.0 mm", "1.0 mm", "One reading is enough."]
     expect tab.count(css("#records td .badge", text: "Missing")) == 3
 
     tab.click(box)
@@ -140,12 +151,14 @@ test "a slip that drift hid is flagged, and counts, but moves no shift" with sce
     tab = report_of(lab_with([(anns_first, bos_first), (anns_second, [66.6, 51.9, 56.2, 60.9])]))
     slip = "Leave out bo's 66.6 mm for Torn in session 2. That specimen's median is 62.05 mm."
     expect tab.texts(css(".slips label")) == [slip] and headline(tab) == "27.8%"
+    expect advice(tab)[2] == "Average 4 people's readings."
     expect range(tab).starts_with("90% range: 5.6% to 87.9%.")
     expect figures(tab, "drifts") == ["1.99 mm high", "1.99 mm low"]
     expect figures(tab, "inconsistencies")[0] == "±0.40 mm"
 
     tab.click(slip)
     expect tab.texts(css(".slips label")) == [slip] and headline(tab) == "5.9%"
+    expect advice(tab)[2] == "One reading is enough."
     expect range(tab).starts_with("90% range: 0.8% to 28.4%.")
     expect figures(tab, "drifts") == ["1.99 mm high", "1.99 mm low"]
 
@@ -206,17 +219,19 @@ test "with readings in one session, the verdict says nothing of drift" with scen
     tab = report_of(lab)
     expect headline(tab) == "4.8%"
       and not tab.texts(css(".verdict"))[0].lower_ascii().contains("drift")
+    expect advice(tab) == ["0.92 mm", "2.48 mm", "One reading is enough."]
   })
 }
 
-test "if nothing varies but drift, there's no percentage" with scenarios, test_tabs {
+test "if nothing varies but drift, there's no percentage, range or advice"
+    with scenarios, test_tabs {
   play(() => {
     tab = report_of(lab_with([([5, 5, 5], [5, 5, 5]), ([6, 6, 6], [6, 6, 6])]))
     expect tab.has_text(css(".verdict"), "Nothing varies but drift")
-    expect not tab.has_text(css(".verdict"), "%")
+    expect not tab.has_text(css(".verdict"), "%") and tab.count(css("#advice")) == 0
 
     tab.click(box)
-    expect headline(tab) == "100.0%"
+    expect headline(tab) == "100.0%" and advice(tab)[2] == "Tighten the method."
   })
 }
 
@@ -225,5 +240,6 @@ test "drift is taken out for someone who measured alone" with scenarios, test_ta
     tab = report_of(lab_with([(anns_first, []), (anns_second, [])]))
     expect headline(tab) == "1.1%" and figures(tab, "inconsistencies") == ["±0.43 mm", "No repeats"]
     expect range(tab).contains("this same person")
+    expect advice(tab) == ["1.20 mm"] and not tab.has_text(css("#advice"), "people")
   })
 }

@@ -11,6 +11,7 @@ import ./records
 import ./sections
 import ./slip_list { SlipList }
 import ./verdict { Verdict }
+import ./what_next { WhatNext }
 import ./workings { Workings }
 
 // `without` has the positions of the slips that the reader has chosen to leave out.
@@ -30,6 +31,7 @@ pub view Report(results: Results, title: Text, unit: Text, edit without: List<In
   <Verdict outcome={@found.variation} format={@format}>
     <DriftChoice allowance={@allowance} sessions={@found.drifts} format={@format} allow_drift={edit @allow_drift}/>
   </Verdict>
+  if @found.variation is :split(split) { <WhatNext split={split} format={@format} is_drift_out={@is_drift_out}/> }
   <Totals results={results} left_out={@left_out.size}/>
   <sections.Sizes results={results} found={@found.sizes} format={@format} is_drift_out={@is_drift_out}/>
   <sections.Tendencies results={results} found={@found.tendencies} format={@format} is_drift_out={@is_drift_out}/>

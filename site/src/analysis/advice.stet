@@ -1,0 +1,41 @@
+// What the variances mean for the next measurements.
+import math
+import /share/limits { max_measurers }
+import ./rating
+import ./variation { Source, Split }
+
+// Two readings of one size differ by less than this many standard deviations, 95 times in 100.
+const deviations_apart = 2.77
+
+// The smallest difference to trust between two specimens, if one person measured both.
+pub fn difference_for_one(split: Split, resolution: F64) -> F64 {
+  difference(split, resolution, source => source is not :specimens | :tendency)
+}
+
+// The same, if different people measured the two.
+pub fn difference_for_two(split: Split, resolution: F64) -> F64 {
+  difference(split, resolution, source => source is not :specimens)
+}
+
+fn difference(split: Split, resolution: F64, counts: fn(Source) -> Bool) -> F64 {
+  variance = math.sum_of(split.parts.filter(part => counts(part.source)), part => part.variance)
+  max(deviations_apart * variance.sqrt(), resolution)
+}
+
+// The fewest people whose average would rate Excellent, or none if a full study's wouldn't. Each
+// average is rounded and rated as the headline is, so one will do just when that's Excellent.
+pub fn people_to_average(split: Split) -> Int? {
+  for people in 1..=max_measurers {
+    averaged = split.parts.map(part => {
+      (
+        part.source,
+        if part.source is :specimens { part.variance } else { part.variance / F64(people) },
+      )
+    })
+
+    parts = variation.as_parts(averaged) else panic("some variance is positive")
+    if rating.of(variation.people_share(parts)) is :excellent { return people }
+  }
+
+  none
+}
