@@ -1,5 +1,5 @@
 // How far the report says that the readings can be trusted, read back from the page.
-import test_tabs { BrowserTab, css }
+import test_tabs { BrowserTab, css, open_tab }
 import server/scenarios
 import ./account { joined }
 import ./entry { Reading }
@@ -241,5 +241,17 @@ test "drift is taken out for someone who measured alone" with scenarios, test_ta
     expect headline(tab) == "1.1%" and figures(tab, "inconsistencies") == ["±0.43 mm", "No repeats"]
     expect range(tab).contains("this same person")
     expect advice(tab) == ["1.20 mm"] and not tab.has_text(css("#advice"), "people")
+  })
+}
+
+test "a printout of the example has the range, the advice and how they were worked out"
+    with scenarios, test_tabs {
+  set_time_limit(120s)
+  play(() => {
+    tab = open_tab("/example")
+    expect not tab.is_visible(css(".on-paper"))
+    tab.set_printing(true)
+    for part in [".range", ".drift", "#advice", ".on-paper"] { expect tab.is_visible(css(part)) }
+    expect tab.has_text(css(".on-paper"), "generalized confidence interval")
   })
 }

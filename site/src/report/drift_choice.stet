@@ -16,9 +16,11 @@ pub view DriftChoice(allowance: Allowance, sessions: List<Finding>, format: Form
         <p>"Any drift between sessions is being counted against the people."</p>
       }
     </div>
-    :hindered(hindrance) => <p class="drift">
-      "Drift couldn't be taken out, because {reason(hindrance)}. So any drift is counted against the people."
-    </p>
+    :hindered(hindrance) => <div class="drift">
+      <p>
+        "Drift couldn't be taken out, because {reason(hindrance)}. So any drift is counted against the people."
+      </p>
+    </div>
     :needless => {}
   }
 }

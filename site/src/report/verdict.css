@@ -19,7 +19,3 @@
 }
 .parts li, .parts p { margin: 0 }
 .share { font-size: 1.5rem; font-weight: 600 }
-
-.drift { max-width: none; padding-top: 1rem; border-top: 1px solid var(--border) }
-.drift label { font-weight: 600 }
-.drift p { margin: 0.25rem 0 0 }

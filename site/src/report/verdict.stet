@@ -10,7 +10,9 @@ pub view Verdict(outcome: Outcome, format: Format, children: view()) {
     match outcome {
       :split(split) => <Breakdown split={split} format={format}/>
       :blocked(obstacle) => {
-        <h2>"These readings can't say where the variation comes from"</h2>
+        <h2>
+          if obstacle is :only_drift { "Nothing varies but drift" } else { "These readings can't say where the variation comes from" }
+        </h2>
         <p>{explanation(obstacle)}</p>
       }
     }
@@ -93,5 +95,5 @@ table explanation(obstacle: Obstacle) -> Str {
   :nothing_shared    => "Some measurers have no specimen in common with the rest, so they can't be compared."
   :nothing_repeated  => "Too few specimens were measured more than once."
   :no_variation      => "Every reading is the same. Try a finer instrument, or more varied specimens."
-  :only_drift        => "Nothing varies but drift: within each session, every reading is the same. Try a finer instrument, or more varied specimens."
+  :only_drift        => "Within each session, every reading is the same. Try a finer instrument, or more varied specimens."
 }

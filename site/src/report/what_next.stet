@@ -10,7 +10,7 @@ pub view WhatNext(split: Split, format: Format, is_drift_out: Bool) {
 
   <section id="advice" class="stack">
     <h2>"What to do next"</h2>
-    <p class="differences">
+    <p>
       "To tell two specimens apart from one reading of each, look for a difference of at least "
       <b>{format.amount(@for_one)}</b>
       " if one person measured both"
@@ -21,7 +21,7 @@ pub view WhatNext(split: Split, format: Format, is_drift_out: Bool) {
       if is_drift_out { " Take both readings in the same session, since this leaves out drift." }
     </p>
     if not split.is_one_person() {
-      <p class="averaging">
+      <p>
         match advice.people_to_average(split) {
           some(1) => { <b>"One reading is enough."</b> " It already rates Excellent, so there's no need to average." }
           some(people) => {

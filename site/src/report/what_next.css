@@ -1,0 +1,1 @@
+#advice { --gap: 0.6rem; margin-bottom: 2rem }

@@ -1,0 +1,3 @@
+@media screen {
+  .on-paper { display: none }
+}
