@@ -49,8 +49,19 @@ pub fn Grid.new(results: Results, shifts: [F64]) -> Grid {
     grouped[slot.specimen][slot.measurer].push(slot)
   }
 
-  cells = grouped.map(row => row.map(cell => cell.filter_map(slot => remainder(slot, shifts))))
+  cells = grouped.map(row => row.map(cell => remainders(cell, shifts)))
   Grid { specimen_count, measurer_count, cells }
+}
+
+fn remainders(slots: [Slot], shifts: [F64]) -> List<F64> {
+  claim identical(result, less_shifts(slots, shifts))
+
+  var values = List<F64>()
+  for slot in slots {
+    if remainder(slot, shifts) is some(value) { values.push(value) }
+  }
+
+  values
 }
 
 pub fn no_shifts(results: Results) -> List<F64> { List.filled(results.session_count, 0.0) }
@@ -59,8 +70,11 @@ pub fn no_shifts(results: Results) -> List<F64> { List.filled(results.session_co
 pub fn remainder(slot: Slot, shifts: [F64]) -> F64? { F64(try slot.reading) - shifts[slot.session] }
 
 pub spec fn readings_by(slots: [Slot], shifts: [F64], specimen: Int, measurer: Int) -> [F64] {
-  slots_by(slots, specimen, measurer)
-    .filter_map(slot => slot.reading.map(figure => F64(figure) - shifts[slot.session]))
+  less_shifts(slots_by(slots, specimen, measurer), shifts)
+}
+
+pub spec fn less_shifts(slots: [Slot], shifts: [F64]) -> [F64] {
+  slots.filter_map(slot => F64(try slot.reading) - (try shifts.get(slot.session)))
 }
 
 pub spec fn slots_by(slots: [Slot], specimen: Int, measurer: Int) -> [Slot] {

@@ -13,6 +13,15 @@ pub fn of(results: Results) -> List<Figure?> {
 }
 
 pub fn subtract(results: Results, origins: [Figure?]) -> Results {
+  // No reading is lost, gained or moved, and each loses just its session's origin.
+  claim result.slots.size == results.slots.size
+  claim every position, slot in results.slots {
+    rebased = result.slots[position]
+    Slot { ..rebased, reading: slot.reading } == slot
+      and (rebased.reading is none) == (slot.reading is none)
+      and if slot.reading is some(reading) { origins[slot.session] is some(origin) and rebased.reading == some(reading - origin) }
+  }
+
   slots = results.slots.map(slot => Slot {
     ..slot,
     reading: slot.reading.map(it => it - (origins[slot.session] else panic("it has this reading"))),

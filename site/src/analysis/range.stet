@@ -10,12 +10,14 @@ import sorted
 import ./numbers { squared }
 import ./variation { Equation, Equations, Percent, Repeats, Split }
 
-pub data Range { low: Percent, high: Percent }
+pub data Range { low: Percent, high: Percent } where 0 <= low <= high <= 100
 
 // With this many, each tail is within about a third of a point of 5%.
 pub const draws = 4_000
 
 pub fn of(split: Split) -> Range {
+  claim result.low <= variation.people_share(split.parts) <= result.high
+
   var rng = random.new(1)  // The seed is fixed, so the same readings always give the same range.
   shares = List.filled_by(draws, _ => people_share(redrawn(split.equations, edit rng)))
   some([low, high]) = sorted.quantiles(shares, [0.05, 0.95]) else panic("each share is a number")

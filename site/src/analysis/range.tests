@@ -1,6 +1,7 @@
+import ./advice
 import ./drift
 import ./findings { drift_free, untidy_study }
-import ./grid { results_from, shifted }
+import ./grid { results_from, results_with_gaps, shifted }
 
 // How to draw studies. The sizes are standard deviations, and `missing` is a chance.
 data Design {
@@ -123,4 +124,29 @@ test "the draws have a chi-squared's mean and variance" {
   values = List.filled_by(40_000, _ => chi_squared(freedom, edit rng))
   expect (math.sum(values) / 40_000.0 / F64(freedom) - 1.0).abs() < 0.03
   expect (numbers.scatter(values) / 40_000.0 / F64(2 * freedom) - 1.0).abs() < 0.06
+}
+
+// With so few values, sums of squares are often zero, or a rounding error either side of it.
+test "coarse readings with any gaps give a range and advice that agree with the headline" (
+  seed: u32,
+) {
+  set_time_limit(2m)
+  var rng = random.new(seed)
+  (sizes, habits, shifts) = (rng.below(2), rng.below(2), rng.below(2))
+  wobbles = List.filled_by(60, _ => if rng.chance(0.03) { 1 } else { 0 })
+  whole = results_with_gaps(
+    edit rng,
+    (specimen, measurer, session) => sizes * specimen
+      + habits * measurer
+      + shifts * session
+      + wobbles[12 * specimen + 4 * measurer + session],
+  )
+  results = shifted(whole, rng.below(4), tenths: shifts)
+  for outcome in [some(findings.of(results).variation), drift_free(results)?.variation] {
+    some(:split(split)) = outcome else continue
+    headline = variation.people_share(split.parts)
+    expect of(split).low <= headline
+    expect (advice.people_to_average(split) == 1) == (headline < 10)
+    expect 0.1 <= advice.difference_for_one(split, 0.1) <= advice.difference_for_two(split, 0.1)
+  }
 }
