@@ -58,5 +58,6 @@ What the report says:
 - The headline has a 90% range. If its ends have different ratings, the verdict names both, and says that more specimens would narrow it. The size beside each share is called a standard deviation.
 - The smallest difference to trust between two specimens' single readings, at 95%, is 2.77 times the square root of a variance: all of the people's if different people measured the two, and that less "Reading high or low" if one person did. Neither is less than one in the readings' last decimal place. While drift is taken out, they're for two readings from the same session.
 - The report gives the fewest people, each measuring once, whose average would rate Excellent, with their variance divided by their number and the share rounded as the headline is. It says if one will do, and to tighten the method if 12 won't. If only one person's readings count, it gives only the one-person difference.
+- A printout includes "How these figures were worked out", even if it's folded on the screen.
 - The range and this advice follow the box and the readings left out, and are absent when there's no percentage.
 - A second measurer called Sam is shown as "Sam (2)", whatever case or spacing they typed, and people who are waiting are numbered after the measurers. The report doesn't mark the reader's own row, so two Sams have to know who joined first.

@@ -9,6 +9,19 @@ Create an account with the printed code, and start a study. A helper can't measu
 
 An account can be the helper of up to 200 studies, open or closed. The number of accounts isn't limited, so someone who makes many can still fill a public server. To have staff invite everyone instead, see share/joining.stet.
 
+## How far to trust a report
+**Drift,** such as leaves drying between sessions, is taken out unless the reader unticks "Allow for drift". It's worked out from repeats, where one person measured one specimen in several sessions. It can't be taken out, and the verdict says why, if:
+- a session has readings but no repeats, as when only a newcomer measured in it;
+- the sessions fall into groups that no repeat links;
+- the repeats are so few that the shifts would use them all up, as when two sessions share just one; or
+- one of those is true once the readings that look like slips are set aside, whether or not the reader leaves them out.
+
+With readings in only one session, there's no drift to take out.
+
+**The 90% range** under the headline speaks for these same people, on other specimens like these, and not for people in general. It's a generalized confidence interval, which assumes roughly normal sizes and errors. It takes the sessions' shifts as known, so it's too narrow if people measured in different sessions and only two or three repeats link those.
+
+**"What to do next"** gives the smallest difference between two specimens that can be trusted, and how many people's readings to average.
+
 ## What's proved, and what's only tested
 NOTES.md has the rules in full.
 
@@ -33,7 +46,11 @@ It's also proved that every mutation leaves each key with a different code for e
 - The helper is sent each specimen with its code from that key. A measurer is sent each of those codes exactly once. That their order is well shuffled is only tested.
 - A reading or a skip is accepted just when it comes from a measurer, in the open session, who hasn't jumped ahead and saw that code as it now stands. It's saved as it was sent, and changes no other entry.
 - The results have exactly one slot for each session, specimen and measurer, with what that person saved under that specimen's code. A skipped or absent entry gives no number. That the results can always be opened, and which readings are marked as re-entered, is only tested.
-- On the page, the grid that feeds most of the statistics has just each person's readings of each specimen, and the rows for the table and the CSV file keep each reading or gap. Leaving out a slip blanks no other reading. Drift has its own grouping, which is only tested, as is how the report joins these up and prints them.
+- On the page, the grid that feeds most of the statistics has just each person's readings of each specimen, each less the shift that it was given for that session, and the rows for the table and the CSV file keep each reading or gap. Leaving out a slip blanks no other reading. Drift has its own grouping, which is only tested, as is how the report joins these up and prints them.
+
+**Proved about the report** (site/src/analysis/origins.stet and range.stet):
+- To take drift out, each session's readings are first measured from one of their own. That loses no reading and fills in no missing one, and gives exactly the same numbers whatever has been added to a session. That the shares, range, tendencies, inconsistencies and flags are then the same too is only tested.
+- The range includes the headline. That it stays within 0% to 100% is checked on every call. That it holds the true share about nine times in ten, and is the same each time, is only tested.
 
 **Proved about the secrets:**
 - A saved key opens only for its study's helper, or for a measurer once that's closed. A saved reading opens only once its study is closed, for the people in it. No other code can open either, though any could compare one with a guess (src/access.stet).
@@ -45,7 +62,7 @@ That no other reply depends on a secret is only tested, by playing scenes twice 
 
 **Only checked at run time:** that only staff can set someone else's name.
 
-**Only tested:** all the statistics, which readings look like slips and which are shown as a pair, which names count as the same, the limits on a study's size, that an invitation is hard to guess and is replaced when someone is removed or turned away, that new studies, the helper's steps and invitations are accepted when they should be, accounts, and every screen. That includes keeping a browser from storing, suggesting or quoting a reading. The statistics are compared with answers worked out separately, with the textbook's formulas, and with generated studies whose drift and slips are known. The scenes cover stale screens, races, lost replies, strangers and crashes, and test/largest_study.py runs 12,000 readings through the built server.
+**Only tested:** all the statistics and the advice, when drift can be taken out, that a flagged reading moves no shift, which readings look like slips and which are shown as a pair, which names count as the same, the limits on a study's size, that an invitation is hard to guess and is replaced when someone is removed or turned away, that new studies, the helper's steps and invitations are accepted when they should be, accounts, and every screen. That includes keeping a browser from storing, suggesting or quoting a reading. The statistics are compared with answers worked out separately, with the textbook's formulas, and with generated studies whose drift, slips and true share are known. The scenes cover stale screens, races, lost replies, strangers and crashes, and test/largest_study.py runs 12,000 readings through the built server.
 
 The app can't stop a helper from telling, or from measuring under a second account, or a measurer from recognizing a leaf. Whoever can read the server's disk can read everything.
 
