@@ -4,7 +4,10 @@ import ../../src/results { Results, Slot }
 import ./layout { Layout }
 import ./report/report { Report }
 
-view ExampleScreen(edit without: List<Int> = [], edit allow_drift: Bool = true) at "/example" in Layout {
+view ExampleScreen(
+  edit without: List<Int> = [],
+  edit allow_drift: Bool = true,
+) at "/example" in Layout {
   <title>"An example"</title>
   <header>
     <hgroup>
@@ -13,7 +16,13 @@ view ExampleScreen(edit without: List<Int> = [], edit allow_drift: Bool = true) 
     </hgroup>
     <a class="button primary" href="/new">"Start your own"</a>
   </header>
-  <Report results={example()} title="Example" unit="mm" without={edit @without} allow_drift={edit @allow_drift}/>
+  <Report
+    results={example()}
+    title="Example"
+    unit="mm"
+    without={edit @without}
+    allow_drift={edit @allow_drift}
+  />
 }
 
 // A row for each leaf, with each measurer's three sessions side by side.

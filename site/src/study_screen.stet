@@ -6,7 +6,11 @@ import ./desk { HelpersDesk }
 import ./layout { MemberLayout }
 import ./report/report { Report }
 
-view StudyScreen(id: Text, edit without: List<Int> = [], edit allow_drift: Bool = true) at "/studies/{id}" in MemberLayout {
+view StudyScreen(
+  id: Text,
+  edit without: List<Int> = [],
+  edit allow_drift: Bool = true,
+) at "/studies/{id}" in MemberLayout {
   live study = await Server.study_page.open(id)
   live details = @study.details
 

@@ -7,7 +7,10 @@ import /src/results { Results, Slot }
 
 // Each session's first reading, if it has one.
 pub fn of(results: Results) -> List<Figure?> {
-  List.filled_by(results.session_count, session => results.slots[try first_position(results, session)].reading)
+  List.filled_by(
+    results.session_count,
+    session => results.slots[try first_position(results, session)].reading,
+  )
 }
 
 fn first_position(results: Results, session: Int) -> Int? {

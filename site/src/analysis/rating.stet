@@ -2,10 +2,10 @@
 import ./variation { Percent }
 
 pub table Rating | title: Str {
-  excellent | "Excellent"
-  good      | "Good"
-  moderate  | "Moderate"
-  poor      | "Poor"
+  excellent      | "Excellent"
+  good           | "Good"
+  moderate       | "Moderate"
+  poor           | "Poor"
 }
 
 pub fn of(people: Percent) -> Rating {

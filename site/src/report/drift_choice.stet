@@ -4,7 +4,12 @@ import ../analysis/findings { Finding }
 import ./format { Format }
 
 // `sessions` is what the drift chart shows.
-pub view DriftChoice(allowance: Allowance, sessions: List<Finding>, format: Format, edit allow_drift: Bool) {
+pub view DriftChoice(
+  allowance: Allowance,
+  sessions: List<Finding>,
+  format: Format,
+  edit allow_drift: Bool,
+) {
   match allowance {
     :possible(_) => <div class="drift">
       <label><input type="checkbox" checked={edit @allow_drift}/>"Allow for drift"</label>
@@ -27,14 +32,17 @@ pub view DriftChoice(allowance: Allowance, sessions: List<Finding>, format: Form
 
 fn gap(sessions: [Finding]) -> F64 {
   shifts = sessions.filter_map(session => session.estimate)
-  (some(lowest), some(highest)) = (shifts.min(), shifts.max()) else panic("two sessions have shifts")
+  (some(lowest), some(highest)) =
+    (shifts.min(), shifts.max()) else panic("two sessions have shifts")
   highest - lowest
 }
 
 fn reason(hindrance: Hindrance) -> Text {
   match hindrance {
-    :unrepeated(session) => "nobody measured a specimen both in session {session + 1} and in another session"
-    :unlinked => "the sessions fall into groups, and nobody measured the same specimen in two of those groups"
+    :unrepeated(session) =>
+      "nobody measured a specimen both in session {session + 1} and in another session"
+    :unlinked =>
+      "the sessions fall into groups, and nobody measured the same specimen in two of those groups"
     :too_few_repeats => "there are too few repeats to tell it from inconsistency"
     :too_many_slips => "too many of the repeats that would show it could be slips"
   }

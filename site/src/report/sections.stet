@@ -45,7 +45,12 @@ pub view Tendencies(results: Results, found: List<Finding>, format: Format, is_d
   </section>
 }
 
-pub view Inconsistencies(results: Results, found: List<Finding>, format: Format, is_drift_out: Bool) {
+pub view Inconsistencies(
+  results: Results,
+  found: List<Finding>,
+  format: Format,
+  is_drift_out: Bool,
+) {
   live rows = List.filled_by(found.size, i => Row {
     label: results.measurers[i],
     figure: found[i].estimate.map(it => "±{format.amount(it)}") else "No repeats",
@@ -87,7 +92,9 @@ pub view Drifts(results: Results, found: List<Finding>, format: Format, is_drift
   </section>
 }
 
-fn proviso(is_drift_out: Bool) -> Str { if is_drift_out { ", with drift taken out" } else { "" } }
+fn proviso(is_drift_out: Bool) -> Str {
+  if is_drift_out { ", with drift taken out" } else { "" }
+}
 
 // Draws the chart, or else its children, which say why there's nothing to draw.
 view ChartOr(rows: List<Row>, style: Style, results: Results, format: Format, children: view()) {

@@ -3,13 +3,21 @@ import /src/results { Results }
 import ../analysis/slips { Grouped, Slip }
 import ./format { Format }
 
-pub view SlipList(suspects: List<Slip>, results: Results, format: Format, is_drift_out: Bool, edit without: List<Int>) {
+pub view SlipList(
+  suspects: List<Slip>,
+  results: Results,
+  format: Format,
+  is_drift_out: Bool,
+  edit without: List<Int>,
+) {
   live grouped = slips.group(results, suspects)
 
   <div class="card stack slips">
     <h2>{heading(@grouped)}</h2>
     <p>
-      if is_drift_out { "Readings were compared with drift taken out, but are quoted as entered. " }
+      if is_drift_out {
+        "Readings were compared with drift taken out, but are quoted as entered. "
+      }
       "Leaving one out changes only your view. If you do, say so in your write-up."
     </p>
     for slip in @grouped.lone {

@@ -11,7 +11,11 @@ pub view Verdict(outcome: Outcome, format: Format, children: view()) {
       :split(split) => <Breakdown split={split} format={format}/>
       :blocked(obstacle) => {
         <h2>
-          if obstacle is :only_drift { "Nothing varies but drift" } else { "These readings can't say where the variation comes from" }
+          if obstacle is :only_drift {
+            "Nothing varies but drift"
+          } else {
+            "These readings can't say where the variation comes from"
+          }
         </h2>
         <p>{explanation(obstacle)}</p>
       }
@@ -69,9 +73,9 @@ view Uncertainty(split: Split) {
 
 table judgment(rated: Rating) -> Str {
   :excellent => "these readings reflect the specimens."
-  :good => "the readings mostly reflect the specimens, but treat small differences with care."
-  :moderate => "only large differences between specimens can be trusted. Agree on a tighter method."
-  :poor => "the readings say at least as much about the measuring as about the specimens."
+  :good      => "the readings mostly reflect the specimens, but treat small differences with care."
+  :moderate  => "only large differences between specimens can be trusted. Agree on a tighter method."
+  :poor      => "the readings say at least as much about the measuring as about the specimens."
 }
 
 table title(source: Source) -> Str {

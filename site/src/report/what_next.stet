@@ -18,12 +18,17 @@ pub view WhatNext(split: Split, format: Format, is_drift_out: Bool) {
         ", or " <b>{format.amount(@for_two)}</b> " if different people did"
       }
       ". You can trust that at 95%, and anything smaller could be just the measuring."
-      if is_drift_out { " Take both readings in the same session, since this leaves out drift." }
+      if is_drift_out {
+        " Take both readings in the same session, since this leaves out drift."
+      }
     </p>
     if not split.is_one_person() {
       <p>
         match advice.people_to_average(split) {
-          some(1) => { <b>"One reading is enough."</b> " It already rates Excellent, so there's no need to average." }
+          some(1) => {
+            <b>"One reading is enough."</b>
+            " It already rates Excellent, so there's no need to average."
+          }
           some(people) => {
             <b>"Average {people} people's readings."</b>
             " That's the fewest people, each measuring a specimen once, whose average would rate Excellent."

@@ -33,7 +33,9 @@ view Methods(is_drift_out: Bool) {
     </p>
     <p>
       "The 90% range is a generalized confidence interval (Weerahandi, 1993), from {range.draws.with_commas()} simulated draws with a fixed seed, and is widened if need be to include the headline. It treats the specimens as a sample and the people as fixed, so it says nothing of other people. It assumes that sizes and errors are roughly normal."
-      if is_drift_out { " It takes the shifts as known, so it can be too narrow if very few repeats link the sessions." }
+      if is_drift_out {
+        " It takes the shifts as known, so it can be too narrow if very few repeats link the sessions."
+      }
     </p>
     <p>
       "A smallest difference is 2.77 times the square root of the people's variance, less the part for reading high or low if one person measured both. It's never less than one in the readings' last decimal place. Averaging divides the people's variance by their number."
