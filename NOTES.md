@@ -1,7 +1,7 @@
 # Notes
 
 ## Open questions
-- Should leaving out a slip ever decide whether drift can be taken out? If it did, it would change which readings are flagged, which it mustn't. So that's decided once, from the readings that set the shifts. If a session has no shift without the flagged readings, or the shifts would use up the other repeats' degrees of freedom, the report is as if unticked, whatever is left out.
+- What should a measurer get who starts another study from one that's still open? The ticket carries the specimens over, but as the new study's helper they would then read the names, which rule 1 forbids. The rule is kept: they get the button and the four details, but no specimens, and the form says why before they create it. Once the study is closed, they get the specimens too.
 
 ## Rules that always hold
 Whoever starts a study is its **helper**. Whoever accepts its invitation before the first session opens is a **measurer**. Whoever accepts it later is **waiting**, until the helper answers. To anyone else, including the site's staff and admins, the study doesn't exist.
@@ -31,11 +31,18 @@ What the report says:
 13. While drift is taken out, adding one amount to every reading of a session changes no share, range, tendency, inconsistency or flag, apart from the decimals that it brings.
 14. The range includes the headline, stays within 0% to 100%, and is the same whenever the same choices are made.
 15. Leaving out a reading never changes which are flagged. While drift is taken out, a flagged reading never moves a shift.
-16. The table and the CSV file keep every reading as entered, and a missing one stays missing.
+16. The table and the CSV file keep every reading as entered, even one that's left out, and a missing one stays missing.
+
+Starting another study like one:
+
+17. It changes nothing in the old study, and no later change to either reaches the other.
+18. The new study is started whole or not at all. It has its own invitation, and none of the old one's measurers, people waiting, codes, sessions or readings.
 
 ## Other rules that a user would notice
 - A study has 2 to 100 specimens, up to 10 sessions, and up to 12 measurers and people waiting together. Specimens' names have to differ by more than case, spacing or invisible characters.
 - An account can be the helper of up to 200 studies, open or closed. Deleting one frees its place, and measuring in one takes none. An account that already has more keeps them.
+- A study's helper and its measurers can "Start another like this" at any stage, but someone who is waiting can't. Whoever creates the new study is its helper, and it counts toward their 200. The button isn't printed, and isn't on the example.
+- That form has the old study's details as they were when it opened, and says how many specimens will be carried over. They're copied in order, as they stand at "Create study". If by then the old study has been deleted, or the person removed from it, the form stays and creating is refused. "Cancel" goes back to the old study, with the report's choices as they were.
 - The list of specimens is fixed once codes are drawn. Until the first session opens, the helper can discard those codes and change the list, or delete the study.
 - The title and the method can be reworded until the study is closed, and the report shows their last wording. An edit that's refused changes nothing that was sent with it.
 - A session opens only if someone has joined. The first is refused if a measurer has joined whom the helper's screen didn't list. Drawing the next one's codes ends a session for good.
@@ -49,6 +56,7 @@ What the report says:
 - A reading has up to seven digits and four decimals, and may be zero or negative.
 - A tendency is measured from the group, and not from a true value. A figure that the readings can't give is explained, and never shown as zero.
 - "Allow for drift" is ticked at first, and that choice is kept only in the page's address. Ticked, each session's shift, as the drift chart gives it, is subtracted from its readings. Shares, sizes, tendencies, inconsistencies and their dots come from what remains, and drift is nobody's share. The verdict gives the gap between the highest and lowest session, and warns that a change in everyone's technique also counts as drift. If nothing else varies, it says so, with no percentage.
+- Leaving out a slip never decides whether drift can be taken out. That's decided once, from the readings that set the shifts. If a session has no shift without the flagged readings, or the shifts would use up the other repeats' degrees of freedom, the report is as if unticked, whatever is left out.
 - The shifts use up one fewer of the repeats' degrees of freedom than there are sessions with readings. Pooled inconsistency allows for that, and each person's is scaled by the same factor.
 - Unticked, a tendency doesn't allow for drift, and the report warns of that. If the leaves shrink by 4 mm and Bo comes only to the second session, he seems to read 2 mm below Ann, even if they agreed exactly that day.
 - Drift is worked out only from repeats, where one person measured one specimen in several sessions. A session with none gets no figure. If the rest fall into groups that no repeat links, none gets one.
