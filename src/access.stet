@@ -7,7 +7,7 @@ import ./entry { Reading }
 import ./invitations
 import ./sealed { key_of, reading_in }
 import ./state { State }
-import ./study { Session, Study }
+import ./study { Session, SpecimenName, Study }
 
 pub type Part = helper | measurer
 
@@ -76,6 +76,15 @@ pub fn invited_study(db: State, user: User, typed: Str) -> (Text, Study) {
     else fail calls.not_found("That invitation isn't valid. Ask the helper for the current one.")
   if part_in(saved, user) is none { check_open(saved) }
   (id, saved)
+}
+
+// Whoever starts another study like this one is its helper, and reads its list. So this is none for
+// a measurer until the study is closed.
+pub fn specimens_to_carry_over(saved: Study, user: User) -> List<SpecimenName>? {
+  match (part_in(saved, user), saved.stage()) {
+    (some(:helper), _) | (some(:measurer), :closed) => saved.specimens
+    else => none
+  }
 }
 
 fn check_open(saved: Study) {

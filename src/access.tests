@@ -92,6 +92,7 @@ test "while a study is open, only its helper can tell what each specimen is call
 
     open_next_session(lab)
     measure_and_guess(lab, outsiders, ["Torn", "Spotted", "Curled", "Large", "Small"])
+    _ = desk_of(lab.ann, lab.ann.send(Server.studies.create_like(lab.id, leaves())))
     answer_a_request(lab, outsiders)
     reset_passwords(outsiders)
   })
@@ -116,6 +117,7 @@ test "someone who only asked to join learns nothing of the study, even once it's
       cy.post_call(Server.team.let_in(lab.id, cy_id)),
       cy.post_call(Server.readings.skip(lab.id, turn)),
       cy.post_call(Server.sessions.close_study(seen, 99)),
+      cy.post_call(Server.studies.create_like(lab.id, leaves())),
     ]
 
     for refusal in refusals { expect refusal.status() == 404 }

@@ -43,7 +43,12 @@ export mutation create(_user: User, details: Details) -> After<NewStudy, Text> {
   After(NewStudy { details, invitation: invitations.draw() })
 }
 
-data NewStudy { details: Details, invitation: Text }
+// Starts a study with the specimens of the one that has this id, and returns the new one's id.
+export mutation create_like(_user: User, id: Text, details: Details) -> After<NewStudy, Text> {
+  After(NewStudy { details, invitation: invitations.draw(), like_id: id })
+}
+
+data NewStudy { details: Details, invitation: Text, like_id: Text? = none }
 
 NewStudy is backend.Change {
   fn save(self, user: User, edit db: State, edit tx: Tx) -> Text {
@@ -53,12 +58,18 @@ NewStudy is backend.Change {
       )
     }
 
+    specimens = match @like_id {
+      some(like_id) => access.specimens_to_carry_over(access.study(db, user, like_id), user) else []
+      none => []
+    }
+
     id = tx.new_id()
     study = Study {
       helper_id: user.id,
       details: @details,
       created_at: tx.now,
       invitation: @invitation,
+      specimens,
     }
 
     db.studies.insert(id, study)
