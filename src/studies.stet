@@ -43,6 +43,19 @@ export mutation create(_user: User, details: Details) -> After<NewStudy, Text> {
   After(NewStudy { details, invitation: invitations.draw() })
 }
 
+// What another study like this one would start with. There's no count if the specimens are secret.
+pub data Template { details: Details, specimen_count: Int? }
+
+// This is none if the study has gone or the user isn't in it. A refusal would take an open form's
+// place, along with what they had typed.
+export query template(user: User, db: State, id: Text) -> Template? {
+  study = access.study(db, user, id) catch _ { return none }
+  Template {
+    details: study.details,
+    specimen_count: access.specimens_to_carry_over(study, user)?.size,
+  }
+}
+
 // Starts a study with the specimens of the one that has this id, and returns the new one's id.
 export mutation create_like(_user: User, id: Text, details: Details) -> After<NewStudy, Text> {
   After(NewStudy { details, invitation: invitations.draw(), like_id: id })

@@ -23,6 +23,9 @@ view StudyScreen(
     if @study.content is :desk(_) {
       <a class="button" href="/studies/{id}/edit">"Edit details"</a>
     }
+    if @study.content is not :waiting {
+      <a class="button screen-only" href="/studies/{id}/another">"Start another like this"</a>
+    }
   </header>
   match @study.content {
     :waiting => <AtTheDoor helper_name={@study.helper_name}/>
