@@ -327,6 +327,38 @@ test "another study counts toward the 200, and the form gives the usual refusal"
   })
 }
 
+test "a reading that's left out keeps its number in the old report's table and file"
+    with scenarios, test_tabs {
+  play(() => {
+    lab = new_lab()
+    open_next_session(lab)
+    measure(lab, lab.ann, [61.4, 54.8, 58.2])
+    measure(lab, lab.bo, [62.7, 55.8, 60.0])
+    open_next_session(lab)
+    measure(lab, lab.ann, [56.9, 51.4, 53.6])
+    measure(lab, lab.bo, [586, 51.9, 56.2])
+    code = desk_of(lab.hal, lab.id).labels[0].code
+    close(lab)
+
+    tab = lab.ann.open_tab("/studies/{lab.id}")
+    tab.click(css(".slips label", showing: "586.0"))
+    report = tab.address()
+    tab.click(button)
+    tab.click("Cancel")
+    expect tab.address() == report
+    tab.click(button)
+    _ = create(tab)
+    tab.visit(report)
+
+    expect tab.texts(css("#records td .badge")) == ["Left out"]
+    row = css("#records tbody tr", showing: "Left out")
+    expect tab.has_text(row, code) and tab.has_text(row, "586.0")
+    tab.click("Download CSV")
+    expect tab.downloads()[0].text().lines().filter(line => line.contains("Left out"))
+      == ["Torn,bo,2,{code},586.0,mm,Left out"]
+  })
+}
+
 test "a lost reply starts only one study" with scenarios, test_tabs {
   play(() => {
     lab = new_lab()
