@@ -116,6 +116,14 @@ pub fn screen_hides_keys(db: State, user: User, id: Text, other: Study) -> Proof
   agree(db, changed, (edit it) => study_page.open(user, it, id))
 }
 
+pub fn template_hides_keys(db: State, user: User, id: Text, other: Study) -> ProofOnly<Bool>
+    fails nothing {
+  claim result
+
+  changed = with_keys(db, user, id, other) else return proof_only(true)
+  agree(db, changed, (edit it) => studies.template(user, it, id))
+}
+
 // Each of these could give away the list or the key, or say whether a guess at it was right.
 pub type Request =
   | settings

@@ -49,6 +49,11 @@ pub data Template { details: Details, specimen_count: Int? }
 // This is none if the study has gone or the user isn't in it. A refusal would take an open form's
 // place, along with what they had typed.
 export query template(user: User, db: State, id: Text) -> Template? {
+  claim succeeds
+    and (result is not none)
+      == (db.studies.row(id) is some(saved)
+        and (saved.helper_id == user.id or saved.measurer_ids.has(user.id)))
+
   study = access.study(db, user, id) catch _ { return none }
   Template {
     details: study.details,
@@ -65,6 +70,42 @@ data NewStudy { details: Details, invitation: Text, like_id: Text? = none }
 
 NewStudy is backend.Change {
   fn save(self, user: User, edit db: State, edit tx: Tx) -> Text {
+    // One study is added or none, and no other study or entry changes.
+    claim if fails {
+      identical(db.studies, (old db).studies)
+    } else {
+      (old db).studies.row(result) is none and db.studies.differs_only_at((old db).studies, result)
+    }
+
+    claim identical(db.entries, (old db).entries)
+
+    // It has no measurers, people waiting, codes or sessions.
+    claim if succeeds {
+      db.studies.row(result) is some(new)
+        and (new.helper_id, new.details, new.invitation) == (user.id, @details, @invitation)
+        and new.measurer_ids.is_empty()
+        and new.waiting_ids.is_empty()
+        and new.sessions.is_empty()
+        and new.upcoming is none
+        and new.closed_at is none
+    }
+
+    // It has the old study's specimens, unless that would show a measurer an open study's names.
+    claim if succeeds {
+      db.studies.row(result) is some(new)
+        and if @like_id is some(like_id) {
+          (old db).studies.row(like_id) is some(was)
+            and (was.helper_id == user.id or was.measurer_ids.has(user.id))
+            and if was.helper_id == user.id or was.closed_at is not none {
+              new.specimens == was.specimens
+            } else {
+              new.specimens.is_empty()
+            }
+        } else {
+          new.specimens.is_empty()
+        }
+    }
+
     if db.studies.count_by(it => it.helper, user.id) >= max_studies {
       fail calls.invalid(
         "You can be the helper of up to {max_studies} studies, open or closed. Deleting one that never began frees its place."
