@@ -1,7 +1,8 @@
 #!/usr/bin/env python3
 """Runs the largest allowed study through the built server, with every measurer working at once.
 
-It then kills the server, restarts it, and checks that each reading is decoded to its specimen.
+It then starts another like it, kills the server, restarts it, and checks that each reading is
+decoded to its specimen, and that the new study has all the specimens.
 """
 import http.client
 import json
@@ -94,6 +95,9 @@ try:
     logged("ready")
     helper = Person("helper")
     study = run_study(helper)
+    template = helper.call("studies/template", id=study)
+    assert template["specimen_count"] == SPECIMENS
+    another = helper.call("studies/create_like", id=study, details=template["details"])
     server.kill()
     server.wait()
     server = start()
@@ -104,6 +108,10 @@ try:
     assert len({slot["code"] for slot in slots}) == SPECIMENS * SESSIONS
     for slot in slots:
         assert slot["reading"] == reading_for(slot["session"], slot["specimen"], slot["measurer"])
+
+    desk = helper.sees(another, "desk")
+    assert desk["standing"]["specimens"] == [f"Leaf {i}" for i in range(SPECIMENS)]
+    assert desk["measurers"] == desk["labels"] == []
 finally:
     server.kill()
     server.wait()
