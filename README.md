@@ -7,6 +7,8 @@ Is it the leaf, or whoever held the calipers? A helper lists some specimens, and
 
 Create an account with the printed code, and start a study. A helper can't measure, so join from a second account, in a private window. Once the first session has opened, the invitation only asks to join, and the helper lets each person in or turns them away. The built server starts with no settings too, but nobody can sign up until it has the mail settings below, or SMTP=log.
 
+To try again, swap roles or measure something else, a study's helper or a measurer presses "Start another like this". That fills in the form, and carries the specimens over to a new study, whose helper they are. A measurer gets the specimens only once the old study is closed, since until then their names are secret.
+
 An account can be the helper of up to 200 studies, open or closed. The number of accounts isn't limited, so someone who makes many can still fill a public server. To have staff invite everyone instead, see share/joining.stet.
 
 ## How far to trust a report
@@ -41,6 +43,11 @@ It's also proved that every mutation leaves each key with a different code for e
 - Letting someone in adds them and nobody else.
 - A session ends, or the study closes, only if the server's count of missing readings is no more than the page said it showed. That count is zero just when every reading of the session is in. That any other count is right, and that the page sends what it showed, is only tested.
 
+**Proved about starting a study** (src/studies.stet):
+- It adds one study or none, and changes no other study and no entry. The new one's helper is whoever started it, and it has no measurers, people waiting, codes or sessions.
+- Only a study's helper or a measurer can start another like it. The new one has its specimens as they stand, in order, except that a measurer gets none while the old one is open.
+- That the form shows the right details and count, that the invitation is a new one, and that no later change to either study reaches the other, is only tested.
+
 **Proved along a reading's way:**
 - A key is drawn from a seed of at least 16 fresh random bytes, and is saved in the order that it was drawn. That the seed shuffles well, so that a code says nothing of its specimen's place in the list, is only tested.
 - The helper is sent each specimen with its code from that key. A measurer is sent each of those codes exactly once. That their order is well shuffled is only tested.
@@ -56,7 +63,7 @@ It's also proved that every mutation leaves each key with a different code for e
 - A saved key opens only for its study's helper, or for a measurer once that's closed. A saved reading opens only once its study is closed, for the people in it. No other code can open either, though any could compare one with a guess (src/access.stet).
 - A study's screen is refused to anyone outside it who isn't waiting. Someone who's waiting is sent no desk, sheet or results (src/study_page.stet).
 - While a study is open, a reading's value makes no difference to what anyone is sent for that study's screen or their list of studies, or to the reply when they record or skip in it (src/privacy.stet).
-- For anyone but its helper, its keys and its specimens' names make no difference to what's sent for its screen. Nor do they change the refusal to show its settings or labels, edit its specimens, discard its codes, open a session or close it.
+- For anyone but its helper, its keys and its specimens' names make no difference to what's sent for its screen, or for the form that starts another like it. Nor do they change the refusal to show its settings or labels, edit its specimens, discard its codes, open a session or close it.
 
 That no other reply depends on a secret is only tested, by playing scenes twice with a reading, the names or the key changed (src/access.tests). One such scene is played for someone who only asked to join. Nothing covers how long a reply takes. The proofs assume that sign-in finds the right user, and that Stet's store works as it says.
 
@@ -64,7 +71,7 @@ That no other reply depends on a secret is only tested, by playing scenes twice 
 
 **Only tested:** all the statistics and the advice, when drift can be taken out, that a flagged reading moves no shift, which readings look like slips and which are shown as a pair, which names count as the same, the limits on a study's size, that an invitation is hard to guess and is replaced when someone is removed or turned away, that new studies, the helper's steps and invitations are accepted when they should be, accounts, and every screen. That includes keeping a browser from storing, suggesting or quoting a reading. The statistics are compared with answers worked out separately, with the textbook's formulas, and with generated studies whose drift, slips and true share are known. The scenes cover stale screens, races, lost replies, strangers and crashes, and test/largest_study.py runs 12,000 readings through the built server.
 
-The app can't stop a helper from telling, or from measuring under a second account, or a measurer from recognizing a leaf. Whoever can read the server's disk can read everything.
+The app can't stop a helper from telling, or from measuring under a second account, or a measurer from recognizing a leaf. A helper also tells if they carry an open study's specimens over and close the new study first, since its report has their names, though none of the old codes. Whoever can read the server's disk can read everything.
 
 ## Where things are
 - src/ is the server. Start with study.stet and entry.stet for the data, state.stet and changes.stet for its rules, and access.stet for who may see what. The helper sees a *desk*, and a measurer a *sheet*. keys.stet, sealed.stet and privacy.stet are only for proofs.
