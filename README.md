@@ -25,53 +25,67 @@ With readings in only one session, there's no drift to take out.
 **"What to do next"** gives the smallest difference between two specimens that can be trusted, and how many people's readings to average.
 
 ## What's proved, and what's only tested
-NOTES.md has the rules in full.
+NOTES.md has the rules in full. A *key* says which code is which specimen in one session. A measurer *answers* for a code by entering a reading or skipping it.
 
-**Proved for every mutation,** and checked again as it's saved (src/state.stet):
-- Only its helper changes a study, apart from someone adding themselves as a measurer, or to those waiting. The helper never changes, and is never a measurer. That nobody joins or waits without the invitation is only tested.
+The proofs cover what the server saves and sends, and a few steps of the report. **Every screen is only tested,** including that it shows what it's sent, and sends what you typed or saw. So are the printed labels and the CSV file's text. The proofs assume that sign-in finds the right user, and that Stet's store works as it says.
+
+**Proved of every change that's saved** (src/state.stet and keys.stet):
+- Only its helper changes a study, but others can join it or ask to. That they need the invitation is only tested.
+- A study's helper never changes, and never measures in it. No measurer is listed twice.
 - Once measuring begins, only the helper adds a measurer, and only from those waiting. Closing leaves nobody waiting.
-- No study is started that would make an account the helper of more than 200.
-- Each session has as many codes as there are specimens, and no code is used twice among a study's sessions.
-- A measurer changes only their own entries, for the codes of the session that's being measured. Nobody who has an entry is removed.
-- Once measuring begins, the specimens, what's measured, the unit and the opened sessions never change. A closed study and its entries never change.
-- Each key and reading is sealed under its own study, and no measurer is listed twice. Only these are also checked on the rows that an earlier release saved.
+- Nobody starts a study that would make them the helper of more than 200.
+- Each session has one code for each specimen, and no code is used twice in a study. Another study may use the same code.
+- A session's key has just the codes that its measurers get.
+- Each key and reading is locked to its own study.
+- A measurer changes only their own answers, and only in the session that's being measured. Nobody who has answered is removed.
+- Once measuring begins, the specimens, what's measured, the unit and the opened sessions' codes never change.
+- A closed study and its readings never change.
 
-It's also proved that every mutation leaves each key with a different code for each specimen, and with just the codes that the measurers get (src/keys.stet). Nothing checks that at run time, so it takes an earlier release's keys on trust.
-
-**Proved about the helper's steps** (src/sessions.stet and src/team.stet):
-- The first session opens only if each measurer is among those that the helper's page said it listed.
-- Letting someone in adds them and nobody else.
-- A session ends, or the study closes, only if the server's count of missing readings is no more than the page said it showed. That count is zero just when every reading of the session is in. That any other count is right, and that the page sends what it showed, is only tested.
+The server also checks these as it saves each change, except for what's inside a key. In data from an earlier release, it checks only that keys and readings are locked to their own study, and that no measurer is listed twice.
 
 **Proved about starting a study** (src/studies.stet):
-- It adds one study or none, and changes no other study and no entry. The new one's helper is whoever started it, and it has no measurers, people waiting, codes or sessions.
-- Only a study's helper or a measurer can start another like it. The new one has its specimens as they stand, in order, except that a measurer gets none while the old one is open.
-- That the form shows the right details and count, that the invitation is a new one, and that no later change to either study reaches the other, is only tested.
+- Starting one adds one study or none, and changes no other study or its readings.
+- Whoever starts it is its helper. It has no measurers, people waiting, codes or sessions.
+- Only a study's helper or a measurer can copy its specimens to a new study. They're copied as they stand, in order, but a measurer gets none while the old study is open.
+- It's only tested that "Start another like this" picks the right study to copy, saves the details that you typed and draws a new invitation, and that no later change to either study reaches the other.
 
-**Proved along a reading's way:**
-- A key is drawn from a seed of at least 16 fresh random bytes, and is saved in the order that it was drawn. That the seed shuffles well, so that a code says nothing of its specimen's place in the list, is only tested.
-- The helper is sent each specimen with its code from that key. A measurer is sent each of those codes exactly once. That their order is well shuffled is only tested.
-- A reading or a skip is accepted just when it comes from a measurer, in the open session, who hasn't jumped ahead and saw that code as it now stands. It's saved as it was sent, and changes no other entry.
-- The results have exactly one slot for each session, specimen and measurer, with what that person saved under that specimen's code. A skipped or absent entry gives no number. That the results can always be opened, and which readings are marked as re-entered, is only tested.
-- On the page, the grid that feeds most of the statistics has just each person's readings of each specimen, each less the shift that it was given for that session, and the rows for the table and the CSV file keep each reading or gap. Leaving out a slip blanks no other reading. Drift has its own grouping, which is only tested, as is how the report joins these up and prints them.
+**Proved about the helper's steps** (src/sessions.stet and team.stet):
+- The first session won't open with a measurer whom the helper's screen didn't list.
+- Letting someone in adds them and nobody else.
+- A session won't end, or the study close, if the server counts more missing readings than the helper was told. It counts none just when every reading of the session is in. That any other count is right is only tested.
 
-**Proved about the report** (site/src/analysis/origins.stet and range.stet):
-- To take drift out, each session's readings are first measured from one of their own. That loses no reading and fills in no missing one, and gives exactly the same numbers whatever has been added to a session. That the shares, range, tendencies, inconsistencies and flags are then the same too is only tested.
-- The range includes the headline. That it stays within 0% to 100% is checked on every call. That it holds the true share about nine times in ten, and is the same each time, is only tested.
+**Proved about codes and readings** (src/sessions.stet, desk.stet, sheet.stet, readings.stet and results.stet):
+- Each key is drawn using at least 16 fresh random bytes. That the codes and each measurer's order come out well shuffled, and so give nothing away, is only tested.
+- The helper is sent each specimen with its code from that key. A measurer is sent each of those codes exactly once.
+- An answer is accepted just when it's a measurer's, is for the open session, doesn't jump ahead in their order and doesn't come from an out-of-date screen. It's saved as it was sent, and changes no other answer.
+- For each session, specimen and measurer, the results have just what that person saved under that specimen's code. A code that was skipped or never reached gives no number. Which readings are marked as re-entered is only tested.
 
-**Proved about the secrets:**
-- A saved key opens only for its study's helper, or for a measurer once that's closed. A saved reading opens only once its study is closed, for the people in it. No other code can open either, though any could compare one with a guess (src/access.stet).
-- A study's screen is refused to anyone outside it who isn't waiting. Someone who's waiting is sent no desk, sheet or results (src/study_page.stet).
-- While a study is open, a reading's value makes no difference to what anyone is sent for that study's screen or their list of studies, or to the reply when they record or skip in it (src/privacy.stet).
-- For anyone but its helper, its keys and its specimens' names make no difference to what's sent for its screen, or for the form that starts another like it. Nor do they change the refusal to show its settings or labels, edit its specimens, discard its codes, open a session or close it.
+**Proved about the report** (site/src/analysis/ and site/src/report/records.stet). None of its statistics is proved right. Just these steps are proved:
+- Sorting the readings by specimen and person loses none and invents none. Sorting them by session, to find drift, is only tested.
+- Leaving out a reading blanks no other.
+- The list behind the table and the CSV file keeps every reading as entered, even one that's left out, and a missing one stays missing. That each row names the right specimen, person and session is only tested.
+- The first step in taking drift out loses no reading, fills in no missing one, and cancels any amount that was added to a whole session. That the report's figures and flags are then the same too is only tested.
+- The range includes the headline, since it's widened if need be. That it stays within 0% to 100% is checked on every call.
 
-That no other reply depends on a secret is only tested, by playing scenes twice with a reading, the names or the key changed (src/access.tests). One such scene is played for someone who only asked to join. Nothing covers how long a reply takes. The proofs assume that sign-in finds the right user, and that Stet's store works as it says.
+**Proved about the secrets** (src/access.stet, study_page.stet and privacy.stet):
+- A key can be opened only for its study's helper, or for a measurer once the study is closed. A reading can be opened only once its study is closed, and only for its helper and measurers. The server's code could still compare either with a guess, so the replies below are proved too.
+- A study's screen is refused to outsiders. For someone who is waiting, it has no codes, specimens or results.
+- While a study is open, a reading's value makes no difference to what anyone is sent for that study's screen, for their list of studies, or when they answer for a code in it.
+- While a study is open, its keys and its specimens' names make no difference to what anyone but the helper is sent for its screen, or for the form that starts another like it. Nor do they change how such a person is refused its settings or labels, or is stopped from editing its specimens, discarding its codes, opening a session or closing it.
+- That no other reply gives a secret away is only tested, by running the app twice with a reading, the names or the key changed (src/access.tests). Nothing covers how long a reply takes.
 
 **Only checked at run time:** that only staff can set someone else's name.
 
-**Only tested:** all the statistics and the advice, when drift can be taken out, that a flagged reading moves no shift, which readings look like slips and which are shown as a pair, which names count as the same, the limits on a study's size, that an invitation is hard to guess and is replaced when someone is removed or turned away, that new studies, the helper's steps and invitations are accepted when they should be, accounts, and every screen. That includes keeping a browser from storing, suggesting or quoting a reading. The statistics are compared with answers worked out separately, with the textbook's formulas, and with generated studies whose drift, slips and true share are known. The scenes cover stale screens, races, lost replies, strangers and crashes, and test/largest_study.py runs 12,000 readings through the built server.
+**Also only tested:**
+- The statistics, the charts and the advice, and how the report joins its steps up. That includes when drift can be taken out, which readings look like slips, that a flagged one moves no shift, and that the range is the same each time and holds the true share about nine times in ten.
+- That new studies, invitations and the helper's steps are accepted when they should be, and that a closed study's results always open.
+- That an invitation is hard to guess, and is replaced when someone is removed or turned away.
+- That a browser doesn't store, suggest or quote a reading.
+- The limits on a study's size, which names count as the same, and accounts.
 
-The app can't stop a helper from telling, or from measuring under a second account, or a measurer from recognizing a leaf. A helper also tells if they carry an open study's specimens over and close the new study first, since its report has their names, though none of the old codes. Whoever can read the server's disk can read everything.
+The statistics are compared with answers worked out separately, with the textbook's formulas, and with generated studies whose drift, slips and true share are known. Other tests cover out-of-date screens, races, lost replies, strangers and crashes, and test/largest_study.py runs 12,000 readings through the built server.
+
+**What the app can't stop.** A helper can tell, or measure under a second account, and a measurer may recognize a leaf. A helper who copies an open study and closes the copy first shows the copy's measurers the specimens' names. If the specimens wear both studies' labels, that gives away the open study's key too. Whoever can read the server's disk can read everything.
 
 ## Where things are
 - src/ is the server. Start with study.stet and entry.stet for the data, state.stet and changes.stet for its rules, and access.stet for who may see what. The helper sees a *desk*, and a measurer a *sheet*. keys.stet, sealed.stet and privacy.stet are only for proofs.
