@@ -212,6 +212,47 @@ test "leaving out a slip doesn't bring the box back, which would change what's f
   })
 }
 
+// The first session was cut short, and Ann lost a decimal point in the second.
+fn cut_short(anns_few: Round) -> Lab {
+  lab_with([
+    (anns_few, []),
+    ([594, 52.8, 56.2, 62.3], [59.9, 53.1, 56.6, 62.8]),
+    ([55.3, 48.9, 52.3, 58.2], [55.9, 49.2, 52.6, 58.9]),
+  ])
+}
+
+// Checks that this is the only reading that's flagged, and leaves it out.
+fn leave_out_only(tab: BrowserTab, reading: Str) {
+  offers = tab.texts(css(".slips label"))
+  expect offers is [offer] and offer.starts_with("Leave out {reading} for ")
+  tab.click(offers[0])
+  expect tab.texts(css(".slips label")) == offers
+}
+
+test "one slip doesn't stop drift being taken out of a session of two readings"
+    with scenarios, test_tabs {
+  play(() => {
+    tab = report_of(cut_short([61.4, 54.8, none, none]))
+    expect tab.is_visible(box) and tab.is_checked(box)
+    leave_out_only(tab, "ann's 594.0 mm")
+    expect headline(tab) == "0.6%" and tab.has_text(css(".verdict"), "Excellent: ")
+    expect tab.has_text(css(".drift"), "highest and lowest session is 6.00 mm")
+    expect advice(tab)[..2] == ["0.31 mm", "0.93 mm"]
+  })
+}
+
+test "one slip doesn't stop drift being taken out of a session of one reading"
+    with scenarios, test_tabs {
+  play(() => {
+    tab = report_of(cut_short([61.4, none, none, none]))
+    expect tab.is_visible(box) and tab.is_checked(box)
+    leave_out_only(tab, "ann's 594.0 mm")
+    expect headline(tab) == "0.7%"
+    expect tab.has_text(css(".drift"), "highest and lowest session is 6.10 mm")
+    expect advice(tab)[..2] == ["0.34 mm", "0.97 mm"]
+  })
+}
+
 test "with readings in one session, the verdict says nothing of drift" with scenarios, test_tabs {
   play(() => {
     lab = lab_with([(anns_first, bos_first)])
