@@ -1,3 +1,4 @@
+import random
 import ./grid { drying_leaves, results_from }
 
 fn hindrance(rows: [Text]) -> Hindrance? {
@@ -37,4 +38,62 @@ test "a flagged reading moves no shift, however far out it is" {
     (of(missing, 0.1), of(slipped, 0.1)) else panic("there are plenty of repeats")
   expect found.flagged.map(slip => slip.position) == [position]
   expect found.origins == plain.origins and found.shifts == plain.shifts
+}
+
+// Two or three people read five leaves in three sessions, of which `short` was cut short. In the
+// other two they read every leaf, but someone may have missed a session.
+fn study_cut_short(edit rng: random.Rng, short: Int) -> Results {
+  people = rng.between(2, 3)
+  (habits, shifts) =
+    (List.filled_by(people, _ => rng.below(30)), List.filled_by(3, _ => rng.below(90)))
+  absent = (rng.below(people), rng.below(3))
+  reached = List.filled_by(people, _ => rng.below(3))
+  results_from(List.filled_by(5, specimen => {
+    size = 400 + rng.below(400)
+    cells = List.filled_by(people, measurer => {
+      List.filled_by(3, session => {
+        is_read = if session == short {
+          specimen < reached[measurer]
+        } else {
+          (measurer, session) != absent
+        }
+
+        if is_read { "{size + habits[measurer] - shifts[session] + rng.below(3)}" } else { "-" }
+      })
+    })
+
+    cells.map(cell => cell.join(" ")).join("|")
+  }))
+}
+
+test "however short one session is, a slip in another gives the drift that a skip would" (
+  seed: u32,
+) {
+  var rng = random.new(seed)
+  short = rng.below(3)
+  results = study_cut_short(edit rng, short)
+  for position, slot in results.slots {
+    if slot.session == short or slot.reading is none { continue }
+    :possible(skipped) = of(slips.without(results, [position]), 1.0) else continue
+
+    var slipped = copy results
+    slipped.slots[position].reading = if rng.chance(0.5) { 6_000 } else { 60 }
+    expect of(slipped, 1.0) is :possible(found)
+      and found.flagged.map(slip => slip.position) == [position]
+      and (found.origins, found.shifts) == (skipped.origins, skipped.shifts)
+  }
+}
+
+test "a slip that's one of a session's only two readings is never taken for its shift" (seed: u32) {
+  var rng = random.new(seed)
+  short = rng.below(3)
+  results = study_cut_short(edit rng, short)
+  positions = List
+    .filled_by(results.slots.size, it => it)
+    .filter(it => results.slots[it].session == short and results.slots[it].reading is not none)
+  if positions.size != 2 or of(results, 1.0) is not :possible(_) { return }
+
+  var slipped = copy results
+  slipped.slots[positions[rng.below(2)]].reading = if rng.chance(0.5) { 6_000 } else { 60 }
+  expect of(slipped, 1.0) == :hindered(:too_many_slips)
 }
