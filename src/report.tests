@@ -7,6 +7,8 @@ import ./main { play }
 import ./results { close, measure }
 import ./sessions { open_next_session }
 import ./specimens
+import ./studies { leaves }
+import ./study_page { desk_of }
 import ./team { Lab, ask_to_join, new_lab }
 
 const box = "Allow for drift"
@@ -250,6 +252,34 @@ test "one slip doesn't stop drift being taken out of a session of one reading"
     expect headline(tab) == "0.7%"
     expect tab.has_text(css(".drift"), "highest and lowest session is 6.10 mm")
     expect advice(tab)[..2] == ["0.34 mm", "0.97 mm"]
+  })
+}
+
+test "whoever joined first, a good reading isn't called a slip" with scenarios, test_tabs {
+  set_time_limit(120s)
+  play(() => {
+    var waiting: List<(Text, Round)> = [
+      ("ann", [61.4, 54.8, none, none, none, none]),
+      ("bo", [616, 54.9, 58.2, 64.3, 50.1, 70.2]),
+      ("cy", [61.5, 54.7, 58.4, 64.1, 50.3, 70.0]),
+      ("di", [61.3, 55.0, 58.3, 64.4, 50.2, 70.3]),
+    ]
+
+    order = [each(0..4), each(0..3), each(0..2), 0].map(it => waiting.remove(it))
+    people = order.map(((name, _)) => joined(name))
+    hal = joined("hal")
+    lab = Lab { id: hal.send(Server.studies.create(leaves())), hal, ann: people[0], bo: people[1] }
+    hal.send(Server.specimens.add(lab.id, "A\nB\nC\nD\nE\nF"))
+    for person in people {
+      _ = person.send(Server.team.accept(desk_of(hal, lab.id).invitation))
+    }
+
+    open_next_session(lab)
+    for i, person in people { measure(lab, person, order[i].1) }
+
+    tab = report_of(lab)
+    leave_out_only(tab, "bo's 616.0 mm")
+    expect advice(tab)[0] == "0.37 mm"
   })
 }
 
