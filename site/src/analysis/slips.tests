@@ -1,5 +1,7 @@
 import random
+import /src/entry { Figure }
 import /src/results { Slot }
+import ./drift
 import ./grid { drying_leaves, results_from, results_with_gaps, shifted }
 
 test "a lost decimal point is flagged, and nothing else is" {
@@ -109,6 +111,96 @@ test "with any gaps, each flagged reading is listed once, and paired just if it'
     expect pairs.any(it => it.specimen == specimen and it.positions.has(slip.position))
       == is_one_of_two
   }
+}
+
+// ## Who joined first
+
+// Two to four people read a few leaves, with any gaps. The readings are so alike that many tie or
+// are just on the limit, and two of the people may have just the same ones.
+fn close_run_study(edit rng: random.Rng) -> Results {
+  (people, sessions) = (rng.between(2, 4), rng.between(1, 3))
+  gap_rates = List.filled_by(people, _ => 0.7 * rng.float())
+  has_twins = rng.chance(0.3)
+  results_from(List.filled_by(rng.between(3, 7), _ => {
+    size = 400 + rng.below(400)
+    var cells = gap_rates.map(gap_rate => {
+      List
+        .filled_by(sessions, session => {
+          error = if rng.chance(0.1) { [6, 7, 12, 13, 900][rng.below(5)] } else { rng.below(2) }
+          if rng.chance(gap_rate) {
+            "-"
+          } else {
+            "{Figure.units(1_000 * (size - 9 * session + error))}"
+          }
+        })
+        .join(" ")
+    })
+
+    if has_twins { cells[1] = copy cells[0] }
+    cells.join("|")
+  }))
+}
+
+// Each flagged reading's specimen, session and measurer's name.
+fn named(results: Results, found: [Slip]) -> List<(Size, Size, Text)> {
+  slots = found.map(slip => results.slots[slip.position])
+  slots.map(it => (it.specimen, it.session, copy results.measurers[it.measurer])).sorted()
+}
+
+// The same study, had its people joined in another order.
+fn rejoined(results: Results, edit rng: random.Rng) -> Results {
+  var changed = copy results
+  rng.shuffle(edit changed.measurers)
+  for edit slot in changed.slots {
+    slot.measurer = changed.measurers.find(results.measurers[slot.measurer]) else never
+  }
+
+  changed.slots.sort_by(slot => (slot.specimen, slot.measurer, slot.session))
+  changed
+}
+
+test "the order of joining changes no flag, nor whether drift is taken out" (seed: u32) {
+  var rng = random.new(seed)
+  for _ in 0..10 {
+    one = close_run_study(edit rng)
+    other = rejoined(one, edit rng)
+    expect named(other, find(other, 0.1)) == named(one, find(one, 0.1))
+    match (drift.of(one, 0.1), drift.of(other, 0.1)) {
+      (:possible(before), :possible(after)) =>
+        expect named(other, after.flagged) == named(one, before.flagged)
+      (before, after) => expect after == before
+    }
+  }
+}
+
+test "however few leaves some people read, another's slip is all that's flagged" (seed: u32) {
+  var rng = random.new(seed)
+  var reached: List<Int> =
+    [6, 6, rng.between(2, 6)] + List.filled_by(rng.below(3), _ => rng.below(3))
+  rng.shuffle(edit reached)
+  habits = reached.map(_ => rng.below(50))
+  results = results_from(List.filled_by(6, specimen => {
+    size = 400 + rng.below(400)
+    List
+      .filled_by(reached.size, it => {
+        if specimen < reached[it] { "{size + habits[it] + rng.below(3)}" } else { "-" }
+      })
+      .join("|")
+  }))
+
+  for position, slot in results.slots {
+    if slot.specimen >= 2 or reached[slot.measurer] < 6 { continue }
+    var slipped = copy results
+    slipped.slots[position].reading = if rng.chance(0.5) { 6_000 } else { 60 }
+    expect find(slipped, 1.0).map(slip => slip.position) == [position]
+  }
+}
+
+// Each is six tenths from their median. Floating point would put one a hair over, and one under.
+test "a leaf's only two readings aren't flagged if they're just on the limit" {
+  usual: List<Text> = ["57.1 | 57.0", "72.8 | 72.7", "63.9 | 63.9", "69.2 | 69.2", "74.7 | 74.7"]
+  expect flagged(usual + [each("51.6 | 52.8", "71.6 | 72.8")], 0.1).is_empty()
+  expect flagged(usual + ["51.6 | 52.9"], 0.1) == [10, 11]
 }
 
 // ## With drift taken out
