@@ -30,7 +30,7 @@ What the report says:
 
 13. While drift is taken out, adding one amount to every reading of a session changes no share, range, tendency, inconsistency or flag, apart from the decimals that it brings.
 14. The range includes the headline, stays within 0% to 100%, and is the same whenever the same choices are made.
-15. Leaving out a reading never changes which are flagged. While drift is taken out, a flagged reading never moves a shift.
+15. Which readings are flagged, and whether drift is taken out, never depend on the order in which people joined. Leaving out a reading never changes which are flagged. While drift is taken out, a flagged reading never moves a shift.
 16. The table and the CSV file keep every reading as entered, even one that's left out, and a missing one stays missing.
 
 Starting another study like one:

@@ -3,7 +3,7 @@
 import sorted
 import /src/results { Results, Slot }
 import ./grid { Grid }
-import ./origins
+import ./leveling { Point }
 
 // `position` is among the slots, and `usual` is the median of its specimen's readings as entered.
 pub data Slip { key position: Int, usual: F64 }
@@ -16,76 +16,35 @@ const times_the_upper_quartile = 6.0
 // `resolution` is the readings' last decimal place. Without it, a study in which nearly everyone
 // agrees exactly would have every small difference flagged.
 pub fn find(results: Results, resolution: F64) -> List<Slip> {
-  far_out(results, gaps(results, grid.no_shifts(results)), resolution)
+  far_out(results, leveling.without_habits(results), resolution)
 }
 
-// A session's shift is found as a person's habit is, from the repeats.
 pub fn find_without_drift(results: Results, resolution: F64) -> List<Slip> {
-  rebased = origins.subtract(results, origins.of(results))
-  shifts = habits_in(grid.repeats(rebased).values(), results.session_count)
-  far_out(results, gaps(rebased, shifts), resolution)
+  far_out(results, leveling.without_habits_or_drift(results), resolution)
 }
 
-fn far_out(results: Results, all_gaps: [Gap], resolution: F64) -> List<Slip> {
-  typical = max(quantile(all_gaps.map(gap => gap.size.abs()), 0.75) else return [], resolution)
+fn far_out(results: Results, points: [Point], resolution: F64) -> List<Slip> {
+  all_gaps = gaps(points, results.specimens.size)
+  least = (resolution * F64(leveling.steps_per_one)).round()
+  typical = max(quantile(all_gaps.map(gap => gap.size), 0.75) else return [], least)
   entered = Grid(results, grid.no_shifts(results))
   medians =
     List.filled_by(entered.specimen_count, it => quantile(entered.of_specimen(it).flatten(), 0.5))
-  all_gaps.filter(gap => gap.size.abs() > times_the_upper_quartile * typical).map(gap => Slip {
+  all_gaps.filter(gap => gap.size > times_the_upper_quartile * typical).map(gap => Slip {
     position: gap.position,
     usual: medians[results.slots[gap.position].specimen] else panic("it has this reading"),
   })
 }
 
-// How far each reading is from its specimen's, once they're all without their measurers' habits.
-// These go by medians, which a slip hardly moves. A specimen's only reading has no gap.
-fn gaps(results: Results, shifts: [F64]) -> List<Gap> {
-  readings = Grid(results, shifts)
-  habits = habits_in(readings.rows(), readings.measurer_count)
-  known = habits.map(it => some(it))
-  middles = List.filled_by(readings.specimen_count, specimen => {
-    cells = readings.of_specimen(specimen)
-    if grid.count(cells) < 2 { none } else { center(cells, known) }
+// How far each point is from its specimen's median. A specimen's only reading has no gap.
+fn gaps(points: [Point], specimen_count: Size) -> List<Gap> {
+  var by_specimen = List.filled(specimen_count, List<F64>())
+  for point in points { by_specimen[point.specimen].push(F64(point.value)) }
+  middles = by_specimen.map(values => if values.size < 2 { none } else { quantile(values, 0.5) })
+  points.filter_map(point => Gap {
+    position: point.position,
+    size: (F64(point.value) - (try middles[point.specimen])).abs(),
   })
-
-  var found = List<Gap>()
-  for position, slot in results.slots {
-    (some(value), some(middle)) =
-      (grid.remainder(slot, shifts), middles[slot.specimen]) else continue
-    found.push(Gap { position, size: value - habits[slot.measurer] - middle })
-  }
-
-  found
-}
-
-// How high each person reads, from rows with a cell for each. People are added one at a time,
-// beginning with whoever can best be compared with those so far, so that it doesn't matter who
-// missed which specimen.
-fn habits_in(rows: [List<List<F64>>], size: Size) -> List<F64> {
-  var habits = List<F64?>.filled(size, none)
-  for _ in 0..size {
-    var excesses = List.filled(size, List<F64>())
-    for cells in rows {
-      middle = center(cells, habits) else continue
-      for measurer, cell in cells { excesses[measurer].extend(cell.map(it => it - middle)) }
-    }
-
-    waiting = List.filled_by(habits.size, it => it).filter(it => habits[it] is none)
-    next = waiting.max_by(it => excesses[it].size) else panic("each round adds one person")
-    habits[next] = quantile(excesses[next], 0.5) else 0.0
-  }
-
-  habits.map(habit => habit else panic("everyone has been given one"))
-}
-
-// The median of a specimen's readings without their habits, among the people whose habit is known.
-fn center(cells: [List<F64>], habits: [F64?]) -> F64? {
-  var corrected = List<F64>()
-  for measurer, cell in cells {
-    if habits[measurer] is some(habit) { corrected.extend(cell.map(it => it - habit)) }
-  }
-
-  quantile(corrected, 0.5)
 }
 
 fn quantile(values: [F64], fraction: F64) -> F64? { sorted.quantiles(values, [fraction])?.first() }

@@ -1,0 +1,89 @@
+// Takes people's habits and sessions' shifts out of the readings, so that a slip stands out. It goes
+// by medians, which a slip hardly moves.
+//
+// It works in whole numbers, and takes the people in the order of their readings. So neither
+// rounding nor who joined first can tip what's flagged.
+import /src/results { Results }
+
+// A value is counted in these parts of a reading's fourth decimal place, so that it can be halved.
+const parts = 256
+
+pub const steps_per_one = 10_000 * parts
+
+// A reading, with its position among the slots. People with just the same readings are one `person`.
+pub data Point { position: Int, specimen: Size, session: Size, person: Size, value: Int }
+
+pub fn without_habits(results: Results) -> List<Point> { level_people(points_of(results)) }
+
+// A session's shift is found as a person's habit is, from the repeats.
+pub fn without_habits_or_drift(results: Results) -> List<Point> {
+  people = results.measurers.size
+  level_people(level(points_of(results), it => it.session, it => it.specimen * people + it.person))
+}
+
+fn points_of(results: Results) -> List<Point> {
+  var sheets = List.filled(results.measurers.size, List<(Size, Size, Int)>())
+  for slot in results.slots {
+    reading = slot.reading else continue
+    sheets[slot.measurer].push((slot.specimen, slot.session, reading.units))
+  }
+
+  // Only readings from the same session are compared here, so drift can't change the order.
+  for edit sheet in sheets { sheet.sort() }
+  ranks = sheets.map(sheet => sheets.count(other => other < sheet))
+
+  var points = List<Point>()
+  for position, slot in results.slots {
+    value = (slot.reading else continue).units * parts
+    (specimen, session, person) = (slot.specimen, slot.session, ranks[slot.measurer])
+    points.push(Point { position, specimen, session, person, value })
+  }
+
+  points
+}
+
+fn level_people(points: [Point]) -> List<Point> { level(points, it => it.person, it => it.specimen) }
+
+// Subtracts how high each column reads, going by the rows that it shares with others.
+fn level(points: [Point], column_of: fn(Point) -> Size, row_of: fn(Point) -> Int) -> List<Point> {
+  size = (points.map(it => column_of(it)).max() else return []) + 1
+  var rows = Map<Int, List<List<Int>>>()
+  no_values = List.filled(size, List<Int>())
+  for point in points { rows.get_or_insert(row_of(point), no_values)[column_of(point)].push(point.value) }
+
+  offsets = offsets_in(rows.values().filter(cells => cells.count(it => not it.is_empty()) > 1), size)
+  points.map(it => Point { ..it, value: it.value - offsets[column_of(it)] })
+}
+
+// Columns are added one at a time, beginning with whichever can best be compared with those so far,
+// so that it doesn't matter who missed which specimen.
+fn offsets_in(rows: [List<List<Int>>], size: Size) -> List<Int> {
+  var offsets = List.filled(size, 0), leveled = List.filled(rows.size, List<Int>())
+  rows_of = List.filled_by(size, column => {
+    List.filled_by(rows.size, it => it).filter(row => not rows[row][column].is_empty())
+  })
+
+  var waiting = List.filled_by(size, it => it)
+  while waiting.max_by(it => (rows_of[it].count(row => not leveled[row].is_empty()), rows_of[it].size)) is some(next) {
+    var excesses = List<Int>()
+    for row in rows_of[next] {
+      middle = median(leveled[row]) else continue
+      excesses.extend(rows[row][next].map(it => it - middle))
+    }
+
+    offsets[next] = median(excesses) else 0
+    for row in rows_of[next] { leveled[row].extend(rows[row][next].map(it => it - offsets[next])) }
+    waiting.retain(it => it != next)
+  }
+
+  offsets
+}
+
+// The two middle values, which are the same one if there's an odd number.
+fn middles(values: [Int]) -> (Int, Int)? {
+  if values.is_empty() { return none }
+  in_order = values.sorted()
+  (in_order[(values.size - 1) / 2], in_order[values.size / 2])
+}
+
+fn median(values: [Int]) -> Int? { middles(values).map(((low, high)) => (low + high).floor_div(2)) }
