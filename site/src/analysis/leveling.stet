@@ -65,13 +65,8 @@ fn offsets_in(rows: [List<List<Int>>], size: Size) -> List<Int> {
 
   var waiting = List.filled_by(size, it => it)
   while waiting.max_by(it => (rows_of[it].count(row => not leveled[row].is_empty()), rows_of[it].size)) is some(next) {
-    var excesses = List<Int>()
-    for row in rows_of[next] {
-      middle = median(leveled[row]) else continue
-      excesses.extend(rows[row][next].map(it => it - middle))
-    }
-
-    offsets[next] = median(excesses) else 0
+    found = rows_of[next].flat_map(row => excesses(rows[row][next], leveled[row]))
+    offsets[next] = held_within(found, median(found.map(it => halfway(it))) else 0)
     for row in rows_of[next] { leveled[row].extend(rows[row][next].map(it => it - offsets[next])) }
     waiting.retain(it => it != next)
   }
@@ -79,11 +74,31 @@ fn offsets_in(rows: [List<List<Int>>], size: Size) -> List<Int> {
   offsets
 }
 
+// The two ends of what a figure could be.
+type Span = (Int, Int)
+
+// How far each value is above the others' median, which could be either of their middle ones.
+fn excesses(values: [Int], others: [Int]) -> List<Span> {
+  (low, high) = middles(others) else return []
+  values.map(it => (it - high, it - low))
+}
+
+// The median of a good reading and a slip is half a slip out, which would drag a column that has
+// little else to go by. But only one end of that excess is wrong. So an offset is kept between the
+// quartiles of all the ends, as it nearly always is when there's no slip.
+fn held_within(found: [Span], offset: Int) -> Int {
+  if found.is_empty() { return offset }
+  ends = (found.map(it => it.0) + found.map(it => it.1)).sorted()
+  offset.clamp(ends[ends.size / 4], ends[ends.size - 1 - ends.size / 4])
+}
+
 // The two middle values, which are the same one if there's an odd number.
-fn middles(values: [Int]) -> (Int, Int)? {
+fn middles(values: [Int]) -> Span? {
   if values.is_empty() { return none }
   in_order = values.sorted()
   (in_order[(values.size - 1) / 2], in_order[values.size / 2])
 }
 
-fn median(values: [Int]) -> Int? { middles(values).map(((low, high)) => (low + high).floor_div(2)) }
+fn median(values: [Int]) -> Int? { middles(values).map(it => halfway(it)) }
+
+fn halfway(span: Span) -> Int { (span.0 + span.1).floor_div(2) }
