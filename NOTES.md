@@ -61,7 +61,7 @@ Starting another study like one:
 - Unticked, a tendency doesn't allow for drift, and the report warns of that. If the leaves shrink by 4 mm and Bo comes only to the second session, he seems to read 2 mm below Ann, even if they agreed exactly that day.
 - Drift is worked out only from repeats, where one person measured one specimen in several sessions. A session with none gets no figure. If the rest fall into groups that no repeat links, none gets one.
 - A reading is flagged as a likely slip, but still counts, if its gap from its specimen's median is over six times the upper quartile of all such gaps, and over six of the readings' last decimal place. Each person's habit of reading high or low is taken out first, and a specimen's only reading has no gap. A reader can leave out flagged readings, and no others. That choice is kept only in their page's address.
-- While drift is taken out, slips are looked for without it too, going by each session's median shift. So a session's only reading is never flagged. A flagged reading has no dot in the drift chart, and the median that's quoted beside it is of the readings as entered.
+- While drift is taken out, slips are looked for without it too, going by each session's median shift, which is checked against everyone's readings of the same specimens. A session's only reading is never flagged. A flagged reading has no dot in the drift chart, and the median that's quoted beside it is of the readings as entered.
 - If both of a specimen's only two readings are flagged, they're one item, which says that they disagree and gives no median. The heading counts it as a pair, and not as slips. Either or both can be left out.
 - The headline has a 90% range. If its ends have different ratings, the verdict names both, and says that more specimens would narrow it. The size beside each share is called a standard deviation.
 - The smallest difference to trust between two specimens' single readings, at 95%, is 2.77 times the square root of a variance: all of the people's if different people measured the two, and that less "Reading high or low" if one person did. Neither is less than one in the readings' last decimal place. While drift is taken out, they're for two readings from the same session.

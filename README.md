@@ -20,6 +20,11 @@ An account can be the helper of up to 200 studies, open or closed. The number of
 
 With readings in only one session, there's no drift to take out.
 
+**A slip** is found only where other readings outvote it, and the order in which people joined makes no difference. If two readings disagree and nothing shows which is wrong, both are set aside. So:
+- If a slip is one of a session's only two readings, that session gets no shift, and drift isn't taken out, even once the slip is left out. It takes three repeats in a session to tell which is its slip.
+- A session's only reading, or a person's, can't be checked, and is taken for drift or for a habit.
+- In a very small study, or one with many gaps, a slip can still go unflagged, or get good readings flagged with it.
+
 **The 90% range** under the headline speaks for these same people, on other specimens like these, and not for people in general. It's a generalized confidence interval, which assumes roughly normal sizes and errors. It takes the sessions' shifts as known, so it's too narrow if people measured in different sessions and only two or three repeats link those.
 
 **"What to do next"** gives the smallest difference between two specimens that can be trusted, and how many people's readings to average.

@@ -1,24 +1,52 @@
-// Takes people's habits and sessions' shifts out of the readings, so that a slip stands out. It goes
-// by medians, which a slip hardly moves.
+// Takes people's habits and sessions' shifts out of the readings, so that a slip stands out. It
+// goes by medians, which a slip hardly moves.
 //
 // It works in whole numbers, and takes the people in the order of their readings. So neither
 // rounding nor who joined first can tip what's flagged.
 import /src/results { Results }
 
-// A value is counted in these parts of a reading's fourth decimal place, so that it can be halved.
-const parts = 256
+// Medians halve things, so a step is only this fraction of a reading's fourth decimal place.
+const steps_per_place = 256
 
-pub const steps_per_one = 10_000 * parts
+pub const steps_per_unit = 10_000 * steps_per_place
 
-// A reading, with its position among the slots. People with just the same readings are one `person`.
+// A reading in steps, and its position among the slots. People whose readings are just the same
+// can't be put in order, so they count as one `person`.
 pub data Point { position: Int, specimen: Size, session: Size, person: Size, value: Int }
 
 pub fn without_habits(results: Results) -> List<Point> { level_people(points_of(results)) }
 
-// A session's shift is found as a person's habit is, from the repeats.
+// A session's shift is found as a person's habit is, from the repeats. But a repeat can't say which
+// of one person's two other readings is a slip, so each shift is then checked against everyone's.
 pub fn without_habits_or_drift(results: Results) -> List<Point> {
   people = results.measurers.size
-  level_people(level(points_of(results), it => it.session, it => it.specimen * people + it.person))
+  by_repeats = level(points_of(results), it => it.session, it => it.specimen * people + it.person)
+  var points = level_people(by_repeats)
+  for session in 0..results.session_count {
+    error = shift_error(points, session, results.specimens.size)
+    for edit point in points {
+      if point.session == session { point.value -= error }
+    }
+  }
+
+  level_people(points)
+}
+
+// How much too high a session's repeats still read, beside all of their specimens' other sessions.
+fn shift_error(points: [Point], session: Size, specimen_count: Size) -> Int {
+  var others = List.filled(specimen_count, List<Point>()), own = copy others
+  for point in points {
+    edit side = if point.session == session { own } else { others }
+    side[point.specimen].push(point)
+  }
+
+  var found = List<Span>()
+  for specimen, elsewhere in others {
+    repeats = own[specimen].filter(point => elsewhere.any(it => it.person == point.person))
+    found.extend(excesses(repeats.map(it => it.value), elsewhere.map(it => it.value)))
+  }
+
+  held_within(found, 0)
 }
 
 fn points_of(results: Results) -> List<Point> {
@@ -34,7 +62,7 @@ fn points_of(results: Results) -> List<Point> {
 
   var points = List<Point>()
   for position, slot in results.slots {
-    value = (slot.reading else continue).units * parts
+    value = (slot.reading else continue).units * steps_per_place
     (specimen, session, person) = (slot.specimen, slot.session, ranks[slot.measurer])
     points.push(Point { position, specimen, session, person, value })
   }
@@ -42,16 +70,21 @@ fn points_of(results: Results) -> List<Point> {
   points
 }
 
-fn level_people(points: [Point]) -> List<Point> { level(points, it => it.person, it => it.specimen) }
+fn level_people(points: [Point]) -> List<Point> {
+  level(points, it => it.person, it => it.specimen)
+}
 
 // Subtracts how high each column reads, going by the rows that it shares with others.
 fn level(points: [Point], column_of: fn(Point) -> Size, row_of: fn(Point) -> Int) -> List<Point> {
   size = (points.map(it => column_of(it)).max() else return []) + 1
   var rows = Map<Int, List<List<Int>>>()
   no_values = List.filled(size, List<Int>())
-  for point in points { rows.get_or_insert(row_of(point), no_values)[column_of(point)].push(point.value) }
+  for point in points {
+    rows.get_or_insert(row_of(point), no_values)[column_of(point)].push(point.value)
+  }
 
-  offsets = offsets_in(rows.values().filter(cells => cells.count(it => not it.is_empty()) > 1), size)
+  rows.retain((_, cells) => cells.count(it => not it.is_empty()) > 1)
+  offsets = offsets_in(rows.values(), size)
   points.map(it => Point { ..it, value: it.value - offsets[column_of(it)] })
 }
 
@@ -64,7 +97,9 @@ fn offsets_in(rows: [List<List<Int>>], size: Size) -> List<Int> {
   })
 
   var waiting = List.filled_by(size, it => it)
-  while waiting.max_by(it => (rows_of[it].count(row => not leveled[row].is_empty()), rows_of[it].size)) is some(next) {
+  for _ in 0..size {
+    shared = rows_of.map(own => own.count(row => not leveled[row].is_empty()))
+    next = waiting.max_by(it => (shared[it], rows_of[it].size)) else panic("each round adds one")
     found = rows_of[next].flat_map(row => excesses(rows[row][next], leveled[row]))
     offsets[next] = held_within(found, median(found.map(it => halfway(it))) else 0)
     for row in rows_of[next] { leveled[row].extend(rows[row][next].map(it => it - offsets[next])) }

@@ -19,13 +19,18 @@ pub fn find(results: Results, resolution: F64) -> List<Slip> {
   far_out(results, leveling.without_habits(results), resolution)
 }
 
+// A session's only reading is never flagged, since any gap that it has could be drift.
 pub fn find_without_drift(results: Results, resolution: F64) -> List<Slip> {
-  far_out(results, leveling.without_habits_or_drift(results), resolution)
+  points = leveling.without_habits_or_drift(results)
+  counts =
+    List.filled_by(results.session_count, session => points.count(it => it.session == session))
+  far_out(results, points, resolution)
+    .filter(slip => counts[results.slots[slip.position].session] > 1)
 }
 
 fn far_out(results: Results, points: [Point], resolution: F64) -> List<Slip> {
   all_gaps = gaps(points, results.specimens.size)
-  least = (resolution * F64(leveling.steps_per_one)).round()
+  least = (resolution * F64(leveling.steps_per_unit)).round()
   typical = max(quantile(all_gaps.map(gap => gap.size), 0.75) else return [], least)
   entered = Grid(results, grid.no_shifts(results))
   medians =

@@ -2,6 +2,7 @@ import random
 import /src/entry { Figure }
 import /src/results { Slot }
 import ./drift
+import ./findings { untidy_study }
 import ./grid { drying_leaves, results_from, results_with_gaps, shifted }
 
 test "a lost decimal point is flagged, and nothing else is" {
@@ -247,4 +248,28 @@ test "adding to a session doesn't tip a gap that's on the limit" (tenths: i16) {
   results = results_from(["1.1 1.1 1.1", "2.2 2.2 2.2", "3.3 3.3 3.3", "4.4 4.4 5.0"])
   drifted = shifted(results, each(0..3), tenths)
   expect find_without_drift(drifted, 0.1).size == find_without_drift(results, 0.1).size
+}
+
+test "whatever slips there are, a session's only reading is never flagged" (seed: u32) {
+  var rng = random.new(seed)
+  study = untidy_study(edit rng)
+  only = rng.below(study.slots.size)
+  rest = List
+    .filled_by(study.slots.size, it => it)
+    .filter(it => it != only and study.slots[it].session == study.slots[only].session)
+  results = without(study, rest)
+  if drift.of(results, 1.0) is :hindered(:unrepeated(_) | :unlinked) { return }
+  expect find_without_drift(results, 1.0).all(slip => slip.position != only)
+}
+
+// The test above found this. Two of the second leaf's other six readings are slips.
+test "a session's only reading isn't flagged beside several slips" {
+  results = results_from([
+    "- - -11 - | - 4 -12 -15 | - - - -",
+    "- 16 - 893 | - - 6 -4 | 31 - 908 9",
+    "- - 32 18 | - 43 35 19 | - - - 19",
+    "- 57 - - | - - - 45 | - 61 - -",
+    "- - 71 55 | - 80 - 956 | - - 74 64",
+  ])
+  expect find_without_drift(results, 1.0).map(slip => slip.position) == [15, 22, 55]
 }
