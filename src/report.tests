@@ -21,10 +21,13 @@ const anns_second: Round = [56.9, 51.4, 53.6, 60.7]
 const bos_first: Round = [62.7, 55.8, 60.0, 65.0]
 const bos_second: Round = [58.6, 51.9, 56.2, 60.9]
 
-// Each session has Ann's readings and then Bo's, of three leaves or four.
+// Each session has Ann's readings and then Bo's, of three leaves or more.
 fn lab_with(sessions: List<(Round, Round)>) -> Lab {
   lab = new_lab()
-  if sessions[0].0.size == 4 { lab.hal.send(Server.specimens.add(lab.id, "Large")) }
+  for name in ["Large", "Small", "Broad"][..sessions[0].0.size - 3] {
+    lab.hal.send(Server.specimens.add(lab.id, name))
+  }
+
   for (anns, bos) in sessions {
     open_next_session(lab)
     if not anns.is_empty() { measure(lab, lab.ann, anns) }
@@ -280,6 +283,22 @@ test "whoever joined first, a good reading isn't called a slip" with scenarios, 
     tab = report_of(lab)
     leave_out_only(tab, "bo's 616.0 mm")
     expect advice(tab)[0] == "0.37 mm"
+  })
+}
+
+test "a slip's decimal doesn't set the smallest difference once it's left out"
+    with scenarios, test_tabs {
+  play(() => {
+    whole: Round = [61, 54, 58, 64, 50, 70]
+    tab = report_of(lab_with([(whole, [6.1, 54, 58, 64, 50, 70]), (whole, whole)]))
+    leave_out_only(tab, "bo's 6.1 mm")
+    expect advice(tab)[..2] == ["1.00 mm", "1.00 mm"]
+    tab.click("Download CSV")
+    expect tab.texts(css("#records td b")).has("6.1")
+      and tab.downloads()[0].text().contains(",6.1,")
+
+    tab.click(tab.texts(css(".slips label"))[0])
+    expect advice(tab)[..2] == ["32.42 mm", "32.42 mm"]
   })
 }
 
