@@ -2,7 +2,7 @@
 import test_tabs { BrowserTab, css, open_tab }
 import server/scenarios
 import ./account { joined }
-import ./entry { Reading }
+import ./entry { Figure, Reading }
 import ./main { play }
 import ./results { close, measure }
 import ./sessions { open_next_session }
@@ -299,6 +299,25 @@ test "a slip's decimal doesn't set the smallest difference once it's left out"
 
     tab.click(tab.texts(css(".slips label"))[0])
     expect advice(tab)[..2] == ["32.42 mm", "32.42 mm"]
+  })
+}
+
+// The people agree exactly, so the advice is just one step of their ruler.
+test "whatever decimals a slip had, the advice without it is in the steps of the other readings"
+    with scenarios, test_tabs {
+  set_time_limit(120s)
+  play(() => {
+    (step, slip) = (each(10_000, 1_000, 100), each(90_000, 90_100, 90_001))
+    good: Round = [611, 542, 583, 644, 505, 706].map(it => Reading.of(Figure.units(it * step)))
+    var slipped = copy good
+    slipped[0] = Reading.of(Figure.units(100_000_000 + slip))
+    tab = report_of(lab_with([(good, slipped), (good, good)]))
+    tab.click(tab.texts(css(".slips label"))[0])
+    for _ in ["with drift taken out", "without"] {
+      differences = advice(tab)[..2].map(it => it.strip_suffix(" mm")?.to_float())
+      expect differences == List.filled(2, some(F64(Figure.units(step))))
+      tab.click(box)
+    }
   })
 }
 
