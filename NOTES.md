@@ -64,7 +64,7 @@ Starting another study like one:
 - While drift is taken out, slips are looked for without it too, going by each session's median shift, which is checked against everyone's readings of the same specimens. A session's only reading is never flagged. A flagged reading has no dot in the drift chart, and the median that's quoted beside it is of the readings as entered.
 - If both of a specimen's only two readings are flagged, they're one item, which says that they disagree and gives no median. The heading counts it as a pair, and not as slips. Either or both can be left out.
 - The headline has a 90% range. If its ends have different ratings, the verdict names both, and says that more specimens would narrow it. The size beside each share is called a standard deviation.
-- The smallest difference to trust between two specimens' single readings, at 95%, is 2.77 times the square root of a variance: all of the people's if different people measured the two, and that less "Reading high or low" if one person did. Neither is less than one in the readings' last decimal place. While drift is taken out, they're for two readings from the same session.
+- The smallest difference to trust between two specimens' single readings, at 95%, is 2.77 times the square root of a variance: all of the people's if different people measured the two, and that less "Reading high or low" if one person did. Neither is less than one in the last decimal place of the readings that count. A reading that's left out still sets how many decimals are shown. While drift is taken out, they're for two readings from the same session.
 - The report gives the fewest people, each measuring once, whose average would rate Excellent, with their variance divided by their number and the share rounded as the headline is. It says if one will do, and to tighten the method if 12 won't. If only one person's readings count, it gives only the one-person difference.
 - A printout includes "How these figures were worked out", even if it's folded on the screen.
 - The range and this advice follow the box and the readings left out, and are absent when there's no percentage.

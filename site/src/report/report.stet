@@ -29,6 +29,7 @@ pub view Report(
   live suspects = @taken_out?.flagged else slips.find(results, @format.resolution())
   live left_out = @suspects.map(slip => slip.position).filter(it => @without.has(it))
   live counted = slips.without(results, @left_out)
+  live counted_resolution = Format(unit, grid.taken(@counted.slots)).resolution()
   live found = if @taken_out is some(it) {
     findings.without_drift(@counted, it)
   } else {
@@ -53,7 +54,7 @@ pub view Report(
     />
   </Verdict>
   if @found.variation is :split(split) {
-    <WhatNext split={split} format={@format} is_drift_out={@is_drift_out}/>
+    <WhatNext split={split} resolution={@counted_resolution} format={@format} is_drift_out={@is_drift_out}/>
   }
   <Totals results={results} left_out={@left_out.size}/>
   <sections.Sizes

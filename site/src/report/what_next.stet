@@ -4,9 +4,10 @@ import ../analysis/advice
 import ../analysis/variation { Split }
 import ./format { Format }
 
-pub view WhatNext(split: Split, format: Format, is_drift_out: Bool) {
-  live for_one = advice.difference_for_one(split, format.resolution())
-  live for_two = advice.difference_for_two(split, format.resolution())
+// `resolution` is the last decimal place of the readings that count.
+pub view WhatNext(split: Split, resolution: F64, format: Format, is_drift_out: Bool) {
+  live for_one = advice.difference_for_one(split, resolution)
+  live for_two = advice.difference_for_two(split, resolution)
 
   <section id="advice" class="stack">
     <h2>"What to do next"</h2>

@@ -38,7 +38,7 @@ view Methods(is_drift_out: Bool) {
       }
     </p>
     <p>
-      "A smallest difference is 2.77 times the square root of the people's variance, less the part for reading high or low if one person measured both. It's never less than one in the readings' last decimal place. Averaging divides the people's variance by their number."
+      "A smallest difference is 2.77 times the square root of the people's variance, less the part for reading high or low if one person measured both. It's never less than one in the last decimal place of the readings that count. Averaging divides the people's variance by their number."
     </p>
   </div>
 }
