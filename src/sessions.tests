@@ -81,7 +81,7 @@ test "no key comes up again, in the same study, in another or after a restart" w
 
 fn draw_key(lab: Lab) -> List<Text> {
   draw_next(lab)
-  desk_of(lab.hal, lab.id).labels.map(label => label.code)
+  latest_key(lab)
 }
 
 test "a session needs two specimens, its codes and a measurer" with scenarios {
@@ -216,6 +216,48 @@ test "the helper draws codes, prints them, opens the session and relabels"
     expect tab.texts(css("td .code")) == desk_of(lab.hal, lab.id).labels.map(label => label.code)
     tab.click("Open session 2")
     expect tab.count(css(".code")) == 0
+  })
+}
+
+// A study of this many leaves, which are called "Leaf 4" and so on after the first three.
+fn lab_of(size: Int) -> Lab {
+  lab = new_lab()
+  names = List.filled_by(size - 3, it => "Leaf {it + 4}")
+  lab.hal.send(Server.specimens.add(lab.id, names.join("\n")))
+  lab
+}
+
+fn latest_key(lab: Lab) -> List<Text> { desk_of(lab.hal, lab.id).labels.map(label => label.code) }
+
+test "opening a session too soon loses track of no leaf" with scenarios, test_tabs {
+  set_time_limit(120s)
+  play(() => {
+    lab = lab_of(30)
+    open_next_session(lab)
+    (first, tab) = (latest_key(lab), lab.hal.open_tab("/studies/{lab.id}"))
+    tab.click("Show the key")
+    expect tab.count(css(".old-code")) == 0 and not tab.has_text(css("thead"), "Old")
+
+    tab.click("Next session")
+    tab.click("End it and draw codes")
+    tab.click("Show the key")
+    second = latest_key(lab)
+    expect tab.texts(css("td .code")) == second and tab.texts(css("td .old-code")) == first
+
+    tab.click("Open session 2")
+    tab.reload()
+    expect tab.count(css(".old-code")) == 0
+    tab.click("Show the key")
+    expect tab.texts(css("td .code")) == second and tab.texts(css("td .old-code")) == first
+    expect tab.texts(css("th")) == ["Specimen", "Old code", "Code"]
+
+    anns = lab.ann.open_tab("/studies/{lab.id}").received_text()
+    expect second.all(code => anns.contains(code)) and not first.any(code => anns.contains(code))
+
+    tab.click("Next session")
+    tab.click("End it and draw codes")
+    tab.click("Show the key")
+    expect tab.has_text(css("thead"), "Take off") and tab.texts(css("td .old-code")) == second
   })
 }
 
