@@ -50,16 +50,18 @@ pub fn of(db: State, user: User, id: Str) -> Desk {
   }
 }
 
-// The helper labels each specimen with the code that the results will look it up by.
+// The helper labels each specimen with the code that the results will look it up by. Until the next
+// codes are drawn, they can also find it by the one that it wore in the session before.
 pub spec fn show_the_key(labels: [Label], study: Study) -> Bool {
   latest = if study.upcoming is none { study.sessions.last() } else { study.upcoming }
   session = latest else return labels.is_empty()
+  earlier = if study.upcoming is none { study.sessions.size - 1 } else { study.sessions.size }
   labels.size == key_of(session).size and every i, label in labels {
     i < study.specimens.size
       and label.specimen == study.specimens[i]
       and label.code == key_of(session)[i]
-      and if study.upcoming is not none and study.sessions.last() is some(ended) {
-        label.old_code == key_of(ended).get(i)
+      and if earlier > 0 {
+        label.old_code == key_of(study.sessions[earlier - 1]).get(i)
       } else {
         label.old_code is none
       }

@@ -1,6 +1,7 @@
 import tasks
 import test_tabs { css }
 import server/scenarios { TestClient, kill, start, wait }
+import ../share/limits
 import ./account { joined, joined_as }
 import ./entry { Reading }
 import ./main { play }
@@ -258,6 +259,31 @@ test "opening a session too soon loses track of no leaf" with scenarios, test_ta
     tab.click("End it and draw codes")
     tab.click("Show the key")
     expect tab.has_text(css("thead"), "Take off") and tab.texts(css("td .old-code")) == second
+  })
+}
+
+test "at every stage, the key shows each specimen with its code and the one before, sorted or not"
+    with scenarios, test_tabs {
+  set_time_limit(120s)
+  play(() => {
+    size = each(3, 26, limits.max_specimens)
+    lab = lab_of(size)
+    var before = List<Text>()
+    for _ in 0..3 {
+      key = draw_key(lab)
+      for is_opened in [false, true] {
+        if is_opened { open_labeled(lab) }
+        tab = lab.hal.open_tab("/studies/{lab.id}")
+        tab.click("Show the key")
+        expect tab.texts(css("td .specimen")) == desk_of(lab.hal, lab.id).standing.specimens
+        expect tab.texts(css("td .code")) == key and tab.texts(css("td .old-code")) == before
+        tab.click(css("th:last-child button"))
+        expect tab.texts(css("td .code")) == key.sorted()
+        tab.close()
+      }
+
+      before = key
+    }
   })
 }
 
