@@ -7,7 +7,7 @@
 Whoever starts a study is its **helper**. Whoever accepts its invitation before the first session opens is a **measurer**. Whoever accepts it later is **waiting**, until the helper answers. To anyone else, including the site's staff and admins, the study doesn't exist.
 
 Who sees what:
-1. While a study is open, only its helper sees which code is which specimen, or what the specimens are called.
+1. While a study is open, only its helper sees which code, old or new, is which specimen, or what the specimens are called.
 2. While a study is open, nobody sees a reading, not even the person who entered it. The helper, who could give a value away, sees only how far each person has got.
 3. Once it's closed, its helper and its measurers see everything, decoded. Someone who only asked to join gets no code, specimen's name or reading, before or after.
 
@@ -47,6 +47,7 @@ Starting another study like one:
 - The title and the method can be reworded until the study is closed, and the report shows their last wording. An edit that's refused changes nothing that was sent with it.
 - A session opens only if someone has joined. The first is refused if a measurer has joined whom the helper's screen didn't list. Drawing the next one's codes ends a session for good.
 - Before the helper ends a session or closes during one, they're told how many of that session's readings will stay missing. If more are missing by the time they agree, it's refused, and they're told to look again. If as many or fewer are, it goes ahead.
+- The key lists every specimen on one page. From the second session on, it also gives each one's code from the session before, under "Take off" until the session opens and then under "Old code". Earlier codes aren't shown until the study is closed.
 - A session that has codes but was never opened isn't in the results.
 - Someone who is waiting is told so, on their home screen too, and sees only what the invitation shows. They count in no progress, missing readings or results. Asking again changes nothing, and closing drops every request.
 - A latecomer can be let in until the study is closed. The sessions that they missed count as missing readings.

@@ -61,7 +61,7 @@ The server also checks these as it saves each change, except for what's inside a
 
 **Proved about codes and readings** (src/sessions.stet, desk.stet, sheet.stet, readings.stet and results.stet):
 - Each key is drawn using at least 16 fresh random bytes. That the codes and each measurer's order come out well shuffled, and so give nothing away, is only tested.
-- The helper is sent each specimen with its code from that key. A measurer is sent each of those codes exactly once.
+- The helper is sent each specimen with its code from that key, and with its code from the session before, if there was one. A measurer is sent each of those codes exactly once.
 - An answer is accepted just when it's a measurer's, is for the open session, doesn't jump ahead in their order and doesn't come from an out-of-date screen. It's saved as it was sent, and changes no other answer.
 - For each session, specimen and measurer, the results have just what that person saved under that specimen's code. A code that was skipped or never reached gives no number. Which readings are marked as re-entered is only tested.
 

@@ -19,7 +19,7 @@ pub data Desk {
   invitation: Text,
 }
 
-// While the helper relabels, `old_code` is the one that the specimen still wears.
+// `old_code` is from the session before. The specimen wears it until the helper has relabeled it.
 pub data Label { specimen: Text, key code: Text, old_code: Text? }
 
 // The counts are for the session that's being measured.
@@ -87,11 +87,7 @@ fn newcomers(db: State, study: Study) -> List<Newcomer> {
 fn labels(db: State, user: User, study: Study) -> List<Label> {
   session = study.latest_session() else return []
   key = access.key(db, user, session)
-  old_key = if study.stage() is :labeling and study.sessions.last() is some(ended) {
-    access.key(db, user, ended)
-  } else {
-    []
-  }
+  old_key = if study.previous_session() is some(ended) { access.key(db, user, ended) } else { [] }
 
   List.filled_by(key.size, i => Label {
     specimen: study.specimens[i],

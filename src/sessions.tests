@@ -1,5 +1,5 @@
 import tasks
-import test_tabs { css }
+import test_tabs { BoundingBox, css }
 import server/scenarios { TestClient, kill, start, wait }
 import ../share/limits
 import ./account { joined, joined_as }
@@ -284,6 +284,31 @@ test "at every stage, the key shows each specimen with its code and the one befo
 
       before = key
     }
+  })
+}
+
+fn is_inside(inner: BoundingBox, outer: BoundingBox) -> Bool {
+  inner.x >= outer.x
+    and inner.y >= outer.y
+    and inner.x + inner.width <= outer.x + outer.width
+    and inner.y + inner.height <= outer.y + outer.height
+}
+
+test "a key with old codes fits a phone, even with the longest name" with scenarios, test_tabs {
+  set_time_limit(120s)
+  play(() => {
+    lab = lab_of(29)
+    lab.hal.send(Server.specimens.add(lab.id, "W".repeat(40)))
+    open_next_session(lab)
+    draw_next(lab)
+    if each(false, true) { open_labeled(lab) }
+    tab = lab.hal.open_tab("/studies/{lab.id}")
+    tab.resize(320, 640)
+    tab.click("Show the key")
+    (key, codes) =
+      (tab.bounding_box(css(".key-table")), tab.bounding_boxes(css(".code, .old-code")))
+    expect codes.size == 60 and codes.all(it => is_inside(it, key))
+    expect not tab.overflows_horizontally(css("html"))
   })
 }
 

@@ -60,6 +60,9 @@ pub fn Study.latest_session(self) -> Session? {
   if @upcoming is not none { @upcoming } else { @sessions.last() }
 }
 
+// The one before that.
+pub fn Study.previous_session(self) -> Session? { @sessions.get(@session_number() - 2) }
+
 // The latest session's number. The first is 1.
 pub fn Study.session_number(self) -> Int {
   if @upcoming is none { @sessions.size } else { @sessions.size + 1 }

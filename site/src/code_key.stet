@@ -3,6 +3,7 @@
 import fields
 import icons { Icon }
 import extra/data_table
+import ../../share/limits { max_specimens }
 import ../../src/desk { Desk }
 
 data KeyRow { specimen: Text, old_code: Text?, code: Text }
@@ -29,18 +30,37 @@ pub view CodeKey(id: Text, desk: Desk) {
   }
 }
 
+// It's all on one page, so that no specimen is overlooked.
 view KeyTable(desk: Desk, is_checklist: Bool) {
+  var query = data_table.Query { page_size: max_specimens }
   live rows =
     desk.labels.map(it => KeyRow { specimen: it.specimen, old_code: it.old_code, code: it.code })
-  live is_relabeling = @rows.any(row => row.old_code is not none)
+  live has_old_codes = @rows.any(row => row.old_code is not none)
+  live is_relabeling = @has_old_codes and is_checklist
   live columns = [
     data_table.column("specimen", "Specimen"),
-    data_table.column("old_code", "Take off", hidden: not @is_relabeling),
+    data_table.column(
+      "old_code",
+      if @is_relabeling { "Take off" } else { "Old code" },
+      hidden: not @has_old_codes,
+    ),
     data_table.column("code", if @is_relabeling { "Put on" } else { "Code" }),
   ]
-  live table = data_table.table(@rows, row => row.code, @columns, selectable: is_checklist)
+  live table = data_table.table(
+    @rows,
+    row => row.code,
+    @columns,
+    @query,
+    selectable: is_checklist,
+    on.query: @query = value,
+  )
 
-  <data_table.Table table={@table} label="Key" cards={false}>
+  if @has_old_codes and not @is_relabeling {
+    <p class="muted">
+      "The old codes are from session {desk.session_number - 1}. If a specimen still wears one, change its label."
+    </p>
+  }
+  <data_table.Table table={@table} label="Key" cards={false} class="key-table">
     view cell(row, field) {
       match field {
         "code" => <span class="code">{row.code}</span>
@@ -49,5 +69,4 @@ view KeyTable(desk: Desk, is_checklist: Bool) {
       }
     }
   </data_table.Table>
-  if @rows.size > 25 { <data_table.Footer table={@table}/> }
 }
