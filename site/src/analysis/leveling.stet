@@ -102,7 +102,10 @@ fn offsets_in(rows: [List<List<Int>>], size: Size) -> List<Int> {
     next = waiting.max_by(it => (shared[it], rows_of[it].size)) else panic("each round adds one")
     found = rows_of[next].flat_map(row => excesses(rows[row][next], leveled[row]))
     offsets[next] = held_within(found, median(found.map(it => halfway(it))) else 0)
-    for row in rows_of[next] { leveled[row].extend(rows[row][next].map(it => it - offsets[next])) }
+    for row in rows_of[next] {
+      leveled[row].extend(rows[row][next].map(it => it - offsets[next]))
+    }
+
     waiting.retain(it => it != next)
   }
 

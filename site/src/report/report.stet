@@ -54,7 +54,12 @@ pub view Report(
     />
   </Verdict>
   if @found.variation is :split(split) {
-    <WhatNext split={split} resolution={@counted_resolution} format={@format} is_drift_out={@is_drift_out}/>
+    <WhatNext
+      split={split}
+      resolution={@counted_resolution}
+      format={@format}
+      is_drift_out={@is_drift_out}
+    />
   }
   <Totals results={results} left_out={@left_out.size}/>
   <sections.Sizes
