@@ -1,5 +1,5 @@
 import tasks
-import test_tabs { BoundingBox, css }
+import test_tabs { BoundingBox, BrowserTab, css }
 import server/scenarios { TestClient, kill, start, wait }
 import ../share/limits
 import ./account { joined, joined_as }
@@ -8,6 +8,7 @@ import ./main { play }
 import ./results { measure }
 import ./specimens
 import ./studies { leaves }
+import ./study { Details }
 import ./study_page { desk_of, sheet_of }
 import ./team { Lab, ask_to_join, new_lab }
 import ./readings
@@ -309,6 +310,25 @@ test "a key with old codes fits a phone, even with the longest name" with scenar
       (tab.bounding_box(css(".key-table")), tab.bounding_boxes(css(".code, .old-code")))
     expect codes.size == 60 and codes.all(it => is_inside(it, key))
     expect not tab.overflows_horizontally(css("html"))
+  })
+}
+
+// Each label's words, with the spaces taken out.
+fn printed_labels(tab: BrowserTab) -> List<Text> {
+  tab.texts(css(".labels li")).map(label => label.replace(" ", ""))
+}
+
+test "each label says which study it's for, and names no specimen" with scenarios, test_tabs {
+  play(() => {
+    lengths = lab_of(30)
+    like_it =
+      Server.studies.create_like(lengths.id, Details { ..leaves(), quantity: "Blade width" })
+    widths = Lab { ..lengths, id: lengths.hal.send(like_it) }
+    for (lab, quantity) in [(copy lengths, "Bladelength"), (widths, "Bladewidth")] {
+      codes = draw_key(lab).sorted()
+      tab = lab.hal.open_tab("/studies/{lab.id}/labels")
+      expect printed_labels(tab) == codes.map(code => "{code}Oakleaves{quantity}")
+    }
   })
 }
 
