@@ -332,6 +332,32 @@ test "each label says which study it's for, and names no specimen" with scenario
   })
 }
 
+test "whatever a study is called, each printed label has all of its words inside its border"
+    with scenarios, test_tabs {
+  set_time_limit(120s)
+  play(() => {
+    lab = new_lab()
+    tab = lab.hal.open_tab("/")
+    tab.set_printing(true)
+    for (letters, times) in [("i", 1), ("W", 20), ("W ", 10), ("葉", 20), ("🍂", 20)] {
+      (title, quantity) = (letters.repeat(4 * times), letters.repeat(3 * times))
+      like_it = Server.studies.create_like(lab.id, Details { ..leaves(), title, quantity })
+      other = Lab { ..lab, id: lab.hal.send(like_it) }
+      codes = draw_key(other).sorted()
+      tab.visit("/studies/{other.id}/labels")
+      expect printed_labels(tab) == codes.map(code => "{code}{title}{quantity}".replace(" ", ""))
+      for number in 1..=codes.size {
+        label = ".labels li:nth-child({number})"
+        (border, parts) = (tab.bounding_box(css(label)), tab.bounding_boxes(css("{label} > *")))
+        expect parts is [code, named, measured]
+          and not code.overlaps(named)
+          and not named.overlaps(measured)
+        expect parts.all(it => is_inside(it, border)) and not tab.overflows_horizontally(css(label))
+      }
+    }
+  })
+}
+
 test "the first session doesn't open with someone whom the helper's screen didn't list"
     with scenarios, test_tabs {
   play(() => {
