@@ -48,6 +48,7 @@ Starting another study like one:
 - A session opens only if someone has joined. The first is refused if a measurer has joined whom the helper's screen didn't list. Drawing the next one's codes ends a session for good.
 - Before the helper ends a session or closes during one, they're told how many of that session's readings will stay missing. If more are missing by the time they agree, it's refused, and they're told to look again. If as many or fewer are, it goes ahead.
 - The key lists every specimen on one page. From the second session on, it also gives each one's code from the session before, under "Take off" until the session opens and then under "Old code". Earlier codes aren't shown until the study is closed.
+- Printed labels are in alphabetical order, and name no specimen. Each has its code, and in small print the study's title and what's measured, as they're worded when it's printed. A label grows taller to fit those, and is never split between pages.
 - A session that has codes but was never opened isn't in the results.
 - Someone who is waiting is told so, on their home screen too, and sees only what the invitation shows. They count in no progress, missing readings or results. Asking again changes nothing, and closing drops every request.
 - A latecomer can be let in until the study is closed. The sessions that they missed count as missing readings.

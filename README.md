@@ -9,6 +9,8 @@ Create an account with the printed code, and start a study. A helper can't measu
 
 To try again, swap roles or measure something else, a study's helper or a measurer presses "Start another like this". That fills in the form, and carries the specimens over to a new study, whose helper they are. A measurer gets the specimens only once the old study is closed, since until then their names are secret.
 
+Two studies can give one code to different specimens, so each printed label also has its study's title and what's measured. That doesn't help with handwritten labels, or if two studies have the same title and measure the same thing.
+
 An account can be the helper of up to 200 studies, open or closed. The number of accounts isn't limited, so someone who makes many can still fill a public server. To have staff invite everyone instead, see share/joining.stet.
 
 ## How far to trust a report

@@ -200,7 +200,7 @@ test "the helper draws codes, prints them, opens the session and relabels"
     expect tab.texts(css("td .code")) == first
 
     tab.click("Labels to print")
-    expect tab.texts(css(".labels li")) == first.sorted()
+    expect tab.texts(css(".labels b")) == first.sorted()
     expect lab.ann.send(Server.sessions.codes_to_print(lab.id)) fails e and e.kind is :forbidden
     tab.click("Back to the key")
 

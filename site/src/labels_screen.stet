@@ -1,11 +1,14 @@
 // A session's labels, to print and cut out. They're in alphabetical order, so a sheet that's left
-// on a shared printer gives nothing away.
+// on a shared printer gives nothing away. Each names its study, since another may use the same
+// code.
 import icons { Icon }
 import ../../src/sessions
+import ../../src/studies
 import ./layout { MemberLayout }
 
 view LabelsScreen(id: Text) at "/studies/{id}/labels" in MemberLayout {
   live codes = await Server.sessions.codes_to_print(id)
+  live settings = await Server.studies.settings(id)
 
   <title>"Labels"</title>
   <header class="screen-only">
@@ -18,6 +21,12 @@ view LabelsScreen(id: Text) at "/studies/{id}/labels" in MemberLayout {
   </header>
   if @codes.is_empty() { <p class="empty">"No codes have been drawn yet."</p> }
   <ul class="labels">
-    for code in @codes { <li>{code}</li> }
+    for code in @codes {
+      <li>
+        <b>{code}</b>
+        <small>{@settings.details.title}</small>
+        <small>{@settings.details.quantity}</small>
+      </li>
+    }
   </ul>
 }
