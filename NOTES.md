@@ -1,7 +1,7 @@
 # Notes
 
 ## Open questions
-- What should a measurer get who starts another study from one that's still open? The ticket carries the specimens over, but as the new study's helper they would then read the names, which rule 1 forbids. The rule is kept: they get the button and the four details, but no specimens, and the form says why before they create it. Once the study is closed, they get the specimens too.
+None.
 
 ## Rules that always hold
 Whoever starts a study is its **helper**. Whoever accepts its invitation before the first session opens is a **measurer**. Whoever accepts it later is **waiting**, until the helper answers. To anyone else, including the site's staff and admins, the study doesn't exist.
@@ -42,6 +42,7 @@ Starting another study like one:
 - A study has 2 to 100 specimens, up to 10 sessions, and up to 12 measurers and people waiting together. Specimens' names have to differ by more than case, spacing or invisible characters.
 - An account can be the helper of up to 200 studies, open or closed. Deleting one frees its place, and measuring in one takes none. An account that already has more keeps them.
 - A study's helper and its measurers can "Start another like this" at any stage, but someone who is waiting can't. Whoever creates the new study is its helper, and it counts toward their 200. The button isn't printed, and isn't on the example.
+- A measurer who starts another from an open study gets the details and no specimens, and the form says why. Once it's closed, they get the specimens too.
 - That form has the old study's details as they were when it opened, and says how many specimens will be carried over. They're copied in order, as they stand at "Create study". If by then the old study has been deleted, or the person removed from it, the form stays and creating is refused. "Cancel" goes back to the old study, with the report's choices as they were.
 - The list of specimens is fixed once codes are drawn. Until the first session opens, the helper can discard those codes and change the list, or delete the study.
 - The title and the method can be reworded until the study is closed, and the report shows their last wording. An edit that's refused changes nothing that was sent with it.

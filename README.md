@@ -34,7 +34,7 @@ With readings in only one session, there's no drift to take out.
 ## What's proved, and what's only tested
 NOTES.md has the rules in full. A *key* says which code is which specimen in one session. A measurer *answers* for a code by entering a reading or skipping it.
 
-The proofs cover what the server saves and sends, and a few steps of the report. **Every screen is only tested,** including that it shows what it's sent, and sends what you typed or saw. So are the printed labels and the CSV file's text. The proofs assume that sign-in finds the right user, and that Stet's store works as it says.
+The proofs cover what the server saves and sends, and a few steps of the report. **Every screen is only tested,** including that it shows what it's sent, and sends what you typed or saw. So are the printed labels and the CSV file's text. That no label is split between pages was checked only by eye, in Chromium. The proofs assume that sign-in finds the right user, and that Stet's store works as it says.
 
 **Proved of every change that's saved** (src/state.stet and keys.stet):
 - Only its helper changes a study, but others can join it or ask to. That they need the invitation is only tested.
@@ -68,7 +68,7 @@ The server also checks these as it saves each change, except for what's inside a
 - For each session, specimen and measurer, the results have just what that person saved under that specimen's code. A code that was skipped or never reached gives no number. Which readings are marked as re-entered is only tested.
 
 **Proved about the report** (site/src/analysis/ and site/src/report/records.stet). None of its statistics is proved right. Just these steps are proved:
-- Sorting the readings by specimen and person loses none and invents none. Sorting them by session, to find drift, is only tested.
+- Sorting the readings by specimen and person loses none and invents none. Sorting them to find drift or slips is only tested.
 - Leaving out a reading blanks no other.
 - The list behind the table and the CSV file keeps every reading as entered, even one that's left out, and a missing one stays missing. That each row names the right specimen, person and session is only tested.
 - The first step in taking drift out loses no reading, fills in no missing one, and cancels any amount that was added to a whole session. That the report's figures and flags are then the same too is only tested.
@@ -84,7 +84,7 @@ The server also checks these as it saves each change, except for what's inside a
 **Only checked at run time:** that only staff can set someone else's name.
 
 **Also only tested:**
-- The statistics, the charts and the advice, and how the report joins its steps up. That includes when drift can be taken out, which readings look like slips, that a flagged one moves no shift, and that the range is the same each time and holds the true share about nine times in ten.
+- The statistics, the charts and the advice, and how the report joins its steps up. That includes when drift can be taken out, which readings look like slips, that neither depends on who joined first, that a flagged one moves no shift, and that the range is the same each time and holds the true share about nine times in ten.
 - That new studies, invitations and the helper's steps are accepted when they should be, and that a closed study's results always open.
 - That an invitation is hard to guess, and is replaced when someone is removed or turned away.
 - That a browser doesn't store, suggest or quote a reading.

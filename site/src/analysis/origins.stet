@@ -1,7 +1,7 @@
 // Measures each session's readings from one of its own, before drift is worked out.
 //
 // That's done in exact decimals, so an amount that's added to a whole session is gone before
-// anything is rounded. Otherwise it could tip a figure such as 0.625, or a gap that's on the limit.
+// anything is rounded. Otherwise it could tip a figure such as 0.625.
 import /src/entry { Figure }
 import /src/results { Results, Slot }
 
