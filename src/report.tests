@@ -100,6 +100,41 @@ test "the people aren't blamed for leaves that dry out, unless the box is untick
   })
 }
 
+// README.md runs this study as its example.
+const three_leaves: List<(Round, Round)> = [
+  ([61.4, 54.8, 58.2], [62.7, 55.8, 60.0]),
+  ([56.9, 51.4, 53.6], [58.6, 51.9, 56.2]),
+]
+
+test "three leaves that two people read twice give the report that README.md shows"
+    with scenarios, test_tabs {
+  play(() => {
+    tab = report_of(lab_with(three_leaves))
+    expect headline(tab) == "11.5%" and tab.has_text(css(".verdict"), "Good: ")
+    expect range(tab).starts_with("90% range: 0.7% to 53.1%.")
+    expect tab.has_text(css(".drift"), "highest and lowest session is 4.05 mm")
+    expect advice(tab) == ["1.55 mm", "3.19 mm", "Average 2 people's readings."]
+  })
+}
+
+test "a reading is left out only while it's flagged, and the choice outlasts ticking the box"
+    with scenarios, test_tabs {
+  play(() => {
+    tab = report_of(lab_with(three_leaves + [([569, none, none], [])]))
+    expect tab.count(css(".slips")) == 0 and headline(tab) == "11.2%"
+    tab.click(box)
+    expect headline(tab) == "95.8%"
+    leave_out_only(tab, "ann's 569.0 mm")
+    expect headline(tab) == "47.6%"
+
+    tab.click(box)
+    expect headline(tab) == "11.2%" and tab.texts(css(".stats dd")) == ["3", "2", "3", "13", "5"]
+    expect not tab.screen().contains("Left out")
+    tab.click(box)
+    expect headline(tab) == "47.6%"
+  })
+}
+
 test "the box is kept only in the address, and changes no reading in the table or the file"
     with scenarios, test_tabs {
   play(() => {
@@ -188,6 +223,26 @@ test "if a session has no repeats, the verdict says so in place of the box"
       "Drift couldn't be taken out, because nobody measured a specimen both in session 3 and",
     )
     expect tab.has_text(css("#drifts"), "counted as inconsistency")
+  })
+}
+
+test "if no repeat links two groups of sessions, there's no box and no drift chart"
+    with scenarios, test_tabs {
+  play(() => {
+    tab = report_of(lab_with([
+      ([10, 20, 30], []),
+      ([9, 18, 29], []),
+      ([], [6, 16, 27]),
+      ([], [5, 14, 25]),
+    ]))
+    expect not tab.is_visible(box) and headline(tab) == "7.7%"
+    expect tab.has_text(
+      css(".verdict"),
+      "Drift couldn't be taken out, because the sessions fall into groups",
+    )
+    expect tab.count(css("#drifts .chart")) == 0
+    expect tab.texts(css("#drifts .empty"))
+      == ["This takes sessions that are linked by someone measuring the same specimen again."]
   })
 }
 
@@ -350,6 +405,17 @@ test "drift is taken out for someone who measured alone" with scenarios, test_ta
     expect headline(tab) == "1.1%" and figures(tab, "inconsistencies") == ["±0.43 mm", "No repeats"]
     expect range(tab).contains("this same person")
     expect advice(tab) == ["1.20 mm"] and not tab.has_text(css("#advice"), "people")
+  })
+}
+
+test "the example gives its figures with drift taken out, and its charts say so"
+    with scenarios, test_tabs {
+  play(() => {
+    tab = open_tab("/example")
+    expect headline(tab) == "9.1%" and advice(tab)[..2] == ["4.39 mm", "6.80 mm"]
+    for chart in ["sizes", "tendencies", "inconsistencies"] {
+      expect tab.has_text(css("#{chart} > p.muted"), "with drift taken out")
+    }
   })
 }
 

@@ -355,6 +355,25 @@ test "the table and the CSV file list every reading, with a gap for a missing on
   })
 }
 
+test "the CSV file is named for its study, and no specimen's name becomes a formula or splits a row"
+    with scenarios, test_tabs {
+  play(() => {
+    lab = new_lab()
+    lab.hal.send(Server.specimens.add(lab.id, "=1+1\nBig, \"red\""))
+    open_next_session(lab)
+    measure(lab, lab.ann, [61.4, 54.8, 58.2, -4.5, none])
+    close(lab)
+
+    tab = lab.ann.open_tab("/studies/{lab.id}")
+    tab.click("Download CSV")
+    file = tab.downloads()[0]
+    expect file.name == "Oak leaves.csv" and file.body.starts_with("\u{feff}")
+    anns = csv.decode<Exported>(file.text(), ',').filter(row => row.measurer == "ann")
+    expect anns[3..].map(row => [row.specimen, row.reading, row.status].join("|"))
+      == ["'=1+1|-4.5|Measured", `Big, "red"||Missing`]
+  })
+}
+
 test "a slip counts until a reader leaves it out, which changes nobody else's view"
     with scenarios, test_tabs {
   play(() => {

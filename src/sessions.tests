@@ -1,6 +1,7 @@
+import calls { Edit }
 import tasks
 import test_tabs { BoundingBox, BrowserTab, css }
-import server/scenarios { TestClient, kill, start, wait }
+import server/scenarios { TestClient, becomes_true, kill, start, wait }
 import ../share/limits
 import ./account { joined, joined_as }
 import ./entry { Reading }
@@ -288,6 +289,45 @@ test "at every stage, the key shows each specimen with its code and the one befo
   })
 }
 
+test "in the tenth session, the helper can only close the study, and the key has the ninth's codes"
+    with scenarios, test_tabs {
+  play(() => {
+    lab = new_lab()
+    for _ in 1..=9 { open_next_session(lab) }
+    ninth = latest_key(lab)
+    open_next_session(lab)
+
+    tab = lab.hal.open_tab("/studies/{lab.id}")
+    expect tab.is_visible("A study can have up to 10 sessions.")
+    expect tab.is_visible("Close the study") and not tab.is_visible("Next session")
+    tab.click("Show the key")
+    expect tab.screen().contains("The old codes are from session 9.")
+    expect tab.texts(css("td .old-code")) == ninth
+  })
+}
+
+// Only a key that's being labeled from has a box to tick for each specimen.
+test "the key's columns, boxes and note suit what the helper is doing" with scenarios, test_tabs {
+  play(() => {
+    (lab, is_later, is_opened) = (new_lab(), each(false, true), each(false, true))
+    if is_later { open_next_session(lab) }
+    draw_next(lab)
+    if is_opened { open_labeled(lab) }
+
+    tab = lab.hal.open_tab("/studies/{lab.id}")
+    tab.click("Show the key")
+    headings: List<Text> = match (is_later, is_opened) {
+      (false, _) => ["Specimen", "Code"]
+      (true, false) => ["Specimen", "Take off", "Put on"]
+      (true, true) => ["Specimen", "Old code", "Code"]
+    }
+
+    expect tab.texts(css("th button")) == headings
+    expect tab.count(css("td input")) == if is_opened { 0 } else { 3 }
+    expect tab.screen().contains("The old codes are from") == (is_later and is_opened)
+  })
+}
+
 fn is_inside(inner: BoundingBox, outer: BoundingBox) -> Bool {
   inner.x >= outer.x
     and inner.y >= outer.y
@@ -329,6 +369,22 @@ test "each label says which study it's for, and names no specimen" with scenario
       tab = lab.hal.open_tab("/studies/{lab.id}/labels")
       expect printed_labels(tab) == codes.map(code => "{code}Oakleaves{quantity}")
     }
+  })
+}
+
+test "there are no labels until codes are drawn, and then they follow a change of title"
+    with scenarios, test_tabs {
+  play(() => {
+    lab = new_lab()
+    tab = lab.hal.open_tab("/studies/{lab.id}/labels")
+    expect tab.is_visible("No codes have been drawn yet.") and printed_labels(tab).is_empty()
+
+    open_next_session(lab)
+    elms = Details { ..leaves(), title: "Elm leaves" }
+    _ = lab.hal.send(Server.studies.update(lab.id, Edit.of(leaves(), elms)))
+    expect becomes_true(2s, () => tab.has_text(css(".labels"), "Elm leaves"))
+    expect printed_labels(tab) == latest_key(lab).sorted().map(code => "{code}ElmleavesBladelength")
+    expect not tab.is_visible("No codes have been drawn yet.")
   })
 }
 

@@ -3,7 +3,7 @@ import random
 import tasks
 import test_tabs { css, open_tab }
 import server/scenarios { TestClient, becomes_true, kill, start, wait }
-import ./account { join_by_form, joined, joined_as }
+import ./account { join_by_form, joined, joined_as, signed_in }
 import ./desk { Desk, Newcomer }
 import ./main { play }
 import ./results { close }
@@ -67,6 +67,20 @@ test "someone who is removed can't see the study, or come back" with scenarios, 
     expect tab.texts(css(".team b")) == ["ann"]
     expect bo.send(Server.study_page.open(id)) fails e and e.kind is :not_found
     expect bo.send(Server.team.accept(invitation)) fails e and e.kind is :not_found
+  })
+}
+
+test "a removal that's sent again changes nothing, not even the invitation" with scenarios {
+  play(() => {
+    lab = new_lab()
+    before = desk_of(lab.hal, lab.id)
+    removing = Server.team.remove(lab.id, before.measurers[1].id)
+    lab.hal.send(removing)
+    after = desk_of(lab.hal, lab.id)
+    expect after.measurers.map(it => it.name) == ["ann"] and after.invitation != before.invitation
+
+    expect signed_in("hal").send(removing) succeeds
+    expect desk_of(lab.hal, lab.id) == after
   })
 }
 
