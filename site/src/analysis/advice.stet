@@ -7,13 +7,31 @@ import ./variation { Source, Split }
 // Two readings of one size differ by less than this many standard deviations, 95 times in 100.
 const deviations_apart = 2.77
 
+// If only one person's readings count, only their difference means anything.
+pub data Advice {
+  is_one_person: Bool,
+  difference_for_one: F64,
+  difference_for_two: F64,
+  people_to_average: Int?,
+}
+
+// `resolution` is the last decimal place of the readings that count. No difference is less.
+pub fn of(split: Split, resolution: F64) -> Advice {
+  Advice {
+    is_one_person: split.is_one_person(),
+    difference_for_one: difference_for_one(split, resolution),
+    difference_for_two: difference_for_two(split, resolution),
+    people_to_average: people_to_average(split),
+  }
+}
+
 // The smallest difference to trust between two specimens, if one person measured both.
-pub fn difference_for_one(split: Split, resolution: F64) -> F64 {
+fn difference_for_one(split: Split, resolution: F64) -> F64 {
   difference(split, resolution, source => source is not :specimens | :tendency)
 }
 
 // The same, if different people measured the two.
-pub fn difference_for_two(split: Split, resolution: F64) -> F64 {
+fn difference_for_two(split: Split, resolution: F64) -> F64 {
   difference(split, resolution, source => source is not :specimens)
 }
 
@@ -24,7 +42,7 @@ fn difference(split: Split, resolution: F64, counts: fn(Source) -> Bool) -> F64 
 
 // The fewest people whose average would rate Excellent, or none if a full study's wouldn't. Each
 // average is rounded and rated as the headline is, so one will do just when that's Excellent.
-pub fn people_to_average(split: Split) -> Int? {
+fn people_to_average(split: Split) -> Int? {
   for people in 1..=max_measurers {
     averaged = split.parts.map(part => {
       (

@@ -1,5 +1,6 @@
 import random
-import ./grid { drying_leaves, is_close, results_from, results_with_gaps, shifted }
+import ./analysis { conclusions_of, drift_free }
+import ./grid { drying_leaves, is_close, plus_a_half, results_from, results_with_gaps, shifted }
 
 test "someone who measured alone has an inconsistency, but no tendency" {
   found = of(results_from(["9 11 | - -", "19 21 | - -"]))
@@ -59,11 +60,6 @@ test "with any gaps, two sessions' figures are as far apart as the sessions real
 
 // ## With drift taken out
 
-// What the report finds at first, or none if drift can't be taken out.
-pub fn drift_free(results: Results) -> Findings? {
-  if drift.of(results, 0.1) is :possible(it) { without_drift(results, it) } else { none }
-}
-
 fn figures(found: [Finding]) -> List<Text> { found.map(it => it.estimate?.to_fixed(2) else "none") }
 
 test "the drying leaves' shrinking is nobody's share" {
@@ -85,21 +81,23 @@ test "readings that only drift are told from those that are all the same" {
 
 test "only drift is left once a slip is left out, even if that was its session's first reading" {
   results = results_from(["9.3 0.7 | 0.1 0.7"] + List.filled(3, Text("0.1 0.7 | 0.1 0.7")))
-  :possible(it) = drift.of(results, 0.1) else panic("there are plenty of repeats")
-  expect without_drift(results, it).variation is :split(_)
-  expect without_drift(slips.without(results, [0]), it).variation is :blocked(:only_drift)
+  expect drift_free(results)?.variation is some(:split(_))
+  expect conclusions_of(results, without: [0]).findings.variation is :blocked(:only_drift)
 }
 
-// A study with gaps, drift and the odd slip.
+// A study with gaps, drift and the odd slip. Its readings end in a half, so that adding tenths to
+// one session doesn't change their last decimal place, and with it the slips' limit.
 pub fn untidy_study(edit rng: random.Rng) -> Results {
   errors = List.filled_by(60, _ => if rng.chance(0.04) { 900 } else { rng.below(12) })
-  results_with_gaps(
+  whole = results_with_gaps(
     edit rng,
     (specimen, measurer, session) => 20 * specimen
       + 3 * measurer
       - 9 * session
       + errors[12 * specimen + 4 * measurer + session],
   )
+
+  plus_a_half(whole)
 }
 
 test "with any gaps, each dot is its reading less the shift that the drift chart gives" (
@@ -126,13 +124,13 @@ test "with any gaps, adding to a session changes no flag, share, tendency or inc
   var rng = random.new(seed)
   results = untidy_study(edit rng)
   drifted = shifted(results, rng.below(4), tenths)
-  match (drift.of(results, 0.1), drift.of(drifted, 0.1)) {
+  match (analysis.survey(results).allowance, analysis.survey(drifted).allowance) {
     (:possible(before), :possible(after)) => {
       flagged = before.flagged.map(slip => slip.position)
       expect after.flagged.map(slip => slip.position) == flagged
       left_out = flagged.filter(_ => rng.chance(0.5))
-      plain = without_drift(slips.without(results, left_out), before)
-      moved = without_drift(slips.without(drifted, left_out), after)
+      plain = conclusions_of(results, without: left_out).findings
+      moved = conclusions_of(drifted, without: left_out).findings
       expect moved.variation == plain.variation
       expect moved.tendencies == plain.tendencies and moved.inconsistencies == plain.inconsistencies
     }

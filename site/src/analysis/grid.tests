@@ -59,6 +59,11 @@ pub fn shifted(results: Results, session: Int, tenths: Int) -> Results {
   changed
 }
 
+pub fn plus_a_half(results: Results) -> Results {
+  slots = results.slots.map(slot => Slot { ..slot, reading: slot.reading.map(it => it + 0.5) })
+  Results { ..results, slots }
+}
+
 pub fn grid_from(rows: [Text]) -> Grid {
   results = results_from(rows)
   Grid(results, no_shifts(results))

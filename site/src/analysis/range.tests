@@ -1,7 +1,7 @@
 import ./advice
-import ./drift
-import ./findings { drift_free, untidy_study }
-import ./grid { results_from, results_with_gaps, shifted }
+import ./analysis { conclusions_of, drift_free }
+import ./findings { untidy_study }
+import ./grid { plus_a_half, results_from, results_with_gaps, shifted }
 
 // How to draw studies. The sizes are standard deviations, and `missing` is a chance.
 data Design {
@@ -40,13 +40,7 @@ fn Design.true_share(self) -> F64 {
 fn Design.ranges(self) -> List<Range> {
   var rng = random.new(8)
   List.filled_by(1_000, _ => {
-    results = results_from(@draw(edit rng))
-    found = if drift.of(results, 0.01) is :possible(it) {
-      findings.without_drift(results, it)
-    } else {
-      findings.of(results)
-    }
-
+    found = conclusions_of(results_from(@draw(edit rng))).findings
     :split(split) = found.variation else panic("there are plenty of readings")
     of(split)
   })
@@ -126,7 +120,8 @@ test "the draws have a chi-squared's mean and variance" {
   expect (numbers.scatter(values) / 40_000.0 / F64(2 * freedom) - 1.0).abs() < 0.06
 }
 
-// With so few values, sums of squares are often zero, or a rounding error either side of it.
+// With so few values, sums of squares are often zero, or a rounding error either side of it. A
+// wobble is one step among whole numbers, but among halves it's ten, and can be flagged.
 test "coarse readings with any gaps give a range and advice that agree with the headline" (
   seed: u32,
 ) {
@@ -141,12 +136,14 @@ test "coarse readings with any gaps give a range and advice that agree with the 
       + shifts * session
       + wobbles[12 * specimen + 4 * measurer + session],
   )
-  results = shifted(whole, rng.below(4), tenths: shifts)
+  coarse = if each(false, true) { plus_a_half(whole) } else { whole }
+  results = shifted(coarse, rng.below(4), tenths: shifts)
   for outcome in [some(findings.of(results).variation), drift_free(results)?.variation] {
     some(:split(split)) = outcome else continue
     headline = variation.people_share(split.parts)
     expect of(split).low <= headline
-    expect (advice.people_to_average(split) == 1) == (headline < 10)
-    expect 0.1 <= advice.difference_for_one(split, 0.1) <= advice.difference_for_two(split, 0.1)
+    advised = advice.of(split, 0.1)
+    expect (advised.people_to_average == 1) == (headline < 10)
+    expect 0.1 <= advised.difference_for_one <= advised.difference_for_two
   }
 }

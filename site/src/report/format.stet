@@ -1,18 +1,13 @@
 // How the report writes its numbers.
 import /src/entry { Figure }
+import ../analysis/precision
 
 // `decimals` is the most that any reading has.
 pub data Format { unit: Text, decimals: Size }
 
 pub fn Format.new(unit: Str, readings: [Figure]) -> Format {
-  Format { unit, decimals: readings.map(it => decimals_in(it)).max() else 0 }
+  Format { unit, decimals: precision.decimals(readings) }
 }
-
-fn decimals_in(reading: Figure) -> Size {
-  [10_000, 1_000, 100, 10].find_where(step => reading.units % step == 0) else 4
-}
-
-pub fn Format.resolution(self) -> F64 { 0.1.pow(F64(@decimals)) }
 
 pub fn Format.reading(self, reading: Figure) -> Text { fixed(F64(reading), @decimals) }
 
@@ -37,4 +32,3 @@ expect Format("mm", [12, 0.25, 3.5]).reading(12) == "12.00"
 expect Format("mm", [12]).amount(-0.04) == "0.0 mm"
 expect Format("mm", [12]).offset(-0.04) == "Level"
 expect Format("g", [0.0001]).offset(-0.5) == "0.50000 g low"
-expect Format("mm", [120]).resolution() == 1.0 and Format("mm", [12, 3.5]).resolution() == 0.1

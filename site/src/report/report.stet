@@ -1,9 +1,7 @@
 // What a closed study found.
 import /src/results { Results }
-import ../analysis/drift
-import ../analysis/findings
+import ../analysis/analysis
 import ../analysis/grid
-import ../analysis/slips
 import ./drift_choice { DriftChoice }
 import ./format { Format }
 import ./record_table { RecordTable }
@@ -23,22 +21,15 @@ pub view Report(
   edit allow_drift: Bool,
 ) {
   live format = Format(unit, grid.taken(results.slots))
-  live allowance = drift.of(results, @format.resolution())
-  live taken_out = if @allow_drift and @allowance is :possible(it) { some(copy it) } else { none }
-  live is_drift_out = @taken_out is not none
-  live suspects = @taken_out?.flagged else slips.find(results, @format.resolution())
-  live left_out = @suspects.map(slip => slip.position).filter(it => @without.has(it))
-  live counted = slips.without(results, @left_out)
-  live counted_resolution = Format(unit, grid.taken(@counted.slots)).resolution()
-  live found = if @taken_out is some(it) {
-    findings.without_drift(@counted, it)
-  } else {
-    findings.of(@counted)
-  }
+  live survey = analysis.survey(results)
+  live screening = analysis.screen(results, @survey, @allow_drift)
+  live is_drift_out = @screening.is_drift_out()
+  live conclusions = analysis.conclude(results, @screening, @without)
+  live found = @conclusions.findings
 
-  if not @suspects.is_empty() {
+  if not @screening.flagged.is_empty() {
     <SlipList
-      suspects={@suspects}
+      suspects={@screening.flagged}
       results={results}
       format={@format}
       is_drift_out={@is_drift_out}
@@ -47,21 +38,16 @@ pub view Report(
   }
   <Verdict outcome={@found.variation} format={@format}>
     <DriftChoice
-      allowance={@allowance}
+      allowance={@survey.allowance}
       sessions={@found.drifts}
       format={@format}
       allow_drift={edit @allow_drift}
     />
   </Verdict>
-  if @found.variation is :split(split) {
-    <WhatNext
-      split={split}
-      resolution={@counted_resolution}
-      format={@format}
-      is_drift_out={@is_drift_out}
-    />
+  if @conclusions.advice is some(advice) {
+    <WhatNext advice={advice} format={@format} is_drift_out={@is_drift_out}/>
   }
-  <Totals results={results} left_out={@left_out.size}/>
+  <Totals results={results} left_out={@conclusions.left_out.size}/>
   <sections.Sizes
     results={results}
     found={@found.sizes}
@@ -87,7 +73,7 @@ pub view Report(
     is_drift_out={@is_drift_out}
   />
   <Workings is_drift_out={@is_drift_out}/>
-  <RecordTable rows={records.of(results, @left_out)} title={title} format={@format}/>
+  <RecordTable rows={records.of(results, @conclusions.left_out)} title={title} format={@format}/>
 }
 
 view Totals(results: Results, left_out: Int) {
