@@ -2,6 +2,7 @@
 import /src/results { Results }
 import ../analysis/analysis
 import ../analysis/grid
+import ./context { Context }
 import ./drift_choice { DriftChoice }
 import ./format { Format }
 import ./record_table { RecordTable }
@@ -20,21 +21,15 @@ pub view Report(
   edit without: List<Int>,
   edit allow_drift: Bool,
 ) {
-  live format = Format(unit, grid.taken(results.slots))
   live survey = analysis.survey(results)
   live screening = analysis.screen(results, @survey, @allow_drift)
-  live is_drift_out = @screening.is_drift_out()
   live conclusions = analysis.conclude(results, @screening, @without)
   live found = @conclusions.findings
+  live format = Format(unit, grid.taken(results.slots))
+  live context = Context { results, format: @format, is_drift_out: @screening.is_drift_out() }
 
   if not @screening.flagged.is_empty() {
-    <SlipList
-      suspects={@screening.flagged}
-      results={results}
-      format={@format}
-      is_drift_out={@is_drift_out}
-      without={edit @without}
-    />
+    <SlipList flagged={@screening.flagged} context={@context} without={edit @without}/>
   }
   <Verdict outcome={@found.variation} format={@format}>
     <DriftChoice
@@ -44,35 +39,13 @@ pub view Report(
       allow_drift={edit @allow_drift}
     />
   </Verdict>
-  if @conclusions.advice is some(advice) {
-    <WhatNext advice={advice} format={@format} is_drift_out={@is_drift_out}/>
-  }
+  if @conclusions.advice is some(advice) { <WhatNext advice={advice} context={@context}/> }
   <Totals results={results} left_out={@conclusions.left_out.size}/>
-  <sections.Sizes
-    results={results}
-    found={@found.sizes}
-    format={@format}
-    is_drift_out={@is_drift_out}
-  />
-  <sections.Tendencies
-    results={results}
-    found={@found.tendencies}
-    format={@format}
-    is_drift_out={@is_drift_out}
-  />
-  <sections.Inconsistencies
-    results={results}
-    found={@found.inconsistencies}
-    format={@format}
-    is_drift_out={@is_drift_out}
-  />
-  <sections.Drifts
-    results={results}
-    found={@found.drifts}
-    format={@format}
-    is_drift_out={@is_drift_out}
-  />
-  <Workings is_drift_out={@is_drift_out}/>
+  <sections.Sizes found={@found.sizes} context={@context}/>
+  <sections.Tendencies found={@found.tendencies} context={@context}/>
+  <sections.Inconsistencies found={@found.inconsistencies} context={@context}/>
+  <sections.Drifts found={@found.drifts} context={@context}/>
+  <Workings is_drift_out={@context.is_drift_out}/>
   <RecordTable rows={records.of(results, @conclusions.left_out)} title={title} format={@format}/>
 }
 

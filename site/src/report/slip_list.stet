@@ -1,16 +1,11 @@
 // Offers to leave out the readings that look like slips. That changes only this view of the study.
-import /src/results { Results }
 import ../analysis/slips { Grouped, Slip }
-import ./format { Format }
+import ./context { Context }
 
-pub view SlipList(
-  suspects: List<Slip>,
-  results: Results,
-  format: Format,
-  is_drift_out: Bool,
-  edit without: List<Int>,
-) {
-  live grouped = slips.group(results, suspects)
+pub view SlipList(flagged: List<Slip>, context: Context, edit without: List<Int>) {
+  live grouped = slips.group(context.results, flagged)
+
+  Context { results, format, is_drift_out } = context
 
   <div class="card stack slips">
     <h2>{heading(@grouped)}</h2>
@@ -22,7 +17,7 @@ pub view SlipList(
     </p>
     for slip in @grouped.lone {
       slot = results.slots[slip.position]
-      <Choice position={slip.position} results={results} format={format} without={edit @without}>
+      <Choice position={slip.position} context={context} without={edit @without}>
         " for {results.specimens[slot.specimen]} in session {slot.session + 1}. That specimen's median is {format.amount(slip.usual)}."
       </Choice>
     }
@@ -32,7 +27,7 @@ pub view SlipList(
           "The only two readings of {results.specimens[pair.specimen]} disagree, and the report can't tell which is wrong."
         </legend>
         for position in pair.positions {
-          <Choice position={position} results={results} format={format} without={edit @without}>
+          <Choice position={position} context={context} without={edit @without}>
             " in session {results.slots[position].session + 1}."
           </Choice>
         }
@@ -49,18 +44,13 @@ fn heading(grouped: Grouped) -> Text {
 }
 
 // A box that leaves out one reading. The children end its sentence.
-view Choice(
-  position: Int,
-  results: Results,
-  format: Format,
-  edit without: List<Int>,
-  children: view(),
-) {
+view Choice(position: Int, context: Context, edit without: List<Int>, children: view()) {
   fn choose(is_left_out: Bool) {
     @without.retain(other => other != position)
     if is_left_out { @without.push(position) }
   }
 
+  Context { results, format, .. } = context
   slot = results.slots[position]
   reading = slot.reading else return
 

@@ -1,20 +1,20 @@
 // What to do next, in words for a first-year student.
 import /share/limits { max_measurers }
 import ../analysis/advice { Advice }
-import ./format { Format }
+import ./context { Context }
 
-pub view WhatNext(advice: Advice, format: Format, is_drift_out: Bool) {
+pub view WhatNext(advice: Advice, context: Context) {
   <section id="advice" class="stack">
     <h2>"What to do next"</h2>
     <p>
       "To tell two specimens apart from one reading of each, look for a difference of at least "
-      <b>{format.amount(advice.difference_for_one)}</b>
+      <b>{context.format.amount(advice.difference_for_one)}</b>
       " if one person measured both"
       if not advice.is_one_person {
-        ", or " <b>{format.amount(advice.difference_for_two)}</b> " if different people did"
+        ", or " <b>{context.format.amount(advice.difference_for_two)}</b> " if different people did"
       }
       ". You can trust that at 95%, and anything smaller could be just the measuring."
-      if is_drift_out {
+      if context.is_drift_out {
         " Take both readings in the same session, since this leaves out drift."
       }
     </p>
