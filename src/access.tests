@@ -3,17 +3,20 @@ import server/access_test { Customer }
 import server/scenarios { Reply, TestClient, anonymous, checkpoint }
 import server/two_worlds
 import ./account { joined, mailed_code, signed_in }
-import ./main { play }
+import ./lab {
+  Lab, as_it_stands, ask_to_join, close, desk_of, draw_next, leaves, new_lab, next_turn,
+  open_labeled, open_next_session,
+}
 import ./people { invited }
-import ./readings { next_turn }
-import ./results { close }
-import ./sessions { Standing, as_it_stands, draw_next, open_labeled, open_next_session }
-import ./specimens
-import ./studies { leaves }
-import ./study { Details }
-import ./study_page { desk_of }
-import ./team { Lab, ask_to_join, new_lab }
+import ./main { play }
+import ./readings
 import ./reset
+import ./sessions { Standing }
+import ./specimens
+import ./studies
+import ./study { Details }
+import ./study_page
+import ./team
 
 // This fails if a user can see or change what's another's, or use what's only for staff. It finds
 // each export by itself.

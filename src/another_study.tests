@@ -1,18 +1,20 @@
 // Starting another study like one that's there.
 import calls { Edit }
 import tasks
-import test_tabs { BrowserTab, css, open_tab }
+import test_tabs { BrowserTab, css }
 import server/scenarios { TestClient, becomes_true, kill, start, wait }
 import ./account { joined, signed_in }
+import ./lab {
+  Lab, ask_to_join, close, desk_of, draw_next, leaves, measure, new_lab, next_turn,
+  open_next_session, results_of, sheet_of,
+}
 import ./main { play }
-import ./readings { next_turn }
-import ./results { close, measure }
-import ./sessions { draw_next, open_next_session }
+import ./readings
 import ./specimens
-import ./studies { leaves }
+import ./studies
 import ./study { Details }
-import ./study_page { desk_of, results_of, sheet_of }
-import ./team { Lab, ask_to_join, new_lab }
+import ./study_page
+import ./team
 
 const three: List<Text> = ["Torn", "Spotted", "Curled"]
 

@@ -1,17 +1,13 @@
 import tasks
 import test_tabs { BrowserTab, css }
-import server/scenarios { TestClient, becomes_true, wait }
+import server/scenarios { becomes_true, wait }
 import ./account { joined }
-import ./main { play }
-import ./results { close }
-import ./sessions { as_it_stands, draw_next, open_labeled, open_next_session }
-import ./study_page { desk_of, results_of, sheet_of }
-import ./team { new_lab }
-
-pub fn next_turn(measurer: TestClient, id: Str) -> Seen<Turn> {
-  turns = sheet_of(measurer, id).turns
-  Seen.of(turns.first_where(turn => turn.status is :waiting) else panic("they have finished"))
+import ./lab {
+  close, desk_of, draw_next, new_lab, next_turn, open_labeled, open_next_session, results_of,
+  sheet_of,
 }
+import ./main { play }
+import ./team
 
 test "each measurer gets each code once, in an order of their own" with scenarios {
   play(() => {

@@ -3,13 +3,11 @@ import test_tabs { BrowserTab, css, open_tab }
 import server/scenarios
 import ./account { joined }
 import ./entry { Figure, Reading }
+import ./lab { Lab, ask_to_join, close, desk_of, leaves, measure, new_lab, open_next_session }
 import ./main { play }
-import ./results { close, measure }
-import ./sessions { open_next_session }
 import ./specimens
-import ./studies { leaves }
-import ./study_page { desk_of }
-import ./team { Lab, ask_to_join, new_lab }
+import ./studies
+import ./team
 
 const box = "Allow for drift"
 

@@ -2,32 +2,19 @@ import calls { Seen }
 import csv
 import tasks
 import test_tabs { BrowserTab, css, open_tab }
-import server/scenarios { TestClient, becomes_true, kill, start }
+import server/scenarios { becomes_true, kill, start }
 import ./account { joined, signed_in }
 import ./entry { Reading }
+import ./lab {
+  Lab, as_it_stands, ask_to_join, close, desk_of, draw_next, measure, new_lab, next_turn,
+  open_next_session, results_of, sheet_of,
+}
 import ./main { play }
-import ./readings { next_turn }
-import ./sessions { as_it_stands, draw_next, open_next_session }
+import ./readings
+import ./sessions
 import ./specimens
-import ./study_page { desk_of, results_of, sheet_of }
-import ./team { Lab, ask_to_join, new_lab }
-
-// Goes through the open session, giving each specimen its reading in the list, or skipping it.
-pub fn measure(lab: Lab, measurer: TestClient, readings: List<Reading?>) {
-  key = desk_of(lab.hal, lab.id).labels.map(label => label.code)
-  for _ in key {
-    turn = next_turn(measurer, lab.id)
-    match readings[key.find(turn.value.code) else panic("it isn't in the key")] {
-      some(reading) => measurer.send(Server.readings.record(lab.id, turn, reading))
-      none => measurer.send(Server.readings.skip(lab.id, turn))
-    }
-  }
-}
-
-pub fn close(lab: Lab) {
-  desk = desk_of(lab.hal, lab.id)
-  lab.hal.send(Server.sessions.close_study(Seen.of(desk.standing), desk.missing))
-}
+import ./study_page
+import ./team
 
 fn readings_in(results: Results, session: Int, measurer: Int) -> List<Figure?> {
   slots = results.slots.filter(slot => slot.session == session and slot.measurer == measurer)

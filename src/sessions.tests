@@ -5,31 +5,16 @@ import server/scenarios { TestClient, becomes_true, kill, start, wait }
 import ../share/limits
 import ./account { joined, joined_as }
 import ./entry { Reading }
+import ./lab {
+  Lab, as_it_stands, ask_to_join, desk_of, draw_key, draw_next, latest_key, leaves, measure,
+  new_lab, open_labeled, open_next_session, sheet_of,
+}
 import ./main { play }
-import ./results { measure }
-import ./specimens
-import ./studies { leaves }
-import ./study { Details }
-import ./study_page { desk_of, sheet_of }
-import ./team { Lab, ask_to_join, new_lab }
 import ./readings
-
-pub fn as_it_stands(lab: Lab) -> Seen<Standing> { Seen.of(desk_of(lab.hal, lab.id).standing) }
-
-pub fn draw_next(lab: Lab) {
-  desk = desk_of(lab.hal, lab.id)
-  lab.hal.send(Server.sessions.draw_codes(Seen.of(desk.standing), desk.missing))
-}
-
-pub fn open_labeled(lab: Lab) {
-  desk = desk_of(lab.hal, lab.id)
-  lab.hal.send(Server.sessions.open(Seen.of(desk.standing), desk.measurers.map(it => it.id)))
-}
-
-pub fn open_next_session(lab: Lab) {
-  draw_next(lab)
-  open_labeled(lab)
-}
+import ./specimens
+import ./studies
+import ./study { Details }
+import ./team
 
 test "each of ten sessions gives every specimen a new code, and there's no eleventh"
     with scenarios {
@@ -80,11 +65,6 @@ test "no key comes up again, in the same study, in another or after a restart" w
       start([])
     }
   })
-}
-
-fn draw_key(lab: Lab) -> List<Text> {
-  draw_next(lab)
-  latest_key(lab)
 }
 
 test "a session needs two specimens, its codes and a measurer" with scenarios {
@@ -229,8 +209,6 @@ fn lab_of(size: Int) -> Lab {
   lab.hal.send(Server.specimens.add(lab.id, names.join("\n")))
   lab
 }
-
-fn latest_key(lab: Lab) -> List<Text> { desk_of(lab.hal, lab.id).labels.map(label => label.code) }
 
 test "opening a session too soon loses track of no leaf" with scenarios, test_tabs {
   set_time_limit(120s)

@@ -2,9 +2,10 @@ import random
 import test_tabs { css }
 import server/scenarios
 import ./account { joined }
+import ./lab { desk_of, leaves }
 import ./main { play }
-import ./studies { leaves }
-import ./study_page { desk_of }
+import ./names { disguised }
+import ./studies
 
 test "the helper lists specimens by name or as a series, and removes one"
     with scenarios, test_tabs {
@@ -47,19 +48,6 @@ test "a name that differs from another only in its spacing is refused" with scen
     expect hal.send(Server.specimens.add(id, "Leaf 1\nLeaf  1")) fails e
       and e.message.contains("listed twice")
   })
-}
-
-// Writes the words in any case, with any spacing, and with characters that don't show.
-pub fn disguised(words: [Str], edit rng: random.Rng) -> Text {
-  spaces: [Str] = [" ", "  ", "\t", "\u{a0}", " \u{200b}", "\u{200e} "]
-  var name = ""
-  for i, word in words {
-    if i > 0 or rng.chance(0.3) { name.add(spaces[rng.below(spaces.size)]) }
-    name.add(if rng.chance(0.3) { unicode.upper(word) } else { word })
-  }
-
-  if rng.chance(0.3) { name.add(spaces[rng.below(spaces.size)]) }
-  name
 }
 
 test "a specimen is refused just if its name reads the same as a listed one" (seed: u32) {

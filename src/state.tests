@@ -1,7 +1,7 @@
 // These tests break each rule and invariant on purpose. The mutations never do, so nothing else
 // would notice if a rule were weakened or removed.
 import server/private_rows { Private }
-import ./studies { leaves }
+import ./lab { leaves }
 import ./study { Session }
 
 fn hals_study() -> Study {

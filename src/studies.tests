@@ -2,16 +2,12 @@ import tasks
 import test_tabs { css }
 import server/scenarios
 import ./account { joined }
-import ./main { play }
-import ./readings { next_turn }
-import ./results { close }
-import ./sessions { draw_next, open_labeled, open_next_session }
-import ./study_page { desk_of }
-import ./team { new_lab }
-
-pub fn leaves() -> Details {
-  Details { title: "Oak leaves", quantity: "Blade length", unit: "mm", method: "Tip to stalk." }
+import ./lab {
+  close, desk_of, draw_next, leaves, new_lab, next_turn, open_labeled, open_next_session,
 }
+import ./main { play }
+import ./readings
+import ./team
 
 test "a new study is listed first, and only for its helper" with scenarios, test_tabs {
   play(() => {

@@ -1,22 +1,8 @@
-import server/scenarios { TestClient, anonymous }
+import server/scenarios { anonymous }
 import ./account { joined, signed_in }
+import ./lab { leaves }
 import ./main { play }
-import ./studies { leaves }
-
-pub fn desk_of(client: TestClient, id: Str) -> Desk {
-  :desk(shown) = client.send(Server.study_page.open(id)).content else panic("they have no desk")
-  shown
-}
-
-pub fn sheet_of(client: TestClient, id: Str) -> Sheet {
-  :sheet(shown) = client.send(Server.study_page.open(id)).content else panic("they have no sheet")
-  shown
-}
-
-pub fn results_of(client: TestClient, id: Str) -> Results {
-  :results(shown) = client.send(Server.study_page.open(id)).content else panic("it's still open")
-  shown
-}
+import ./studies
 
 test "to a stranger, and even to an admin, a study doesn't exist" with scenarios {
   play(() => {

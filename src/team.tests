@@ -2,30 +2,20 @@ import calls { Seen }
 import random
 import tasks
 import test_tabs { css, open_tab }
-import server/scenarios { TestClient, becomes_true, kill, start, wait }
+import server/scenarios { becomes_true, kill, start, wait }
 import ./account { join_by_form, joined, joined_as, signed_in }
 import ./desk { Desk, Newcomer }
-import ./main { play }
-import ./results { close }
-import ./sessions { as_it_stands, draw_next, open_labeled, open_next_session }
-import ./sheet { Turn }
-import ./specimens { disguised }
-import ./studies { leaves }
-import ./study_page { desk_of, results_of, sheet_of }
-import ./readings
-
-pub data Lab { id: Text, hal: TestClient, ann: TestClient, bo: TestClient }
-
-// Hal is the helper of a study of three leaves, which Ann and Bo have joined.
-pub fn new_lab() -> Lab {
-  (hal, ann, bo) = (joined("hal"), joined("ann"), joined("bo"))
-  id = hal.send(Server.studies.create(leaves()))
-  hal.send(Server.specimens.add(id, "Torn\nSpotted\nCurled"))
-  invitation = desk_of(hal, id).invitation
-  _ = ann.send(Server.team.accept(invitation))
-  _ = bo.send(Server.team.accept(invitation))
-  Lab { id, hal, ann, bo }
+import ./lab {
+  Lab, ask_to_join, close, desk_of, draw_next, new_lab, open_labeled, open_next_session, results_of,
+  sheet_of,
 }
+import ./main { play }
+import ./names { disguised }
+import ./readings
+import ./sheet { Turn }
+import ./specimens
+import ./studies
+import ./study_page
 
 test "a newcomer follows the link, makes an account and joins" with scenarios, test_tabs {
   play(() => {
@@ -130,12 +120,6 @@ test "a measurer gets a number just if their name reads the same as an earlier o
 }
 
 // ## Once measuring has begun
-
-// Returns the id by which the helper can answer them.
-pub fn ask_to_join(lab: Lab, person: TestClient) -> Text {
-  _ = person.send(Server.team.accept(desk_of(lab.hal, lab.id).invitation))
-  desk_of(lab.hal, lab.id).waiting.last()?.id else panic("nobody is waiting")
-}
 
 test "a stranger with the invitation can't answer for a code, or get the results" with scenarios {
   play(() => {
