@@ -5,7 +5,7 @@ import test_tabs { BrowserTab, css }
 import server/scenarios { TestClient, becomes_true, kill, start, wait }
 import ./account { joined, signed_in }
 import ./lab {
-  Lab, ask_to_join, close, desk_of, draw_next, leaves, measure, new_lab, next_turn,
+  Lab, ask_to_join, close, desk_of, draw_next, lab_with, leaves, measure, new_lab, next_turn,
   open_next_session, results_of, sheet_of,
 }
 import ./main { play }
@@ -332,13 +332,10 @@ test "another study counts toward the 200, and the form gives the usual refusal"
 test "a reading that's left out keeps its number in the old report's table and file"
     with scenarios, test_tabs {
   play(() => {
-    lab = new_lab()
-    open_next_session(lab)
-    measure(lab, lab.ann, [61.4, 54.8, 58.2])
-    measure(lab, lab.bo, [62.7, 55.8, 60.0])
-    open_next_session(lab)
-    measure(lab, lab.ann, [56.9, 51.4, 53.6])
-    measure(lab, lab.bo, [586, 51.9, 56.2])
+    lab = lab_with([
+      ([61.4, 54.8, 58.2], [62.7, 55.8, 60.0]),
+      ([56.9, 51.4, 53.6], [586, 51.9, 56.2]),
+    ])
     code = desk_of(lab.hal, lab.id).labels[0].code
     close(lab)
 

@@ -21,11 +21,13 @@ pub fn leaves() -> Details {
 
 pub data Lab { id: Text, hal: TestClient, ann: TestClient, bo: TestClient }
 
-// Hal is the helper of a study of three leaves, which Ann and Bo have joined.
-pub fn new_lab() -> Lab {
+// Hal is the helper of a study that Ann and Bo have joined. After the first three, its leaves are
+// called "Leaf 4" and so on.
+pub fn new_lab(leaf_count: Int = 3) -> Lab {
   (hal, ann, bo) = (joined("hal"), joined("ann"), joined("bo"))
   id = hal.send(Server.studies.create(leaves()))
-  hal.send(Server.specimens.add(id, "Torn\nSpotted\nCurled"))
+  more = List.filled_by(leaf_count - 3, it => "\nLeaf {it + 4}")
+  hal.send(Server.specimens.add(id, "Torn\nSpotted\nCurled" + more.join("")))
   invitation = desk_of(hal, id).invitation
   _ = ann.send(Server.team.accept(invitation))
   _ = bo.send(Server.team.accept(invitation))
@@ -95,8 +97,11 @@ pub fn next_turn(measurer: TestClient, id: Str) -> Seen<Turn> {
   Seen.of(turns.first_where(turn => turn.status is :waiting) else panic("they have finished"))
 }
 
-// Goes through the open session, giving each specimen its reading in the list, or skipping it.
-pub fn measure(lab: Lab, measurer: TestClient, readings: List<Reading?>) {
+// One person's readings in one session, in the order of the leaves. None is a skip.
+pub type Round = List<Reading?>
+
+// Goes through the open session, and answers for each leaf.
+pub fn measure(lab: Lab, measurer: TestClient, readings: Round) {
   key = desk_of(lab.hal, lab.id).labels.map(label => label.code)
   for _ in key {
     turn = next_turn(measurer, lab.id)
@@ -105,4 +110,17 @@ pub fn measure(lab: Lab, measurer: TestClient, readings: List<Reading?>) {
       none => measurer.send(Server.readings.skip(lab.id, turn))
     }
   }
+}
+
+// A lab whose last session is still open. Each has Ann's round and then Bo's, which is empty if
+// they didn't come. Ann's first says how many leaves there are.
+pub fn lab_with(sessions: List<(Round, Round)>) -> Lab {
+  lab = new_lab(sessions[0].0.size)
+  for (anns, bos) in sessions {
+    open_next_session(lab)
+    if not anns.is_empty() { measure(lab, lab.ann, anns) }
+    if not bos.is_empty() { measure(lab, lab.bo, bos) }
+  }
+
+  lab
 }

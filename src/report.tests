@@ -3,56 +3,21 @@ import test_tabs { BrowserTab, css, open_tab }
 import server/scenarios
 import ./account { joined }
 import ./entry { Figure, Reading }
-import ./lab { Lab, ask_to_join, close, desk_of, leaves, measure, new_lab, open_next_session }
+import ./lab { Lab, Round, ask_to_join, desk_of, lab_with, leaves, measure, open_next_session }
 import ./main { play }
+import ./report/page {
+  advice, box, figures, headline, leave_out_only, range, report_of, slip_offers, totals,
+}
 import ./specimens
 import ./studies
 import ./team
-
-const box = "Allow for drift"
-
-// One person's readings in one session. It's empty if they didn't come.
-type Round = List<Reading?>
 
 const anns_first: Round = [61.4, 54.8, 58.2, 64.3]
 const anns_second: Round = [56.9, 51.4, 53.6, 60.7]
 const bos_first: Round = [62.7, 55.8, 60.0, 65.0]
 const bos_second: Round = [58.6, 51.9, 56.2, 60.9]
 
-// Each session has Ann's readings and then Bo's, of three leaves or more.
-fn lab_with(sessions: List<(Round, Round)>) -> Lab {
-  lab = new_lab()
-  for name in ["Large", "Small", "Broad"][..sessions[0].0.size - 3] {
-    lab.hal.send(Server.specimens.add(lab.id, name))
-  }
-
-  for (anns, bos) in sessions {
-    open_next_session(lab)
-    if not anns.is_empty() { measure(lab, lab.ann, anns) }
-    if not bos.is_empty() { measure(lab, lab.bo, bos) }
-  }
-
-  lab
-}
-
-fn drying_leaves() -> Lab {
-  lab_with([(anns_first, bos_first), (anns_second, bos_second)])
-}
-
-// Closes the study, and opens it for Ann.
-fn report_of(lab: Lab) -> BrowserTab {
-  close(lab)
-  lab.ann.open_tab("/studies/{lab.id}")
-}
-
-fn headline(tab: BrowserTab) -> Text { tab.texts(css(".headline")).join(" ") }
-
-fn figures(tab: BrowserTab, chart: Str) -> List<Text> { tab.texts(css("#{chart} .figure")) }
-
-fn range(tab: BrowserTab) -> Text { tab.texts(css(".range")).join(" ") }
-
-// The smallest differences, and then what's said of averaging.
-fn advice(tab: BrowserTab) -> List<Text> { tab.texts(css("#advice b")) }
+const drying_leaves: List<(Round, Round)> = [(anns_first, bos_first), (anns_second, bos_second)]
 
 // What the drying leaves give, whatever has been added to a session.
 fn expect_drying_figures(tab: BrowserTab) {
@@ -75,7 +40,7 @@ fn expect_drying_figures(tab: BrowserTab) {
 test "the people aren't blamed for leaves that dry out, unless the box is unticked"
     with scenarios, test_tabs {
   play(() => {
-    tab = report_of(drying_leaves())
+    tab = report_of(lab_with(drying_leaves))
     expect tab.is_checked(box)
     expect_drying_figures(tab)
     expect tab.has_text(css(".drift"), "highest and lowest session is 4.00 mm")
@@ -126,7 +91,7 @@ test "a reading is left out only while it's flagged, and the choice outlasts tic
     expect headline(tab) == "47.6%"
 
     tab.click(box)
-    expect headline(tab) == "11.2%" and tab.texts(css(".stats dd")) == ["3", "2", "3", "13", "5"]
+    expect headline(tab) == "11.2%" and totals(tab) == ["3", "2", "3", "13", "5"]
     expect not tab.screen().contains("Left out")
     tab.click(box)
     expect headline(tab) == "47.6%"
@@ -136,7 +101,7 @@ test "a reading is left out only while it's flagged, and the choice outlasts tic
 test "the box is kept only in the address, and changes no reading in the table or the file"
     with scenarios, test_tabs {
   play(() => {
-    lab = drying_leaves()
+    lab = lab_with(drying_leaves)
     tab = report_of(lab)
     listed = tab.texts(css("#records td b"))
     tab.click("Download CSV")
@@ -188,29 +153,28 @@ test "a slip that drift hid is flagged, and counts, but moves no shift" with sce
   play(() => {
     tab = report_of(lab_with([(anns_first, bos_first), (anns_second, [66.6, 51.9, 56.2, 60.9])]))
     slip = "Leave out bo's 66.6 mm for Torn in session 2. That specimen's median is 62.05 mm."
-    expect tab.texts(css(".slips label")) == [slip] and headline(tab) == "27.8%"
+    expect slip_offers(tab) == [slip] and headline(tab) == "27.8%"
     expect advice(tab)[2] == "Average 4 people's readings."
     expect range(tab).starts_with("90% range: 5.6% to 87.9%.")
     expect figures(tab, "drifts") == ["1.99 mm high", "1.99 mm low"]
     expect figures(tab, "inconsistencies")[0] == "±0.40 mm"
 
     tab.click(slip)
-    expect tab.texts(css(".slips label")) == [slip] and headline(tab) == "5.9%"
+    expect slip_offers(tab) == [slip] and headline(tab) == "5.9%"
     expect advice(tab)[2] == "One reading is enough."
     expect range(tab).starts_with("90% range: 0.8% to 28.4%.")
     expect figures(tab, "drifts") == ["1.99 mm high", "1.99 mm low"]
 
     // It isn't flagged now, so it can't be left out.
     tab.click(box)
-    expect tab.count(css(".slips")) == 0
-      and tab.texts(css(".stats dd")) == ["4", "2", "2", "16", "0"]
+    expect tab.count(css(".slips")) == 0 and totals(tab) == ["4", "2", "2", "16", "0"]
   })
 }
 
 test "if a session has no repeats, the verdict says so in place of the box"
     with scenarios, test_tabs {
   play(() => {
-    (lab, cy) = (drying_leaves(), joined("cy"))
+    (lab, cy) = (lab_with(drying_leaves), joined("cy"))
     open_next_session(lab)
     lab.hal.send(Server.team.let_in(lab.id, ask_to_join(lab, cy)))
     measure(lab, cy, [55.0, 48.9, 52.2, 58.0])
@@ -261,11 +225,11 @@ test "leaving out a slip doesn't bring the box back, which would change what's f
     with scenarios, test_tabs {
   play(() => {
     third: (Round, Round) = ([55.9, none, none, none], [218.6, none, none, none])
-    tab = report_of(lab_with([(anns_first, bos_first), (anns_second, bos_second), third]))
-    offers = tab.texts(css(".slips label"))
+    tab = report_of(lab_with(drying_leaves + [third]))
+    offers = slip_offers(tab)
     expect offers is [slip] and slip.contains("218.6")
     tab.click(offers[0])
-    expect tab.texts(css(".slips label")) == offers and not tab.is_visible(box)
+    expect slip_offers(tab) == offers and not tab.is_visible(box)
     expect tab.has_text(css(".verdict"), "repeats that would show it could be slips")
   })
 }
@@ -277,14 +241,6 @@ fn cut_short(anns_few: Round) -> Lab {
     ([594, 52.8, 56.2, 62.3], [59.9, 53.1, 56.6, 62.8]),
     ([55.3, 48.9, 52.3, 58.2], [55.9, 49.2, 52.6, 58.9]),
   ])
-}
-
-// Checks that this is the only reading that's flagged, and leaves it out.
-fn leave_out_only(tab: BrowserTab, reading: Str) {
-  offers = tab.texts(css(".slips label"))
-  expect offers is [offer] and offer.starts_with("Leave out {reading} for ")
-  tab.click(offers[0])
-  expect tab.texts(css(".slips label")) == offers
 }
 
 test "one slip doesn't stop drift being taken out of a session of two readings"
@@ -350,7 +306,7 @@ test "a slip's decimal doesn't set the smallest difference once it's left out"
     expect tab.texts(css("#records td b")).has("6.1")
       and tab.downloads()[0].text().contains(",6.1,")
 
-    tab.click(tab.texts(css(".slips label"))[0])
+    tab.click(slip_offers(tab)[0])
     expect advice(tab)[..2] == ["32.42 mm", "32.42 mm"]
   })
 }
@@ -365,7 +321,7 @@ test "whatever decimals a slip had, the advice without it is in the steps of the
     var slipped = copy good
     slipped[0] = Reading.of(Figure.units(100_000_000 + slip))
     tab = report_of(lab_with([(good, slipped), (good, good)]))
-    tab.click(tab.texts(css(".slips label"))[0])
+    tab.click(slip_offers(tab)[0])
     for _ in ["with drift taken out", "without"] {
       differences = advice(tab)[..2].map(it => it.strip_suffix(" mm")?.to_float())
       expect differences == List.filled(2, some(F64(Figure.units(step))))

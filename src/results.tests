@@ -4,13 +4,13 @@ import tasks
 import test_tabs { BrowserTab, css, open_tab }
 import server/scenarios { becomes_true, kill, start }
 import ./account { joined, signed_in }
-import ./entry { Reading }
 import ./lab {
-  Lab, as_it_stands, ask_to_join, close, desk_of, draw_next, measure, new_lab, next_turn,
-  open_next_session, results_of, sheet_of,
+  Round, as_it_stands, ask_to_join, close, desk_of, draw_next, lab_with, measure, new_lab,
+  next_turn, open_next_session, results_of, sheet_of,
 }
 import ./main { play }
 import ./readings
+import ./report/page { box, figures, headline, report_of, slip_offers, totals }
 import ./sessions
 import ./specimens
 import ./study_page
@@ -110,28 +110,19 @@ test "a reading that races the closing is in the results just if its measurer wa
 // ## Through the page
 
 // The leaves are 22, 12 and 32 mm. Bo reads 4 mm higher than Ann, and wobbles twice as much.
-fn measured_lab() -> Lab {
-  lab = new_lab()
-  open_next_session(lab)
-  measure(lab, lab.ann, [19, 9, 29])
-  measure(lab, lab.bo, [22, 12, 32])
-  open_next_session(lab)
-  measure(lab, lab.ann, [21, 11, 31])
-  measure(lab, lab.bo, [26, 16, 36])
-  lab
-}
+const wobbly: List<(Round, Round)> = [([19, 9, 29], [22, 12, 32]), ([21, 11, 31], [26, 16, 36])]
 
 test "when the helper closes the study, a measurer's screen shows the verdict"
     with scenarios, test_tabs {
   play(() => {
-    lab = measured_lab()
+    lab = lab_with(wobbly)
     (hal, ann) = (lab.hal.open_tab("/studies/{lab.id}"), lab.ann.open_tab("/studies/{lab.id}"))
     hal.click("Close the study")
     expect hal.has_text(css("dialog"), "Every reading is in.")
     hal.click("Close and decode")
 
-    expect becomes_true(2s, () => ann.is_visible("Allow for drift"))
-    ann.click("Allow for drift")
+    expect becomes_true(2s, () => ann.is_visible(box))
+    ann.click(box)
     expect ann.is_visible("11.5% of the variation comes from the people measuring")
     expect ann.has_text(css(".verdict"), "Good: ")
     expect ann.texts(css(".parts h3"))
@@ -140,7 +131,7 @@ test "when the helper closes the study, a measurer's screen shows the verdict"
     expect ann.texts(css(".deviation"))
       == ["10.0", "2.8", "0.0", "2.2"].map(size => "Standard deviation {size} mm")
     expect ann.attribute(css(".split-bar .source-tendency"), "style")?.contains("7.1%") == true
-    expect ann.texts(css(".stats dd")) == ["3", "2", "2", "12", "0"]
+    expect totals(ann) == ["3", "2", "2", "12", "0"]
   })
 }
 
@@ -149,46 +140,33 @@ test "a study that's closed with no readings says so, and shows no figure"
   play(() => {
     lab = new_lab()
     open_next_session(lab)
-    close(lab)
-    tab = lab.ann.open_tab("/studies/{lab.id}")
+    tab = report_of(lab)
     expect tab.is_visible("Fewer than two specimens have a reading.")
-    expect tab.texts(css(".stats dd")) == ["3", "2", "1", "0", "6"]
+    expect totals(tab) == ["3", "2", "1", "0", "6"]
     expect not tab.screen().contains("0 mm")
   })
 }
 
-fn verdict_on(anns: List<Reading?>, bos: List<Reading?>) -> Text {
-  lab = new_lab()
-  open_next_session(lab)
-  measure(lab, lab.ann, anns)
-  measure(lab, lab.bo, bos)
-  close(lab)
-  tab = lab.ann.open_tab("/studies/{lab.id}")
-  expect tab.count(css(".headline")) == 0
-  tab.texts(css(".verdict p")).join(" ")
-}
-
 test "readings that can't be split get the right reason, and no percentage"
     with scenarios, test_tabs {
-  play(() => match each(0..3) {
-    0 => expect verdict_on([1, none, none], [none, 2, 3]).contains("no specimen in common")
-    1 => expect verdict_on([1, 2, 3], [4, none, none]).contains("measured more than once")
-    else => expect verdict_on([5, 5, 5], [5, 5, 5]).contains("Every reading is the same")
+  play(() => {
+    cases: List<(Round, Round, Text)> = [
+      ([1, none, none], [none, 2, 3], "no specimen in common"),
+      ([1, 2, 3], [4, none, none], "measured more than once"),
+      ([5, 5, 5], [5, 5, 5], "Every reading is the same"),
+    ]
+
+    (anns, bos, reason) = each(cases)
+    tab = report_of(lab_with([(anns, bos)]))
+    expect tab.count(css(".headline")) == 0
+    expect tab.texts(css(".verdict p")).join(" ").contains(reason)
   })
 }
 
 test "the verdict says so if the people shared too little to show disagreement"
     with scenarios, test_tabs {
   play(() => {
-    lab = new_lab()
-    open_next_session(lab)
-    measure(lab, lab.ann, [10, 20, 30])
-    measure(lab, lab.bo, [10, none, none])
-    open_next_session(lab)
-    measure(lab, lab.ann, [11, 20, 31])
-    close(lab)
-
-    tab = lab.ann.open_tab("/studies/{lab.id}")
+    tab = report_of(lab_with([([10, 20, 30], [10, none, none]), ([11, 20, 31], [])]))
     expect tab.texts(css(".parts h3")) == ["The specimens", "Reading high or low", "Inconsistency"]
     expect tab.has_text(css(".verdict"), "this leaves out any disagreement")
   })
@@ -198,19 +176,15 @@ test "a verdict warns that it leaves something out just if it has no part for so
     with scenarios, test_tabs {
   set_time_limit(2m)
   play(() => {
-    lab = new_lab()
-    open_next_session(lab)
-    measure(lab, lab.ann, [10, 20, 30])
-    bos: List<Reading?> = [12, 21, 30]
+    bos: Round = [12, 21, 30]
     shared = each(0..=3)
-    measure(lab, lab.bo, List.filled_by(3, i => if i < shared { bos[i] } else { none }))
+    lab = lab_with([([10, 20, 30], List.filled_by(3, i => if i < shared { bos[i] } else { none }))])
     if each(false, true) {
       open_next_session(lab)
       measure(lab, lab.ann, [11, 20, 31])
     }
 
-    close(lab)
-    tab = lab.ann.open_tab("/studies/{lab.id}")
+    tab = report_of(lab)
     parts = tab.texts(css(".parts h3")).join(" ").lower_ascii()
     is_partial = not parts.is_empty()
       and not ["high or low", "disagreement", "inconsistency"].all(it => parts.contains(it))
@@ -226,12 +200,10 @@ fn is_drawn(tab: BrowserTab, selector: Str, style: Str) -> Bool {
 test "the charts show each leaf's size, and each person's tendency and inconsistency"
     with scenarios, test_tabs {
   play(() => {
-    lab = measured_lab()
-    close(lab)
-    tab = lab.bo.open_tab("/studies/{lab.id}")
-    tab.click("Allow for drift")
+    tab = report_of(lab_with(wobbly))
+    tab.click(box)
     expect tab.texts(css("#sizes .name")) == ["Curled", "Torn", "Spotted"]
-    expect tab.texts(css("#sizes .figure")) == ["32.0 mm", "22.0 mm", "12.0 mm"]
+    expect figures(tab, "sizes") == ["32.0 mm", "22.0 mm", "12.0 mm"]
     expect tab.texts(css("#sizes .axis span")) == ["5", "10", "15", "20", "25", "30", "35", "40"]
     expect tab.count(css("#sizes .dot")) == 12
     expect tab.texts(css(".legend span")) == ["ann", "bo"]
@@ -240,63 +212,38 @@ test "the charts show each leaf's size, and each person's tendency and inconsist
     expect is_drawn(tab, "#sizes li:first-child .dot.ink-1", "left: 88.57%")
 
     expect tab.texts(css("#tendencies .name")) == ["ann", "bo"]
-    expect tab.texts(css("#tendencies .figure")) == ["2.0 mm low", "2.0 mm high"]
+    expect figures(tab, "tendencies") == ["2.0 mm low", "2.0 mm high"]
     expect is_drawn(tab, "#tendencies li:first-child .estimate", "left: 25%")
 
-    expect tab.texts(css("#inconsistencies .figure")) == ["±1.4 mm", "±2.8 mm"]
+    expect figures(tab, "inconsistencies") == ["±1.4 mm", "±2.8 mm"]
     expect is_drawn(tab, "#inconsistencies .bar.ink-1", "width: 94.28%")
-    expect tab.texts(css("#drifts .figure")) == ["1.5 mm low", "1.5 mm high"]
+    expect figures(tab, "drifts") == ["1.5 mm low", "1.5 mm high"]
   })
 }
 
 test "missing readings pull no figure down" with scenarios, test_tabs {
   play(() => {
-    lab = new_lab()
-    open_next_session(lab)
-    measure(lab, lab.ann, [none, 10, 90])
-    measure(lab, lab.bo, [none, 12, none])
-    open_next_session(lab)
-    measure(lab, lab.ann, [none, 10, 90])
-    close(lab)
-
-    tab = lab.bo.open_tab("/studies/{lab.id}")
-    expect tab.texts(css(".stats dd")) == ["3", "2", "2", "5", "7"]
-    expect tab.texts(css("#sizes .figure")) == ["91.0 mm", "11.0 mm", "No readings"]
+    tab = report_of(lab_with([([none, 10, 90], [none, 12, none]), ([none, 10, 90], [])]))
+    expect totals(tab) == ["3", "2", "2", "5", "7"]
+    expect figures(tab, "sizes") == ["91.0 mm", "11.0 mm", "No readings"]
     expect tab.count(css("#sizes .dot")) == 5
-    expect tab.texts(css("#tendencies .figure")) == ["1.0 mm low", "1.0 mm high"]
-    expect tab.texts(css("#inconsistencies .figure")) == ["±0.0 mm", "No repeats"]
-    expect tab.texts(css("#drifts .figure")) == ["Level", "Level"]
+    expect figures(tab, "tendencies") == ["1.0 mm low", "1.0 mm high"]
+    expect figures(tab, "inconsistencies") == ["±0.0 mm", "No repeats"]
+    expect figures(tab, "drifts") == ["Level", "Level"]
   })
 }
 
 test "a session that can't be compared isn't shown as level" with scenarios, test_tabs {
   play(() => {
-    lab = new_lab()
-    open_next_session(lab)
-    measure(lab, lab.ann, [10, 20, 30])
-    open_next_session(lab)
-    measure(lab, lab.bo, [15, 25, 35])
-    open_next_session(lab)
-    measure(lab, lab.bo, [13, 23, 33])
-    close(lab)
-
-    tab = lab.bo.open_tab("/studies/{lab.id}")
-    expect tab.texts(css("#drifts .figure")) == ["No repeats", "1.0 mm high", "1.0 mm low"]
+    tab = report_of(lab_with([([10, 20, 30], []), ([], [15, 25, 35]), ([], [13, 23, 33])]))
+    expect figures(tab, "drifts") == ["No repeats", "1.0 mm high", "1.0 mm low"]
   })
 }
 
 test "drift is shown in full, even if someone missed a session" with scenarios, test_tabs {
   play(() => {
-    lab = new_lab()
-    open_next_session(lab)
-    measure(lab, lab.ann, [10, 20, 30])
-    open_next_session(lab)
-    measure(lab, lab.ann, [6, 16, 26])
-    measure(lab, lab.bo, [6, 16, 26])
-    close(lab)
-
-    tab = lab.bo.open_tab("/studies/{lab.id}")
-    expect tab.texts(css("#drifts .figure")) == ["2.0 mm high", "2.0 mm low"]
+    tab = report_of(lab_with([([10, 20, 30], []), ([6, 16, 26], [6, 16, 26])]))
+    expect figures(tab, "drifts") == ["2.0 mm high", "2.0 mm low"]
   })
 }
 
@@ -314,16 +261,12 @@ Exported is csv.Csv
 test "the table and the CSV file list every reading, with a gap for a missing one"
     with scenarios, test_tabs {
   play(() => {
-    lab = new_lab()
-    open_next_session(lab)
-    measure(lab, lab.ann, [99, 0, -1.5])
-    measure(lab, lab.bo, [3, none, 4])
+    lab = lab_with([([99, 0, -1.5], [3, none, 4])])
     torn = desk_of(lab.hal, lab.id).labels[0].code
     mistyped = sheet_of(lab.ann, lab.id).turns.first_where(turn => turn.code == torn) else never
     lab.ann.send(Server.readings.record(lab.id, Seen.of(mistyped), 2))
-    close(lab)
 
-    tab = lab.ann.open_tab("/studies/{lab.id}")
+    tab = report_of(lab)
     expect tab.texts(css("#records td b")) == ["-1.5", "4.0", "0.0", "–", "2.0", "3.0"]
     expect tab.texts(css("#records td .badge")) == ["Missing", "Re-entered"]
     tab.click("Download CSV")
@@ -349,9 +292,8 @@ test "the CSV file is named for its study, and no specimen's name becomes a form
     lab.hal.send(Server.specimens.add(lab.id, "=1+1\nBig, \"red\""))
     open_next_session(lab)
     measure(lab, lab.ann, [61.4, 54.8, 58.2, -4.5, none])
-    close(lab)
 
-    tab = lab.ann.open_tab("/studies/{lab.id}")
+    tab = report_of(lab)
     tab.click("Download CSV")
     file = tab.downloads()[0]
     expect file.name == "Oak leaves.csv" and file.body.starts_with("\u{feff}")
@@ -364,70 +306,56 @@ test "the CSV file is named for its study, and no specimen's name becomes a form
 test "a slip counts until a reader leaves it out, which changes nobody else's view"
     with scenarios, test_tabs {
   play(() => {
-    lab = measured_lab()
-    open_next_session(lab)
-    measure(lab, lab.bo, [240, none, none])
-    close(lab)
+    lab = lab_with(wobbly + [([], [240, none, none])])
 
-    tab = lab.ann.open_tab("/studies/{lab.id}")
-    tab.click("Allow for drift")
-    with_slip = tab.texts(css(".headline"))
-    expect with_slip != ["11.5%"]
+    tab = report_of(lab)
+    tab.click(box)
+    with_slip = headline(tab)
+    expect with_slip != "11.5%"
     tab.click("Leave out bo's 240 mm for Torn in session 3. That specimen's median is 22.0 mm.")
     tab.reload()
-    expect tab.texts(css(".headline")) == ["11.5%"]
-    expect tab.texts(css(".stats dd")) == ["3", "2", "3", "12", "5", "1"]
+    expect headline(tab) == "11.5%"
+    expect totals(tab) == ["3", "2", "3", "12", "5", "1"]
     expect tab.count(css("#records td .badge", text: "Left out")) == 1
 
     // An address can't leave out an ordinary reading.
     other = lab.bo.open_tab("/studies/{lab.id}?allow_drift=false&without=0&without=-1&without=999")
-    expect other.texts(css(".headline")) == with_slip
+    expect headline(other) == with_slip
   })
 }
 
-// Ann and Bo have read five leaves once, and Bo has lost a decimal point on the third.
-fn lab_with_lost_point() -> Lab {
-  lab = new_lab()
-  lab.hal.send(Server.specimens.add(lab.id, "Large\nSmall"))
-  open_next_session(lab)
-  measure(lab, lab.ann, [61.2, 48.0, 55.1, 70.3, 66.0])
-  measure(lab, lab.bo, [61.5, 48.4, 553, 70.1, 66.6])
-  lab
-}
+// Ann and Bo read five leaves once, and Bo loses a decimal point on the third.
+const lost_point: (Round, Round) = ([61.2, 48.0, 55.1, 70.3, 66.0], [61.5, 48.4, 553, 70.1, 66.6])
 
 test "a leaf's only two readings are said to disagree, and either or both can be left out"
     with scenarios, test_tabs {
   play(() => {
-    lab = lab_with_lost_point()
-    close(lab)
-
-    tab = lab.ann.open_tab("/studies/{lab.id}")
+    tab = report_of(lab_with([lost_point]))
     expect tab.texts(css(".slips h2")) == ["1 pair of readings disagrees"]
     expect tab.texts(css(".slips legend"))
       == ["The only two readings of Curled disagree, and the report can't tell which is wrong."]
     (anns, bos) = ("Leave out ann's 55.1 mm in session 1.", "Leave out bo's 553.0 mm in session 1.")
-    expect tab.texts(css(".slips label")) == [anns, bos]
+    expect slip_offers(tab) == [anns, bos]
     expect not tab.has_text(css(".slips"), "median") and not tab.has_text(css(".slips"), "304")
 
     tab.click(bos)
-    expect tab.texts(css(".headline")) == ["0.1%"]
+    expect headline(tab) == "0.1%"
     tab.click(anns)
-    expect tab.texts(css(".stats dd")) == ["5", "2", "1", "8", "0", "2"]
+    expect totals(tab) == ["5", "2", "1", "8", "0", "2"]
     tab.click(bos)
-    expect tab.is_checked(anns) and tab.texts(css(".stats dd")) == ["5", "2", "1", "9", "0", "1"]
+    expect tab.is_checked(anns) and totals(tab) == ["5", "2", "1", "9", "0", "1"]
   })
 }
 
 test "a third reading of the leaf tells which one is the slip" with scenarios, test_tabs {
   play(() => {
-    (lab, cy) = (lab_with_lost_point(), joined("cy"))
+    (lab, cy) = (lab_with([lost_point]), joined("cy"))
     lab.hal.send(Server.team.let_in(lab.id, ask_to_join(lab, cy)))
     measure(lab, cy, [61.0, 48.1, 55.2, 70.2, 66.1])
-    close(lab)
 
-    tab = lab.ann.open_tab("/studies/{lab.id}")
+    tab = report_of(lab)
     expect tab.texts(css(".slips h2")) == ["1 reading looks like a slip"]
-    expect tab.texts(css(".slips label"))
+    expect slip_offers(tab)
       == ["Leave out bo's 553.0 mm for Curled in session 1. That specimen's median is 55.20 mm."]
   })
 }
@@ -438,14 +366,13 @@ test "a reading is called a slip only if its leaf has others to judge it by"
     with scenarios, test_tabs {
   set_time_limit(2m)
   play(() => {
-    lab = new_lab()
-    lab.hal.send(Server.specimens.add(lab.id, "D\nE\nF\nG\nH"))
+    lab = new_lab(8)
     (good, bad) = (each(0..4), each(0..4))
     if good == bad { return }
     second = each("ordinary", "slip", "pair")
     for turn in 0..4 {
       if turn % 2 == 0 { open_next_session(lab) }
-      var readings: List<Reading?> = [none, 20, 30, 40, 50, 60, 70, 80]
+      var readings: Round = [none, 20, 30, 40, 50, 60, 70, 80]
       if turn == good { readings[0] = 10 }
       if turn == bad { readings[0] = 510 }
       if second != "ordinary" and turn == bad { readings[1] = 520 }
@@ -453,15 +380,14 @@ test "a reading is called a slip only if its leaf has others to judge it by"
       measure(lab, if turn % 2 == 0 { lab.ann } else { lab.bo }, readings)
     }
 
-    close(lab)
-    tab = lab.ann.open_tab("/studies/{lab.id}")
+    tab = report_of(lab)
     (heading, pairs, slips) = match second {
       "ordinary" => ("1 pair of readings disagrees", 1, 0)
       "slip" => ("1 reading looks like a slip, and 1 pair of readings disagrees", 1, 1)
       else => ("2 pairs of readings disagree", 2, 0)
     }
 
-    offers = tab.texts(css(".slips label"))
+    offers = slip_offers(tab)
     expect offers.size == 2 * pairs + slips
     expect offers.count(offer => offer.contains("median")) == slips
     expect tab.count(css(".slips fieldset")) == pairs and tab.texts(css(".slips h2")) == [heading]
@@ -474,10 +400,10 @@ test "a visitor can read the example, which fits a phone" with scenarios, test_t
     tab = open_tab("/")
     tab.resize(390, 800)
     tab.click("See an example")
-    expect tab.texts(css(".stats dd")) == ["8", "3", "3", "70", "2"]
+    expect totals(tab) == ["8", "3", "3", "70", "2"]
     expect not tab.overflows_horizontally(css("html"))
-    ticked = tab.texts(css(".headline"))
-    tab.click("Allow for drift")
-    expect tab.texts(css(".headline")) != ticked and tab.address() == "/example?allow_drift=false"
+    ticked = headline(tab)
+    tab.click(box)
+    expect headline(tab) != ticked and tab.address() == "/example?allow_drift=false"
   })
 }

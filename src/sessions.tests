@@ -6,8 +6,8 @@ import ../share/limits
 import ./account { joined, joined_as }
 import ./entry { Reading }
 import ./lab {
-  Lab, as_it_stands, ask_to_join, desk_of, draw_key, draw_next, latest_key, leaves, measure,
-  new_lab, open_labeled, open_next_session, sheet_of,
+  Lab, as_it_stands, ask_to_join, desk_of, draw_key, draw_next, lab_with, latest_key, leaves,
+  measure, new_lab, open_labeled, open_next_session, sheet_of,
 }
 import ./main { play }
 import ./readings
@@ -202,18 +202,10 @@ test "the helper draws codes, prints them, opens the session and relabels"
   })
 }
 
-// A study of this many leaves, which are called "Leaf 4" and so on after the first three.
-fn lab_of(size: Int) -> Lab {
-  lab = new_lab()
-  names = List.filled_by(size - 3, it => "Leaf {it + 4}")
-  lab.hal.send(Server.specimens.add(lab.id, names.join("\n")))
-  lab
-}
-
 test "opening a session too soon loses track of no leaf" with scenarios, test_tabs {
   set_time_limit(120s)
   play(() => {
-    lab = lab_of(30)
+    lab = new_lab(30)
     open_next_session(lab)
     (first, tab) = (latest_key(lab), lab.hal.open_tab("/studies/{lab.id}"))
     tab.click("Show the key")
@@ -247,7 +239,7 @@ test "at every stage, the key shows each specimen with its code and the one befo
   set_time_limit(120s)
   play(() => {
     size = each(3, 26, limits.max_specimens)
-    lab = lab_of(size)
+    lab = new_lab(size)
     var before = List<Text>()
     for _ in 0..3 {
       key = draw_key(lab)
@@ -316,7 +308,7 @@ fn is_inside(inner: BoundingBox, outer: BoundingBox) -> Bool {
 test "a key with old codes fits a phone, even with the longest name" with scenarios, test_tabs {
   set_time_limit(120s)
   play(() => {
-    lab = lab_of(29)
+    lab = new_lab(29)
     lab.hal.send(Server.specimens.add(lab.id, "W".repeat(40)))
     open_next_session(lab)
     draw_next(lab)
@@ -338,7 +330,7 @@ fn printed_labels(tab: BrowserTab) -> List<Text> {
 
 test "each label says which study it's for, and names no specimen" with scenarios, test_tabs {
   play(() => {
-    lengths = lab_of(30)
+    lengths = new_lab(30)
     like_it =
       Server.studies.create_like(lengths.id, Details { ..leaves(), quantity: "Blade width" })
     widths = Lab { ..lengths, id: lengths.hal.send(like_it) }
@@ -538,10 +530,7 @@ test "a session ends just if no more readings are missing than the question said
 
 test "if a withdrawal races the closing, just one of them goes through" with scenarios {
   play(() => {
-    lab = new_lab()
-    open_next_session(lab)
-    measure(lab, lab.ann, [1, 2, 3])
-    measure(lab, lab.bo, [1, 2, 3])
+    lab = lab_with([([1, 2, 3], [1, 2, 3])])
     closing = Server.sessions.close_study(as_it_stands(lab), 0)
     withdrawing = Server.readings.skip(lab.id, Seen.of(sheet_of(lab.ann, lab.id).turns[0]))
     replies = simulate(only: [], () => tasks.map_index(2, i => {
