@@ -10,6 +10,7 @@ import ./lab {
 }
 import ./main { play }
 import ./readings
+import ./report/page { leave_out_only, report_of }
 import ./specimens
 import ./studies
 import ./study { Details }
@@ -329,32 +330,29 @@ test "another study counts toward the 200, and the form gives the usual refusal"
   })
 }
 
-test "a reading that's left out keeps its number in the old report's table and file"
+test "canceling keeps the old report's choices, and starting another leaves its readings as they were"
     with scenarios, test_tabs {
   play(() => {
     lab = lab_with([
       ([61.4, 54.8, 58.2], [62.7, 55.8, 60.0]),
       ([56.9, 51.4, 53.6], [586, 51.9, 56.2]),
     ])
-    code = desk_of(lab.hal, lab.id).labels[0].code
-    close(lab)
+    tab = report_of(lab)
+    leave_out_only(tab, "bo's 586.0 mm")
+    (report, rows) = (tab.address(), tab.texts(css("#records tbody tr")))
+    tab.click("Download CSV")
+    file = tab.downloads()[0]
 
-    tab = lab.ann.open_tab("/studies/{lab.id}")
-    tab.click(css(".slips label", showing: "586.0"))
-    report = tab.address()
     tab.click(button)
     tab.click("Cancel")
     expect tab.address() == report
     tab.click(button)
     _ = create(tab)
-    tab.visit(report)
 
-    expect tab.texts(css("#records td .badge")) == ["Left out"]
-    row = css("#records tbody tr", showing: "Left out")
-    expect tab.has_text(row, code) and tab.has_text(row, "586.0")
+    tab.visit(report)
+    expect tab.texts(css("#records tbody tr")) == rows
     tab.click("Download CSV")
-    expect tab.downloads()[0].text().lines().filter(line => line.contains("Left out"))
-      == ["Torn,bo,2,{code},586.0,mm,Left out"]
+    expect tab.downloads().last() == file and file.text().contains("Left out")
   })
 }
 
