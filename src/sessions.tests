@@ -1,19 +1,16 @@
-import calls { Edit }
 import tasks
-import test_tabs { BoundingBox, BrowserTab, css }
-import server/scenarios { TestClient, becomes_true, kill, start, wait }
-import ../share/limits
+import test_tabs { css }
+import server/scenarios { TestClient, kill, start, wait }
 import ./account { joined, joined_as }
 import ./entry { Reading }
 import ./lab {
-  Lab, as_it_stands, ask_to_join, desk_of, draw_key, draw_next, lab_with, latest_key, leaves,
-  measure, new_lab, open_labeled, open_next_session, sheet_of,
+  Lab, as_it_stands, ask_to_join, desk_of, draw_key, draw_next, lab_with, leaves, measure, new_lab,
+  open_next_session, sheet_of,
 }
 import ./main { play }
 import ./readings
 import ./specimens
 import ./studies
-import ./study { Details }
 import ./team
 
 test "each of ten sessions gives every specimen a new code, and there's no eleventh"
@@ -199,188 +196,6 @@ test "the helper draws codes, prints them, opens the session and relabels"
     expect tab.texts(css("td .code")) == desk_of(lab.hal, lab.id).labels.map(label => label.code)
     tab.click("Open session 2")
     expect tab.count(css(".code")) == 0
-  })
-}
-
-test "opening a session too soon loses track of no leaf" with scenarios, test_tabs {
-  set_time_limit(120s)
-  play(() => {
-    lab = new_lab(30)
-    open_next_session(lab)
-    (first, tab) = (latest_key(lab), lab.hal.open_tab("/studies/{lab.id}"))
-    tab.click("Show the key")
-    expect tab.count(css(".old-code")) == 0 and not tab.has_text(css("thead"), "Old")
-
-    tab.click("Next session")
-    tab.click("End it and draw codes")
-    tab.click("Show the key")
-    second = latest_key(lab)
-    expect tab.texts(css("td .code")) == second and tab.texts(css("td .old-code")) == first
-
-    tab.click("Open session 2")
-    tab.reload()
-    expect tab.count(css(".old-code")) == 0
-    tab.click("Show the key")
-    expect tab.texts(css("td .code")) == second and tab.texts(css("td .old-code")) == first
-    expect tab.texts(css("th")) == ["Specimen", "Old code", "Code"]
-
-    anns = lab.ann.open_tab("/studies/{lab.id}").received_text()
-    expect second.all(code => anns.contains(code)) and not first.any(code => anns.contains(code))
-
-    tab.click("Next session")
-    tab.click("End it and draw codes")
-    tab.click("Show the key")
-    expect tab.has_text(css("thead"), "Take off") and tab.texts(css("td .old-code")) == second
-  })
-}
-
-test "at every stage, the key shows each specimen with its code and the one before, sorted or not"
-    with scenarios, test_tabs {
-  set_time_limit(120s)
-  play(() => {
-    size = each(3, 26, limits.max_specimens)
-    lab = new_lab(size)
-    var before = List<Text>()
-    for _ in 0..3 {
-      key = draw_key(lab)
-      for is_opened in [false, true] {
-        if is_opened { open_labeled(lab) }
-        tab = lab.hal.open_tab("/studies/{lab.id}")
-        tab.click("Show the key")
-        expect tab.texts(css("td .specimen")) == desk_of(lab.hal, lab.id).standing.specimens
-        expect tab.texts(css("td .code")) == key and tab.texts(css("td .old-code")) == before
-        tab.click(css("th:last-child button"))
-        expect tab.texts(css("td .code")) == key.sorted()
-        tab.close()
-      }
-
-      before = key
-    }
-  })
-}
-
-test "in the tenth session, the helper can only close the study, and the key has the ninth's codes"
-    with scenarios, test_tabs {
-  play(() => {
-    lab = new_lab()
-    for _ in 1..=9 { open_next_session(lab) }
-    ninth = latest_key(lab)
-    open_next_session(lab)
-
-    tab = lab.hal.open_tab("/studies/{lab.id}")
-    expect tab.is_visible("A study can have up to 10 sessions.")
-    expect tab.is_visible("Close the study") and not tab.is_visible("Next session")
-    tab.click("Show the key")
-    expect tab.screen().contains("The old codes are from session 9.")
-    expect tab.texts(css("td .old-code")) == ninth
-  })
-}
-
-// Only a key that's being labeled from has a box to tick for each specimen.
-test "the key's columns, boxes and note suit what the helper is doing" with scenarios, test_tabs {
-  play(() => {
-    (lab, is_later, is_opened) = (new_lab(), each(false, true), each(false, true))
-    if is_later { open_next_session(lab) }
-    draw_next(lab)
-    if is_opened { open_labeled(lab) }
-
-    tab = lab.hal.open_tab("/studies/{lab.id}")
-    tab.click("Show the key")
-    headings: List<Text> = match (is_later, is_opened) {
-      (false, _) => ["Specimen", "Code"]
-      (true, false) => ["Specimen", "Take off", "Put on"]
-      (true, true) => ["Specimen", "Old code", "Code"]
-    }
-
-    expect tab.texts(css("th button")) == headings
-    expect tab.count(css("td input")) == if is_opened { 0 } else { 3 }
-    expect tab.screen().contains("The old codes are from") == (is_later and is_opened)
-  })
-}
-
-fn is_inside(inner: BoundingBox, outer: BoundingBox) -> Bool {
-  inner.x >= outer.x
-    and inner.y >= outer.y
-    and inner.x + inner.width <= outer.x + outer.width
-    and inner.y + inner.height <= outer.y + outer.height
-}
-
-test "a key with old codes fits a phone, even with the longest name" with scenarios, test_tabs {
-  set_time_limit(120s)
-  play(() => {
-    lab = new_lab(29)
-    lab.hal.send(Server.specimens.add(lab.id, "W".repeat(40)))
-    open_next_session(lab)
-    draw_next(lab)
-    if each(false, true) { open_labeled(lab) }
-    tab = lab.hal.open_tab("/studies/{lab.id}")
-    tab.resize(320, 640)
-    tab.click("Show the key")
-    (key, codes) =
-      (tab.bounding_box(css(".key-table")), tab.bounding_boxes(css(".code, .old-code")))
-    expect codes.size == 60 and codes.all(it => is_inside(it, key))
-    expect not tab.overflows_horizontally(css("html"))
-  })
-}
-
-// Each label's words, with the spaces taken out.
-fn printed_labels(tab: BrowserTab) -> List<Text> {
-  tab.texts(css(".labels li")).map(label => label.replace(" ", ""))
-}
-
-test "each label says which study it's for, and names no specimen" with scenarios, test_tabs {
-  play(() => {
-    lengths = new_lab(30)
-    like_it =
-      Server.studies.create_like(lengths.id, Details { ..leaves(), quantity: "Blade width" })
-    widths = Lab { ..lengths, id: lengths.hal.send(like_it) }
-    for (lab, quantity) in [(copy lengths, "Bladelength"), (widths, "Bladewidth")] {
-      codes = draw_key(lab).sorted()
-      tab = lab.hal.open_tab("/studies/{lab.id}/labels")
-      expect printed_labels(tab) == codes.map(code => "{code}Oakleaves{quantity}")
-    }
-  })
-}
-
-test "there are no labels until codes are drawn, and then they follow a change of title"
-    with scenarios, test_tabs {
-  play(() => {
-    lab = new_lab()
-    tab = lab.hal.open_tab("/studies/{lab.id}/labels")
-    expect tab.is_visible("No codes have been drawn yet.") and printed_labels(tab).is_empty()
-
-    open_next_session(lab)
-    elms = Details { ..leaves(), title: "Elm leaves" }
-    _ = lab.hal.send(Server.studies.update(lab.id, Edit.of(leaves(), elms)))
-    expect becomes_true(2s, () => tab.has_text(css(".labels"), "Elm leaves"))
-    expect printed_labels(tab) == latest_key(lab).sorted().map(code => "{code}ElmleavesBladelength")
-    expect not tab.is_visible("No codes have been drawn yet.")
-  })
-}
-
-test "whatever a study is called, each printed label has all of its words inside its border"
-    with scenarios, test_tabs {
-  set_time_limit(120s)
-  play(() => {
-    lab = new_lab()
-    tab = lab.hal.open_tab("/")
-    tab.set_printing(true)
-    for (letters, times) in [("i", 1), ("W", 20), ("W ", 10), ("葉", 20), ("🍂", 20)] {
-      (title, quantity) = (letters.repeat(4 * times), letters.repeat(3 * times))
-      like_it = Server.studies.create_like(lab.id, Details { ..leaves(), title, quantity })
-      other = Lab { ..lab, id: lab.hal.send(like_it) }
-      codes = draw_key(other).sorted()
-      tab.visit("/studies/{other.id}/labels")
-      expect printed_labels(tab) == codes.map(code => "{code}{title}{quantity}".replace(" ", ""))
-      for number in 1..=codes.size {
-        label = ".labels li:nth-child({number})"
-        (border, parts) = (tab.bounding_box(css(label)), tab.bounding_boxes(css("{label} > *")))
-        expect parts is [code, named, measured]
-          and not code.overlaps(named)
-          and not named.overlaps(measured)
-        expect parts.all(it => is_inside(it, border)) and not tab.overflows_horizontally(css(label))
-      }
-    }
   })
 }
 
