@@ -1,5 +1,5 @@
 import random
-import ./grid { drying_leaves, results_from }
+import ./grid { drying_leaves, results_by, results_from, whole }
 
 fn hindrance(rows: [Text]) -> Hindrance? {
   if of(results_from(rows), 0.1) is :hindered(it) { it } else { none }
@@ -48,22 +48,17 @@ fn study_cut_short(edit rng: random.Rng, short: Int) -> Results {
     (List.filled_by(people, _ => rng.below(30)), List.filled_by(3, _ => rng.below(90)))
   absent = (rng.below(people), rng.below(3))
   reached = List.filled_by(people, _ => rng.below(3))
-  results_from(List.filled_by(5, specimen => {
-    size = 400 + rng.below(400)
-    cells = List.filled_by(people, measurer => {
-      List.filled_by(3, session => {
-        is_read = if session == short {
-          specimen < reached[measurer]
-        } else {
-          (measurer, session) != absent
-        }
+  sizes = List.filled_by(5, _ => 400 + rng.below(400))
+  results_by(5, people, 3, (specimen, measurer, session) => {
+    is_read = if session == short {
+      specimen < reached[measurer]
+    } else {
+      (measurer, session) != absent
+    }
 
-        if is_read { "{size + habits[measurer] - shifts[session] + rng.below(3)}" } else { "-" }
-      })
-    })
-
-    cells.map(cell => cell.join(" ")).join("|")
-  }))
+    if not is_read { return none }
+    whole(sizes[specimen] + habits[measurer] - shifts[session] + rng.below(3))
+  })
 }
 
 test "however short one session is, a slip in another gives the drift that a skip would" (

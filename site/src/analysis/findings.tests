@@ -1,6 +1,8 @@
 import random
 import ./analysis { conclusions_of, drift_free }
-import ./grid { drying_leaves, is_close, plus_a_half, results_from, results_with_gaps, shifted }
+import ./grid {
+  drying_leaves, grid_of, is_close, results_from, results_with_gaps, shifted, untidy_study,
+}
 
 test "someone who measured alone has an inconsistency, but no tendency" {
   found = of(results_from(["9 11 | - -", "19 21 | - -"]))
@@ -53,7 +55,7 @@ test "with any gaps, two sessions' figures are as far apart as the sessions real
   }
 
   // It's enough that one person measured one specimen every time.
-  if Grid(results, grid.no_shifts(results)).rows().flatten().any(cell => cell.size == 4) {
+  if grid_of(results).rows().flatten().any(cell => cell.size == 4) {
     expect drifts.all(drift => drift.estimate is not none)
   }
 }
@@ -83,21 +85,6 @@ test "only drift is left once a slip is left out, even if that was its session's
   results = results_from(["9.3 0.7 | 0.1 0.7"] + List.filled(3, Text("0.1 0.7 | 0.1 0.7")))
   expect drift_free(results)?.variation is some(:split(_))
   expect conclusions_of(results, without: [0]).findings.variation is :blocked(:only_drift)
-}
-
-// A study with gaps, drift and the odd slip. Its readings end in a half, so that adding tenths to
-// one session doesn't change their last decimal place, and with it the slips' limit.
-pub fn untidy_study(edit rng: random.Rng) -> Results {
-  errors = List.filled_by(60, _ => if rng.chance(0.04) { 900 } else { rng.below(12) })
-  whole = results_with_gaps(
-    edit rng,
-    (specimen, measurer, session) => 20 * specimen
-      + 3 * measurer
-      - 9 * session
-      + errors[12 * specimen + 4 * measurer + session],
-  )
-
-  plus_a_half(whole)
 }
 
 test "with any gaps, each dot is its reading less the shift that the drift chart gives" (

@@ -1,41 +1,64 @@
+// The analysis's other tests get their studies from here too.
 import random
 
-// Reads a row for each specimen, as in "10 11 | 12 -". That has two measurers and two sessions, and
-// its last reading is missing.
-pub fn results_from(rows: [Text]) -> Results {
+// A test file that imported `Results` would get the server's type, so this names the page's for it.
+pub type Sample = Results
+
+// `reading` is given each specimen, measurer and session in turn, and gives none for a missing one.
+pub fn results_by(
+  specimens: Int,
+  measurers: Int,
+  sessions: Int,
+  reading: fn(Int, Int, Int) -> Figure?,
+) -> Results {
   var slots = List<Slot>()
-  for specimen, row in rows {
-    for measurer, cell in row.split('|').list() {
-      for session, typed in cell.trim().split(' ').list() {
-        slots.push(Slot { session, specimen, measurer, code: "", reading: Figure.read(typed) })
+  for specimen in 0..specimens {
+    for measurer in 0..measurers {
+      for session in 0..sessions {
+        taken = reading(specimen, measurer, session)
+        slots.push(Slot { session, specimen, measurer, code: "", reading: taken })
       }
     }
   }
 
   Results {
-    specimens: List.filled_by(rows.size, i => "Leaf {i + 1}"),
-    measurers: List.filled_by(rows[0].split('|').list().size, i => "Person {i + 1}"),
-    session_count: (slots.map(slot => slot.session).max() else 0) + 1,
+    specimens: List.filled_by(specimens, i => "Leaf {i + 1}"),
+    measurers: List.filled_by(measurers, i => "Person {i + 1}"),
+    session_count: sessions,
     slots,
   }
 }
 
-// A study of five specimens, three measurers and four sessions, with any of its readings missing.
-// `reading` is given a specimen, a measurer and a session.
-pub fn results_with_gaps(edit rng: random.Rng, reading: fn(Int, Int, Int) -> Int) -> Results {
-  gap_rate = rng.float()
-  results_from(List.filled_by(5, specimen => {
-    cells = List.filled_by(3, measurer => {
-      List.filled_by(4, session => if rng.chance(gap_rate) {
-        "-"
-      } else {
-        "{reading(specimen, measurer, session)}"
-      })
-    })
+pub fn whole(number: Int) -> Figure { Figure.units(10_000 * number) }
 
-    cells.map(cell => cell.join(" ")).join("|")
-  }))
+pub fn in_tenths(count: Int) -> Figure { Figure.units(1_000 * count) }
+
+pub fn to_two_decimals(value: F64) -> Figure {
+  Figure.from_float((100.0 * value).round() / 100.0, :half_up) else panic("it's too large")
 }
+
+// ## Written out
+
+// Reads a row for each specimen, as in "10 11 | 12 -". That has two measurers and two sessions, and
+// its last reading is missing.
+pub fn results_from(rows: [Text]) -> Results {
+  typed = rows.map(row => row.split('|')
+    .list()
+    .map(cell => { cell.trim().split(' ').list().map(it => Figure.read(it)) }))
+
+  (measurers, sessions) = (typed[0].size, typed[0][0].size)
+  expect typed.all(row => row.size == measurers and row.all(cell => cell.size == sessions))
+  results_by(
+    rows.size,
+    measurers,
+    sessions,
+    (specimen, measurer, session) => typed[specimen][measurer][session],
+  )
+}
+
+pub fn grid_from(rows: [Text]) -> Grid { grid_of(results_from(rows)) }
+
+pub fn grid_of(results: Results) -> Grid { Grid(results, no_shifts(results)) }
 
 // Ann and Bo read four leaves, which shrink by about 4 mm between the two sessions.
 pub fn drying_leaves() -> Results {
@@ -47,12 +70,40 @@ pub fn drying_leaves() -> Results {
   ])
 }
 
+// ## Drawn at random
+
+// A study of five specimens, three measurers and four sessions, with any of its readings missing.
+// `reading` is given a specimen, a measurer and a session.
+pub fn results_with_gaps(edit rng: random.Rng, reading: fn(Int, Int, Int) -> Int) -> Results {
+  gap_rate = rng.float()
+  results_by(5, 3, 4, (specimen, measurer, session) => {
+    if rng.chance(gap_rate) { none } else { whole(reading(specimen, measurer, session)) }
+  })
+}
+
+// A study with gaps, drift and the odd slip. Its readings end in a half, so that adding tenths to
+// one session doesn't change their last decimal place, and with it the slips' limit.
+pub fn untidy_study(edit rng: random.Rng) -> Results {
+  errors = List.filled_by(60, _ => if rng.chance(0.04) { 900 } else { rng.below(12) })
+  results = results_with_gaps(
+    edit rng,
+    (specimen, measurer, session) => 20 * specimen
+      + 3 * measurer
+      - 9 * session
+      + errors[12 * specimen + 4 * measurer + session],
+  )
+
+  plus_a_half(results)
+}
+
+// ## Changing and comparing
+
 // Adds an amount to every reading of one session.
 pub fn shifted(results: Results, session: Int, tenths: Int) -> Results {
   var changed = copy results
   for edit slot in changed.slots {
     if slot.session == session {
-      slot.reading = slot.reading.map(it => it + Figure.units(1_000 * tenths))
+      slot.reading = slot.reading.map(it => it + in_tenths(tenths))
     }
   }
 
@@ -64,14 +115,11 @@ pub fn plus_a_half(results: Results) -> Results {
   Results { ..results, slots }
 }
 
-pub fn grid_from(rows: [Text]) -> Grid {
-  results = results_from(rows)
-  Grid(results, no_shifts(results))
-}
-
 pub fn is_close(value: F64?, expected: F64) -> Bool {
   value is some(it) and (it - expected).abs() < 1e-6
 }
+
+// ## The grid
 
 test "a missing reading is left out, and a zero is kept" {
   grid = grid_from(["0 - | - -", "- - | - -", "1.5 2 | - -"])

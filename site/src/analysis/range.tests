@@ -1,7 +1,10 @@
 import ./advice
 import ./analysis { conclusions_of, drift_free }
-import ./findings { untidy_study }
-import ./grid { plus_a_half, results_from, results_with_gaps, shifted }
+import ./findings
+import ./grid {
+  Sample, plus_a_half, results_by, results_from, results_with_gaps, shifted, to_two_decimals,
+  untidy_study,
+}
 
 // How to draw studies. The sizes are standard deviations, and `missing` is a chance.
 data Design {
@@ -14,19 +17,16 @@ data Design {
   missing: F64 = 0.0,
 }
 
-// The leaves shrink by 1 mm in each session.
-fn Design.draw(self, edit rng: Rng) -> List<Text> {
-  List.filled_by(@leaves, _ => {
+// The leaves shrink by 1 mm in each session, and are read to two decimals.
+fn Design.draw(self, edit rng: Rng) -> Sample {
+  seen_as = List.filled_by(@leaves, _ => {
     size = 60.0 + @specimens * rng.normal()
-    cells = @tendencies.map(tendency => {
-      seen_as = size + tendency + @disagreement * rng.normal()
-      List.filled_by(@sessions, session => {
-        reading = seen_as - F64(session) + @inconsistency * rng.normal()
-        if rng.chance(@missing) { "-" } else { reading.to_fixed(2) }
-      })
-    })
+    @tendencies.map(tendency => size + tendency + @disagreement * rng.normal())
+  })
 
-    cells.map(cell => cell.join(" ")).join("|")
+  results_by(@leaves, @tendencies.size, @sessions, (specimen, measurer, session) => {
+    if rng.chance(@missing) { return none }
+    to_two_decimals(seen_as[specimen][measurer] - F64(session) + @inconsistency * rng.normal())
   })
 }
 
@@ -40,7 +40,7 @@ fn Design.true_share(self) -> F64 {
 fn Design.ranges(self) -> List<Range> {
   var rng = random.new(8)
   List.filled_by(1_000, _ => {
-    found = conclusions_of(results_from(@draw(edit rng))).findings
+    found = conclusions_of(@draw(edit rng)).findings
     :split(split) = found.variation else panic("there are plenty of readings")
     of(split)
   })
@@ -129,14 +129,14 @@ test "coarse readings with any gaps give a range and advice that agree with the 
   var rng = random.new(seed)
   (sizes, habits, shifts) = (rng.below(2), rng.below(2), rng.below(2))
   wobbles = List.filled_by(60, _ => if rng.chance(0.03) { 1 } else { 0 })
-  whole = results_with_gaps(
+  drawn = results_with_gaps(
     edit rng,
     (specimen, measurer, session) => sizes * specimen
       + habits * measurer
       + shifts * session
       + wobbles[12 * specimen + 4 * measurer + session],
   )
-  coarse = if each(false, true) { plus_a_half(whole) } else { whole }
+  coarse = if each(false, true) { plus_a_half(drawn) } else { drawn }
   results = shifted(coarse, rng.below(4), tenths: shifts)
   for outcome in [some(findings.of(results).variation), drift_free(results)?.variation] {
     some(:split(split)) = outcome else continue

@@ -1,9 +1,10 @@
 import random
-import /src/entry { Figure }
 import /src/results { Slot }
 import ./drift
-import ./findings { untidy_study }
-import ./grid { drying_leaves, results_from, results_with_gaps, shifted }
+import ./grid {
+  drying_leaves, grid_of, in_tenths, results_by, results_from, results_with_gaps, shifted,
+  untidy_study, whole,
+}
 
 test "a lost decimal point is flagged, and nothing else is" {
   results = results_from(["10.1 10.3 | 10.6 -", "20.2 201 | 20.9 20.5", "30.0 30.4 | 30.5 31.1"])
@@ -83,7 +84,7 @@ test "with any gaps, one slip among plenty of readings is flagged, and nothing e
   var results =
     results_with_gaps(edit rng, (specimen, measurer, _) => 100 * specimen + 30 * measurer)
   position = rng.below(results.slots.size)
-  readings = Grid(results, grid.no_shifts(results))
+  readings = grid_of(results)
   is_plenty = every specimen in 0..5 { grid.count(readings.of_specimen(specimen)) >= 6 }
   if not is_plenty { return }
 
@@ -122,24 +123,21 @@ fn close_run_study(edit rng: random.Rng) -> Results {
   (people, sessions) = (rng.between(2, 4), rng.between(1, 3))
   gap_rates = List.filled_by(people, _ => 0.7 * rng.float())
   has_twins = rng.chance(0.3)
-  results_from(List.filled_by(rng.between(3, 7), _ => {
-    size = 400 + rng.below(400)
-    var cells = gap_rates.map(gap_rate => {
-      List
-        .filled_by(sessions, session => {
-          error = if rng.chance(0.1) { [6, 7, 12, 13, 900][rng.below(5)] } else { rng.below(2) }
-          if rng.chance(gap_rate) {
-            "-"
-          } else {
-            "{Figure.units(1_000 * (size - 9 * session + error))}"
-          }
-        })
-        .join(" ")
-    })
+  sizes = List.filled_by(rng.between(3, 7), _ => 400 + rng.below(400))
+  var results = results_by(sizes.size, people, sessions, (specimen, measurer, session) => {
+    if rng.chance(gap_rates[measurer]) { return none }
+    error = if rng.chance(0.1) { [6, 7, 12, 13, 900][rng.below(5)] } else { rng.below(2) }
+    in_tenths(sizes[specimen] - 9 * session + error)
+  })
 
-    if has_twins { cells[1] = copy cells[0] }
-    cells.join("|")
-  }))
+  firsts = results.slots.filter(slot => slot.measurer == 0).map(slot => slot.reading)
+  for edit slot in results.slots {
+    if has_twins and slot.measurer == 1 {
+      slot.reading = firsts[slot.specimen * sessions + slot.session]
+    }
+  }
+
+  results
 }
 
 // Each flagged reading's specimen, session and measurer's name.
@@ -180,14 +178,11 @@ test "however few leaves some people read, another's slip is all that's flagged"
     [6, 6, rng.between(2, 6)] + List.filled_by(rng.below(3), _ => rng.below(3))
   rng.shuffle(edit reached)
   habits = reached.map(_ => rng.below(50))
-  results = results_from(List.filled_by(6, specimen => {
-    size = 400 + rng.below(400)
-    List
-      .filled_by(reached.size, it => {
-        if specimen < reached[it] { "{size + habits[it] + rng.below(3)}" } else { "-" }
-      })
-      .join("|")
-  }))
+  sizes = List.filled_by(6, _ => 400 + rng.below(400))
+  results = results_by(6, reached.size, 1, (specimen, measurer, _) => {
+    if specimen >= reached[measurer] { return none }
+    whole(sizes[specimen] + habits[measurer] + rng.below(3))
+  })
 
   for position, slot in results.slots {
     if slot.specimen >= 2 or reached[slot.measurer] < 6 { continue }

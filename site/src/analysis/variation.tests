@@ -1,5 +1,5 @@
 import random
-import ./grid { grid_from, is_close }
+import ./grid { grid_from, grid_of, is_close, results_by, whole }
 
 fn percents(rows: [Text]) -> List<Text> {
   split(grid_from(rows)).parts.map(part => "{part.source.name} {part.percent}")
@@ -73,14 +73,12 @@ test "any complete study matches the textbook" (seed: u32) {
   (leaves, people, repeats) = (rng.between(2, 6), rng.between(2, 5), rng.between(2, 4))
   rows = List.filled_by(
     leaves,
-    i => List.filled_by(
-      people,
-      j => List.filled_by(repeats, _ => F64(50 * i + 9 * j + rng.below(40))),
-    ),
+    i => List.filled_by(people, j => List.filled_by(repeats, _ => 50 * i + 9 * j + rng.below(40))),
   )
-  typed = rows.map(row => row.map(cell => cell.map(it => it.to_fixed(0)).join(" ")).join("|"))
-  parts = split(grid_from(typed)).parts
-  for i, expected in textbook_variances(rows) {
+  results = results_by(leaves, people, repeats, (i, j, k) => whole(rows[i][j][k]))
+  parts = split(grid_of(results)).parts
+  floats = rows.map(row => row.map(cell => cell.map(it => F64(it))))
+  for i, expected in textbook_variances(floats) {
     expect is_close(parts[i].variance, max(expected, 0.0))
   }
 }
@@ -106,15 +104,9 @@ test "with any gaps, adding 500 to every reading changes no variance" (seed: u32
 fn variances_with_gaps(seed: u32, shift: Int) -> List<F64> {
   var rng = random.new(seed)
   gap_rate = rng.float()
-  typed = List.filled_by(
-    4,
-    _ => List
-      .filled_by(3, _ => {
-        List
-          .filled_by(3, _ => if rng.chance(gap_rate) { "-" } else { "{shift + rng.below(30)}" })
-          .join(" ")
-      })
-      .join("|"),
-  )
-  split(grid_from(typed)).parts.map(part => part.variance) catch _ { [] }
+  results = results_by(4, 3, 3, (_, _, _) => {
+    if rng.chance(gap_rate) { none } else { whole(shift + rng.below(30)) }
+  })
+
+  split(grid_of(results)).parts.map(part => part.variance) catch _ { [] }
 }
