@@ -57,6 +57,6 @@ pub fn Drift.freedom_used(self) -> Int { @origins.count(it => it is not none) - 
 
 // The chart's shifts add up to zero. So this much of the origins isn't drift, and is part of every
 // specimen's size.
-pub fn Drift.level(self) -> F64 {
+pub fn Drift.mean_origin(self) -> F64 {
   mean(@origins.filter_map(it => it).map(it => F64(it))) else panic("two sessions have readings")
 }

@@ -44,7 +44,7 @@ test "a flagged reading moves no shift, however far out it is" {
 // other two they read every leaf, but someone may have missed a session.
 fn study_cut_short(edit rng: random.Rng, short: Int) -> Results {
   people = rng.between(2, 3)
-  (habits, shifts) =
+  (tendencies, shifts) =
     (List.filled_by(people, _ => rng.below(30)), List.filled_by(3, _ => rng.below(90)))
   absent = (rng.below(people), rng.below(3))
   reached = List.filled_by(people, _ => rng.below(3))
@@ -57,7 +57,7 @@ fn study_cut_short(edit rng: random.Rng, short: Int) -> Results {
     }
 
     if not is_read { return none }
-    whole(sizes[specimen] + habits[measurer] - shifts[session] + rng.below(3))
+    whole(sizes[specimen] + tendencies[measurer] - shifts[session] + rng.below(3))
   })
 }
 

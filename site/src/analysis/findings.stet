@@ -32,7 +32,7 @@ pub fn without_drift(results: Results, drift: Drift) -> Findings {
   rebased = origins.subtract(results, drift.origins)
   drift_chart = drifts(slips.without(results, drift.flagged.map(slip => slip.position)))
   var found = of_remainders(rebased, drift.shifts, drift.freedom_used(), drift_chart)
-  found.sizes = found.sizes.map(it => raised(it, drift.level()))
+  found.sizes = found.sizes.map(it => raised(it, drift.mean_origin()))
 
   figures = grid.taken(results.slots)
   if found.variation is :blocked(:no_variation) and figures.any(it => it != figures[0]) {

@@ -1,8 +1,13 @@
 // The arithmetic that the statistics share.
 import math
+import sorted
 
 pub fn mean(values: [F64]) -> F64? {
   if values.is_empty() { none } else { math.sum(values) / F64(values.size) }
+}
+
+pub fn quantile(values: [F64], fraction: F64) -> F64? {
+  sorted.quantiles(values, [fraction])?.first()
 }
 
 // The sum of the squared distances from the mean.

@@ -127,12 +127,12 @@ test "coarse readings with any gaps give a range and advice that agree with the 
 ) {
   set_time_limit(2m)
   var rng = random.new(seed)
-  (sizes, habits, shifts) = (rng.below(2), rng.below(2), rng.below(2))
+  (sizes, tendencies, shifts) = (rng.below(2), rng.below(2), rng.below(2))
   wobbles = List.filled_by(60, _ => if rng.chance(0.03) { 1 } else { 0 })
   drawn = results_with_gaps(
     edit rng,
     (specimen, measurer, session) => sizes * specimen
-      + habits * measurer
+      + tendencies * measurer
       + shifts * session
       + wobbles[12 * specimen + 4 * measurer + session],
   )

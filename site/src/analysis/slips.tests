@@ -177,11 +177,11 @@ test "however few leaves some people read, another's slip is all that's flagged"
   var reached: List<Int> =
     [6, 6, rng.between(2, 6)] + List.filled_by(rng.below(3), _ => rng.below(3))
   rng.shuffle(edit reached)
-  habits = reached.map(_ => rng.below(50))
+  tendencies = reached.map(_ => rng.below(50))
   sizes = List.filled_by(6, _ => 400 + rng.below(400))
   results = results_by(6, reached.size, 1, (specimen, measurer, _) => {
     if specimen >= reached[measurer] { return none }
-    whole(sizes[specimen] + habits[measurer] + rng.below(3))
+    whole(sizes[specimen] + tendencies[measurer] + rng.below(3))
   })
 
   for position, slot in results.slots {
