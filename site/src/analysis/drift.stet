@@ -5,9 +5,9 @@
 import /src/entry { Figure }
 import /src/results { Results }
 import ./fit
-import ./grid
-import ./numbers { freedom_within, mean }
+import ./numbers { mean }
 import ./origins
+import ./repeat_grid { RepeatGrid }
 import ./slips { Slip }
 
 // A session's shift is in two parts: its origin, and the rest. A session with no readings has no
@@ -24,6 +24,10 @@ pub fn of(results: Results, resolution: F64) -> Allowance {
   firsts = origins.of(results)
   sessions = List.filled_by(firsts.size, it => it).filter(it => firsts[it] is not none)
   if sessions.size < 2 { return :needless }
+
+  // This fit has the slips in it, so its shifts are no use. It's tried to tell two failures apart.
+  // If it fails, the study lacks repeats, and the verdict says which. If only the one below does,
+  // the slips are why.
   _ = shifts_of(sessions, results) catch hindrance { return :hindered(hindrance) }
 
   flagged = slips.find_without_drift(results, resolution)
@@ -39,17 +43,14 @@ pub fn of(results: Results, resolution: F64) -> Allowance {
 // This is the fit that the drift chart shows. It fails unless each of these sessions gets a shift,
 // with some of the repeats' degrees of freedom to spare.
 fn shifts_of(sessions: [Int], results: Results) -> List<F64> {
-  repeats = grid.repeats(results).values()
+  repeats = RepeatGrid(results)
   for session in sessions {
-    if repeats.all(cells => cells[session].is_empty()) { fail Hindrance.unrepeated(session) }
+    if not repeats.has_session(session) { fail Hindrance.unrepeated(session) }
   }
 
-  fitted = fit.of_rows(repeats, results.session_count) else fail Hindrance.unlinked
-  if freedom_within(repeats.map(cells => cells.flatten())) < sessions.size {
-    fail Hindrance.too_few_repeats
-  }
-
-  copy fitted.tendencies
+  fitted = fit.of_sessions(repeats) else fail Hindrance.unlinked
+  if repeats.freedom() < sessions.size { fail Hindrance.too_few_repeats }
+  copy fitted.offsets
 }
 
 // How many of the repeats' degrees of freedom the shifts use up.

@@ -5,6 +5,7 @@ import ./fit
 import ./grid { Grid }
 import ./numbers { freedom_within, mean, pooled_variance }
 import ./origins
+import ./repeat_grid { RepeatGrid }
 import ./slips
 import ./variation { Outcome }
 
@@ -46,7 +47,7 @@ pub fn without_drift(results: Results, drift: Drift) -> Findings {
 // freedom the shifts took.
 fn of_remainders(results: Results, shifts: [F64], used: Int, drift_chart: [Finding]) -> Findings {
   readings = Grid(results, shifts)
-  fitted = fit.of(readings)
+  fitted = fit.of_measurers(readings)
   var sizes = List.filled_by(results.specimens.size, it => size(readings.of_specimen(it), fitted))
   var by_measurer = List.filled(results.measurers.size, List<Mark>())
 
@@ -78,12 +79,12 @@ fn raised(finding: Finding, amount: F64) -> Finding {
   }
 }
 
-// The sessions are fitted as the people are, from the repeats.
 fn drifts(results: Results) -> List<Finding> {
-  repeats = grid.repeats(results)
+  repeats = RepeatGrid(results)
   var by_session = List.filled(results.session_count, List<Mark>())
-  if fit.of_rows(repeats.values(), results.session_count) is some(fitted) {
-    for (_, measurer), cells in repeats {
+  if fit.of_sessions(repeats) is some(fitted) {
+    for row, cells in repeats.rows {
+      measurer = repeats.measurers[row]
       usual = mean(fitted.corrected(cells)) else panic("a repeat has readings")
       for session, cell in cells {
         by_session[session].extend(cell.map(value => Mark { measurer, value: value - usual }))

@@ -1,13 +1,10 @@
-// A study's readings, by specimen and measurer. Every statistic is worked out from these.
+// A study's readings, by specimen and measurer. The shares, sizes, tendencies and inconsistencies
+// are worked out from these. Drift goes by repeat_grid.stet, and slips mostly by leveling.stet.
 import /src/entry { Figure }
 import /src/results { Results, Slot }
 
 // The readings that were taken. A missing one adds nothing, and no other is dropped.
 pub fn taken(slots: [Slot]) -> List<Figure> {
-  claim every figure: Figure {
-    result.count(it => it == figure) == slots.count(slot => slot.reading == some(figure))
-  }
-
   claim result == slots.filter_map(slot => slot.reading)
 
   var figures = List<Figure>()
@@ -98,17 +95,3 @@ pub fn Grid.columns(self) -> List<List<List<F64>>> {
 }
 
 pub fn count(cells: [List<F64>]) -> Int { cells.sum(cell => cell.size) }
-
-// Only a repeat can show drift. This has a row for each specimen and measurer with more than one
-// reading, and the row has a cell for each session.
-pub fn repeats(results: Results) -> Map<(Size, Size), List<List<F64>>> {
-  var rows = Map<(Size, Size), List<List<F64>>>()
-  no_readings = List.filled(results.session_count, List<F64>())
-  for slot in results.slots {
-    value = F64(slot.reading else continue)
-    rows.get_or_insert((slot.specimen, slot.measurer), no_readings)[slot.session].push(value)
-  }
-
-  rows.retain((_, cells) => count(cells) > 1)
-  rows
-}

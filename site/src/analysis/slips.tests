@@ -5,6 +5,7 @@ import ./grid {
   drying_leaves, grid_of, in_tenths, results_by, results_from, results_with_gaps, shifted,
   untidy_study, whole,
 }
+import ./repeat_grid { RepeatGrid }
 
 test "a lost decimal point is flagged, and nothing else is" {
   results = results_from(["10.1 10.3 | 10.6 -", "20.2 201 | 20.9 20.5", "30.0 30.4 | 30.5 31.1"])
@@ -225,7 +226,7 @@ test "with any gaps, readings that are just a size, a tendency and a shift have 
     edit rng,
     (specimen, measurer, session) => sizes[specimen] + tendencies[measurer] + shifts[session],
   )
-  is_linked = grid.repeats(results).any((_, cells) => grid.count(cells) == 4)
+  is_linked = RepeatGrid(results).rows.any(cells => grid.count(cells) == 4)
   if is_linked { expect find_without_drift(results, 1.0).is_empty() }
 }
 

@@ -41,7 +41,7 @@ fn split(grid: Grid, used: Int = 0) -> Split {
   rows = grid.rows()
   readings = rows.flatten().flatten()
   if rows.size < 2 { fail Obstacle.too_few_specimens }
-  fitted = fit.of(grid) else fail Obstacle.nothing_shared
+  fitted = fit.of_measurers(grid) else fail Obstacle.nothing_shared
   equations = equations_for(rows, grid.columns(), fitted, used)
   if equations.repeats is none and equations.misfit is none { fail Obstacle.nothing_repeated }
 
