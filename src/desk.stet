@@ -75,7 +75,7 @@ fn progress(db: State, id: Str, study: Study, measurer_id: Str, name: Str) -> Me
     name,
     sealed: turns.count(turn => turn.status is :sealed),
     skipped: turns.count(turn => turn.status is :skipped),
-    may_remove: not sheet.has_begun(db, id, measurer_id),
+    may_remove: not sheet.has_answered(db, id, measurer_id),
   }
 }
 

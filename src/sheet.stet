@@ -52,6 +52,7 @@ fn turn_for(db: State, id: Str, measurer_id: Str, code: Str) -> Turn {
   }
 }
 
-pub fn has_begun(db: State, id: Str, measurer_id: Str) -> Bool {
+// Whether they have entered a reading or skipped a code, in any session.
+pub fn has_answered(db: State, id: Str, measurer_id: Str) -> Bool {
   db.entries.count_under((id, measurer_id)) > 0
 }

@@ -4,7 +4,7 @@ import unicode
 import server/backend { User }
 import ../share/limits { max_specimens }
 import ./access
-import ./names { key }
+import ./names { normalized }
 import ./state { State }
 import ./study { SpecimenName, Study }
 
@@ -24,7 +24,7 @@ fn new_name(typed: Str, listed: [SpecimenName]) -> SpecimenName {
     "Keep each name to 40 characters, with one on each line.",
     field: "names",
   )
-  if listed.any(other => key(other) == key(name)) {
+  if listed.any(other => normalized(other) == normalized(name)) {
     fail calls.invalid(
       "“{name}” would be listed twice. Give each specimen its own name.",
       field: "names",

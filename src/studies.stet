@@ -8,7 +8,7 @@ import ./sheet
 import ./state { State }
 import ./study { Details, Stage, Study }
 
-// `waiting` counts the codes that this user has yet to answer for.
+// `unanswered` counts the codes that this user has yet to answer for.
 pub data ListedStudy {
   key id: Text,
   details: Details,
@@ -16,7 +16,7 @@ pub data ListedStudy {
   is_helper: Bool,
   stage: Stage,
   session_number: Int,
-  waiting: Int,
+  unanswered: Int,
 }
 
 // Newest first.
@@ -34,7 +34,7 @@ fn listed(db: State, user: User, id: Str, study: Study) -> ListedStudy {
     is_helper,
     stage: study.stage(),
     session_number: study.session_number(),
-    waiting: turns.count(turn => turn.status is :waiting),
+    unanswered: turns.count(turn => turn.status is :waiting),
   }
 }
 
@@ -161,7 +161,9 @@ export mutation delete(user: User, edit db: State, id: Text) {
     fail calls.invalid("Measuring has begun, so this study can be closed but not deleted.")
   }
 
-  if study.measurer_ids.any(it => sheet.has_begun(db, id, it)) {
+  // Nobody can answer before a session opens. But the proof that nobody who has answered is removed
+  // starts from any rows at all, so it needs that ruled out here.
+  if study.measurer_ids.any(it => sheet.has_answered(db, id, it)) {
     panic("every entry has a session")
   }
 

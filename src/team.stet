@@ -5,7 +5,7 @@ import ../share/limits { max_measurers }
 import ./access
 import ./account
 import ./invitations
-import ./names { key }
+import ./names { normalized }
 import ./sheet
 import ./state { State }
 import ./study { Details, Study }
@@ -81,6 +81,9 @@ export mutation let_in(user: User, edit db: State, id: Text, person_id: Text) {
   var study = access.study_to_manage(db, user, id)
   if study.measurer_ids.has(person_id) { return }
   if not study.waiting_ids.has(person_id) { fail calls.invalid("They aren't waiting any more.") }
+
+  // `accept` never lets the helper wait. But the proof that the helper never measures starts from
+  // any rows at all, so it needs that ruled out here.
   if person_id == study.helper_id { panic("the helper can't ask to join") }
 
   study.waiting_ids.retain(other => other != person_id)
@@ -88,41 +91,45 @@ export mutation let_in(user: User, edit db: State, id: Text, person_id: Text) {
   db.studies.put(id, study)
 }
 
-// This replaces the invitation too, or they could ask again at once.
-export mutation turn_away(_user: User, id: Text, person_id: Text) -> After<Refusal, ()> {
-  After(Refusal { id, person_id, invitation: invitations.draw() })
+export mutation turn_away(_user: User, id: Text, person_id: Text) -> After<Dismissal, ()> {
+  After(Dismissal { id, person_id, roster: :waiting_list, invitation: invitations.draw() })
 }
 
-data Refusal { id: Text, person_id: Text, invitation: Text }
+export mutation remove(_user: User, id: Text, measurer_id: Text) -> After<Dismissal, ()> {
+  After(Dismissal {
+    id,
+    person_id: measurer_id,
+    roster: :measurers,
+    invitation: invitations.draw(),
+  })
+}
 
-Refusal is backend.Change {
+type Roster = waiting_list | measurers
+
+// Takes someone off a roster, and replaces the invitation, or they could come straight back. If
+// they're off it already, nothing changes.
+data Dismissal { id: Text, person_id: Text, roster: Roster, invitation: Text }
+
+Dismissal is backend.Change {
   fn save(self, user: User, edit db: State, edit _tx: Tx) {
     var study = access.study_to_manage(db, user, @id)
-    if study.measurer_ids.has(@person_id) { fail calls.invalid("They've been let in already.") }
-    if not study.waiting_ids.has(@person_id) { return }
+    is_measurer = study.measurer_ids.has(@person_id)
+    match @roster {
+      :waiting_list => {
+        if is_measurer { fail calls.invalid("They've been let in already.") }
+        if not study.waiting_ids.has(@person_id) { return }
+        study.waiting_ids.retain(other => other != @person_id)
+      }
+      :measurers => {
+        if not is_measurer { return }
+        if sheet.has_answered(db, @id, @person_id) {
+          fail calls.invalid("They've begun measuring, so they can't be removed.")
+        }
 
-    study.waiting_ids.retain(other => other != @person_id)
-    study.invitation = @invitation
-    db.studies.put(@id, study)
-  }
-}
-
-// This replaces the invitation too, or they could come straight back.
-export mutation remove(_user: User, id: Text, measurer_id: Text) -> After<Removal, ()> {
-  After(Removal { id, measurer_id, invitation: invitations.draw() })
-}
-
-data Removal { id: Text, measurer_id: Text, invitation: Text }
-
-Removal is backend.Change {
-  fn save(self, user: User, edit db: State, edit _tx: Tx) {
-    var study = access.study_to_manage(db, user, @id)
-    if not study.measurer_ids.has(@measurer_id) { return }
-    if sheet.has_begun(db, @id, @measurer_id) {
-      fail calls.invalid("They've begun measuring, so they can't be removed.")
+        study.measurer_ids.retain(other => other != @person_id)
+      }
     }
 
-    study.measurer_ids.retain(other => other != @measurer_id)
     study.invitation = @invitation
     db.studies.put(@id, study)
   }
@@ -143,18 +150,18 @@ pub fn waiting_names(db: State, study: Study) -> List<Text> {
 
 pub spec fn are_names_of(shown: [Text], db: State, study: Study) -> Bool {
   shown.size == study.measurer_ids.size
-    and shown.all_distinct(name => key(name))
+    and shown.all_distinct(name => normalized(name))
     and every i, id in study.measurer_ids { shown[i].starts_with(db.names.row(id) else "") }
 }
 
 fn numbered(given: [Text]) -> List<Text> {
-  claim result.size == given.size and result.all_distinct(name => key(name))
+  claim result.size == given.size and result.all_distinct(name => normalized(name))
   claim every i, name in given { result[i].starts_with(name) }
 
   var shown = List<Text>()
   for name in given {
     var unique = copy name, number = 1
-    while shown.any(other => key(other) == key(unique)) {
+    while shown.any(other => normalized(other) == normalized(unique)) {
       number += 1
       unique = "{name} ({number})"
     }

@@ -76,8 +76,8 @@ view StageBadge(study: ListedStudy) {
   match study.stage {
     :listing => <span class="badge">"Getting ready"</span>
     :labeling => <span class="badge">"Labeling for session {study.session_number}"</span>
-    :measuring if study.waiting > 0 => <span class="badge warning">
-      "Your turn: {study.waiting} to measure"
+    :measuring if study.unanswered > 0 => <span class="badge warning">
+      "Your turn: {study.unanswered} to measure"
     </span>
     :measuring => <span class="badge">"Session {study.session_number} is open"</span>
     :closed => <span class="badge success">"Results are in"</span>
