@@ -61,7 +61,7 @@ test "only the specimens are carried over, and for a measurer only once the stud
     expect specimens_of(lab.ann, anns) == if reached is :closed { three } else { [] }
     for desk in [desk_of(lab.hal, hals), desk_of(lab.ann, anns)] {
       expect desk.standing.stage is :listing and desk.session_number == 0
-      expect desk.measurers.is_empty() and desk.waiting.is_empty() and desk.labels.is_empty()
+      expect desk.measurers.is_empty() and desk.waiting.is_empty() and desk.key_rows.is_empty()
     }
 
     expect lab.hal.send(Server.study_page.open(lab.id)) == as_it_was
@@ -161,7 +161,7 @@ test "a measurer tightens a closed study's method, and its helper measures this 
     expect listed(tab) == three and tab.is_visible("Blade length, in mm · Helper: ann")
     expect tab.texts(css(".method")) == ["Tip to stalk, pressed flat."]
     desk = desk_of(lab.ann, id)
-    expect desk.measurers.is_empty() and desk.labels.is_empty()
+    expect desk.measurers.is_empty() and desk.key_rows.is_empty()
     expect desk.invitation != old_invitation
     for other in [lab.hal, lab.bo] { expect other.open_tab("/").count(css(".study")) == 1 }
 

@@ -51,9 +51,7 @@ pub fn results_of(client: TestClient, id: Str) -> Results {
   shown
 }
 
-pub fn latest_key(lab: Lab) -> List<Text> {
-  desk_of(lab.hal, lab.id).labels.map(label => label.code)
-}
+pub fn latest_key(lab: Lab) -> List<Text> { desk_of(lab.hal, lab.id).key_rows.map(row => row.code) }
 
 // ## The helper's steps
 
@@ -102,7 +100,7 @@ pub type Round = List<Reading?>
 
 // Goes through the open session, and answers for each leaf.
 pub fn measure(lab: Lab, measurer: TestClient, readings: Round) {
-  key = desk_of(lab.hal, lab.id).labels.map(label => label.code)
+  key = latest_key(lab)
   for _ in key {
     turn = next_turn(measurer, lab.id)
     match readings[key.find(turn.value.code) else panic("it isn't in the key")] {

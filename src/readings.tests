@@ -3,8 +3,8 @@ import test_tabs { BrowserTab, css }
 import server/scenarios { becomes_true, wait }
 import ./account { joined }
 import ./lab {
-  close, desk_of, draw_next, new_lab, next_turn, open_labeled, open_next_session, results_of,
-  sheet_of,
+  close, desk_of, draw_next, latest_key, new_lab, next_turn, open_labeled, open_next_session,
+  results_of, sheet_of,
 }
 import ./main { play }
 import ./team
@@ -15,7 +15,7 @@ test "each measurer gets each code once, in an order of their own" with scenario
     var orders_differ = false
     for _ in 0..5 {
       open_next_session(lab)
-      drawn = desk_of(lab.hal, lab.id).labels.map(label => label.code).sorted()
+      drawn = latest_key(lab).sorted()
       anns = sheet_of(lab.ann, lab.id).turns.map(turn => turn.code)
       bos = sheet_of(lab.bo, lab.id).turns.map(turn => turn.code)
       expect anns.sorted() == drawn and bos.sorted() == drawn
@@ -51,8 +51,8 @@ test "a reading is refused before its session opens, and after it ends" with sce
     draw_next(lab)
     expect lab.ann.send(late) fails e and e.message.contains("has ended")
     expect sheet_of(lab.ann, lab.id).turns.is_empty()
-    for label in desk_of(lab.hal, lab.id).labels {
-      early = Seen.of(Turn { code: label.code, status: :waiting, corrections: 0 })
+    for row in desk_of(lab.hal, lab.id).key_rows {
+      early = Seen.of(Turn { code: row.code, status: :waiting, corrections: 0 })
       expect lab.ann.send(Server.readings.record(lab.id, early, 5)) fails e and e.kind is :invalid
     }
 

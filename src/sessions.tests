@@ -4,8 +4,8 @@ import server/scenarios { TestClient, kill, start, wait }
 import ./account { joined, joined_as }
 import ./entry { Reading }
 import ./lab {
-  Lab, as_it_stands, ask_to_join, desk_of, draw_key, draw_next, lab_with, leaves, measure, new_lab,
-  open_next_session, sheet_of,
+  Lab, as_it_stands, ask_to_join, desk_of, draw_key, draw_next, lab_with, latest_key, leaves,
+  measure, new_lab, open_next_session, sheet_of,
 }
 import ./main { play }
 import ./readings
@@ -22,8 +22,8 @@ test "each of ten sessions gives every specimen a new code, and there's no eleve
       open_next_session(lab)
       desk = desk_of(lab.hal, lab.id)
       expect desk.session_number == number
-      expect desk.labels.map(label => label.specimen) == ["Torn", "Spotted", "Curled"]
-      for label in desk.labels { expect seen_codes.add(label.code) }
+      expect desk.key_rows.map(row => row.specimen) == ["Torn", "Spotted", "Curled"]
+      for row in desk.key_rows { expect seen_codes.add(row.code) }
     }
 
     expect draw_next(lab) fails e and e.message == "A study can have up to 10 sessions."
@@ -93,7 +93,7 @@ test "the list can change again if its codes are discarded, until measuring begi
     lab.hal.send(Server.specimens.add(lab.id, "Late"))
 
     open_next_session(lab)
-    expect desk_of(lab.hal, lab.id).labels.size == 4
+    expect desk_of(lab.hal, lab.id).key_rows.size == 4
     expect lab.hal.send(Server.specimens.remove(lab.id, "Late")) fails e
       and e.message.contains("have codes")
     expect lab.hal.send(Server.sessions.discard_codes(as_it_stands(lab))) fails e
@@ -173,7 +173,7 @@ test "the helper draws codes, prints them, opens the session and relabels"
     tab.click("Discard the codes")
     tab.click("Draw codes for session 1")
     tab.click("Show the key")
-    first = desk_of(lab.hal, lab.id).labels.map(label => label.code)
+    first = latest_key(lab)
     expect tab.texts(css("td .specimen")) == ["Torn", "Spotted", "Curled"]
     expect tab.texts(css("td .code")) == first
 
@@ -193,7 +193,7 @@ test "the helper draws codes, prints them, opens the session and relabels"
     expect tab.count(css(".code")) == 0
     tab.click("Show the key")
     expect tab.texts(css(".old-code")) == first
-    expect tab.texts(css("td .code")) == desk_of(lab.hal, lab.id).labels.map(label => label.code)
+    expect tab.texts(css("td .code")) == latest_key(lab)
     tab.click("Open session 2")
     expect tab.count(css(".code")) == 0
   })

@@ -60,8 +60,11 @@ pub fn Study.latest_session(self) -> Session? {
   if @upcoming is not none { @upcoming } else { @sessions.last() }
 }
 
-// The one before that.
-pub fn Study.previous_session(self) -> Session? { @sessions.get(@session_number() - 2) }
+// The one before that. The first session has none.
+pub fn Study.previous_session(self) -> Session? {
+  number = @session_number() - 1
+  if number < 1 { none } else { @sessions[number - 1] }
+}
 
 // The latest session's number. The first is 1.
 pub fn Study.session_number(self) -> Int {

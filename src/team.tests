@@ -127,8 +127,8 @@ test "a stranger with the invitation can't answer for a code, or get the results
     open_next_session(lab)
     desk = desk_of(lab.hal, lab.id)
     _ = mal.send(Server.team.accept(desk.invitation))
-    for label in desk.labels {
-      turn = Seen.of(Turn { code: label.code, status: :waiting, corrections: 0 })
+    for row in desk.key_rows {
+      turn = Seen.of(Turn { code: row.code, status: :waiting, corrections: 0 })
       expect mal.send(Server.readings.skip(lab.id, turn)) fails e and e.kind is :not_found
       expect mal.send(Server.readings.record(lab.id, turn, 5)) fails e and e.kind is :not_found
     }

@@ -66,7 +66,7 @@ def run_session(study, session, helper, measurers):
     helper.call("sessions/draw_codes", seen=helper.sees(study, "desk")["standing"], missing=0)
     desk = helper.sees(study, "desk")
     helper.call("sessions/open", seen=desk["standing"], listed=[it["id"] for it in desk["measurers"]])
-    key = [label["code"] for label in desk["labels"]]
+    key = [row["code"] for row in desk["key_rows"]]
 
     def measure(number):
         for turn in measurers[number].sees(study, "sheet")["turns"]:
@@ -111,7 +111,7 @@ try:
 
     desk = helper.sees(another, "desk")
     assert desk["standing"]["specimens"] == [f"Leaf {i}" for i in range(SPECIMENS)]
-    assert desk["measurers"] == desk["labels"] == []
+    assert desk["measurers"] == desk["key_rows"] == []
 finally:
     server.kill()
     server.wait()

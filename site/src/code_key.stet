@@ -1,13 +1,10 @@
 // Which code is which specimen. It's covered until the helper asks, since the measurers are often
 // still beside them when a session ends.
-import fields
 import icons { Icon }
 import extra/data_table
 import ../../share/limits { max_specimens }
 import ../../src/desk { Desk }
-
-data KeyRow { specimen: Text, old_code: Text?, code: Text }
-KeyRow is fields.Fields
+import ../../src/study { Stage }
 
 pub view CodeKey(id: Text, desk: Desk) {
   var is_uncovered = false
@@ -20,7 +17,7 @@ pub view CodeKey(id: Text, desk: Desk) {
     <a class="button" href="/studies/{id}/labels"><Icon name={icons.printer}/>"Labels to print"</a>
   </header>
   if @is_uncovered {
-    <KeyTable desk={desk} is_checklist={desk.standing.stage is :labeling}/>
+    <KeyTable desk={desk}/>
   } else {
     <div class="empty">
       <Icon name={icons.eye_off}/>
@@ -30,32 +27,43 @@ pub view CodeKey(id: Text, desk: Desk) {
   }
 }
 
+// What the helper needs the key for. While they label, it has a box to tick for each specimen.
+table Purpose     | old_heading: Str? | new_heading: Str | is_checklist: Bool {
+  first_labeling  | none              | "Code"           | true
+  first_measuring | none              | "Code"           | false
+  relabeling      | "Take off"        | "Put on"         | true
+  later_measuring | "Old code"        | "Code"           | false
+}
+
+table purpose_at(stage: Stage, session_number: Int) -> Purpose {
+  :labeling | 1 => :first_labeling
+  :labeling | _ => :relabeling
+  _         | 1 => :first_measuring
+  _         | _ => :later_measuring
+}
+
+fn columns_for(purpose: Purpose) -> List<data_table.Column> {
+  var columns: List<data_table.Column> = [data_table.column("specimen", "Specimen")]
+  if purpose.old_heading is some(heading) { columns.push(data_table.column("old_code", heading)) }
+  columns.push(data_table.column("code", purpose.new_heading))
+  columns
+}
+
 // It's all on one page, so that no specimen is overlooked.
-view KeyTable(desk: Desk, is_checklist: Bool) {
+view KeyTable(desk: Desk) {
   var query = data_table.Query { page_size: max_specimens }
-  live rows =
-    desk.labels.map(it => KeyRow { specimen: it.specimen, old_code: it.old_code, code: it.code })
-  live has_old_codes = @rows.any(row => row.old_code is not none)
-  live is_relabeling = @has_old_codes and is_checklist
-  live columns = [
-    data_table.column("specimen", "Specimen"),
-    data_table.column(
-      "old_code",
-      if @is_relabeling { "Take off" } else { "Old code" },
-      hidden: not @has_old_codes,
-    ),
-    data_table.column("code", if @is_relabeling { "Put on" } else { "Code" }),
-  ]
+  live purpose = purpose_at(desk.standing.stage, desk.session_number)
+  live columns = columns_for(@purpose)
   live table = data_table.table(
-    @rows,
+    desk.key_rows,
     row => row.code,
     @columns,
     @query,
-    selectable: is_checklist,
+    selectable: @purpose.is_checklist,
     on.query: @query = value,
   )
 
-  if @has_old_codes and not @is_relabeling {
+  if @purpose is :later_measuring {
     <p class="muted">
       "The old codes are from session {desk.session_number - 1}. If a specimen still wears one, change its label."
     </p>

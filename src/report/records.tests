@@ -3,7 +3,7 @@ import calls { Seen }
 import csv
 import test_tabs { css }
 import server/scenarios
-import ../lab { desk_of, lab_with, latest_key, measure, new_lab, open_next_session, sheet_of }
+import ../lab { lab_with, latest_key, measure, new_lab, open_next_session, sheet_of }
 import ../main { play }
 import ../readings
 import ../specimens
@@ -25,7 +25,7 @@ test "the table and the CSV file list every reading, with a gap for a missing on
     with scenarios, test_tabs {
   play(() => {
     lab = lab_with([([99, 0, -1.5], [3, none, 4])])
-    torn = desk_of(lab.hal, lab.id).labels[0].code
+    torn = latest_key(lab)[0]
     mistyped = sheet_of(lab.ann, lab.id).turns.first_where(turn => turn.code == torn) else never
     lab.ann.send(Server.readings.record(lab.id, Seen.of(mistyped), 2))
 
