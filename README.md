@@ -1,17 +1,37 @@
 # Blind Repeat
 
-Is it the leaf, or whoever held the calipers? A helper lists some specimens, and labels them with fresh codes for each session. Lab partners measure them in a shuffled order, and each reading is sealed as it's saved. When the helper closes the study, everyone sees how much of the variation comes from the people, with charts of the specimens, who reads high or low, who is inconsistent and whether anything drifted. /example shows such a report.
+Blind Repeat is a web app that tells lab partners whether their measurements reflect the specimens, or whoever held the calipers. They measure the same specimens several times, under fresh codes and with no earlier reading in sight. The app then decodes the readings, and reports how much of the variation comes from the people.
 
-    stet run --watch    # serves it at http://127.0.0.1:8081, and prints the mail that it would send
-    stet test           # both need Node 22.15 or later
+A study has one *helper*, who labels the specimens and so can't measure them. The others are its *measurers*. In each *session*, every measurer reads every specimen once. A session's *key* says which code is which specimen, and only the helper sees it until the study is closed.
 
-Create an account with the printed code, and start a study. A helper can't measure, so join from a second account, in a private window. Once the first session has opened, the invitation only asks to join, and the helper lets each person in or turns them away. The built server starts with no settings too, but nobody can sign up until it has the mail settings below, or SMTP=log.
+## Running a study
+You need Stet, and Node 22.15 or later. Run this in the project's folder:
 
-To try again, swap roles or measure something else, a study's helper or a measurer presses "Start another like this". That fills in the form, and carries the specimens over to a new study, whose helper they are. A measurer gets the specimens only once the old study is closed, since until then their names are secret.
+    stet run --watch
 
-Two studies can give one code to different specimens, so each printed label also has its study's title and what's measured. That doesn't help with handwritten labels, or if two studies have the same title and measure the same thing.
+That serves the app at http://127.0.0.1:8081, and prints the mail that it would send. The page at /example shows a finished report, and needs no account.
 
-An account can be the helper of up to 200 studies, open or closed. The number of accounts isn't limited, so someone who makes many can still fill a public server. To have staff invite everyone instead, see share/joining.stet.
+In the study below, Hal is the helper, and Ann and Bo measure three leaves twice. To play all three yourself, give each of them a browser or a browser profile of their own.
+
+1. Each person presses "Create an account", fills in the form and presses "Join". They then enter the code from their mail, which `stet run` prints, and press "Join" again.
+2. Hal presses "Start a study". He enters "Oak leaves" as its title, "Blade length" as what's measured and "mm" as its unit, and presses "Create study".
+3. He types Torn, Spotted and Curled, one on each line, and presses "Add specimens".
+4. Ann and Bo type the invitation from Hal's screen into their home screens, and press "Join a study". They could open its link instead. Anyone who comes after the first session has opened can only ask to join, and Hal lets them in or turns them away.
+5. Hal presses "Draw codes for session 1" and "Show the key", and labels each leaf out of the measurers' sight. "Labels to print" gives him a sheet to cut up. He then presses "Open session 1".
+6. Ann and Bo are each shown one code at a time, in a shuffled order. They measure the leaf that wears it, type the reading and press "Seal this reading". The codes are random, so if you're playing everyone, look each one up in Hal's key, and type that leaf's reading for session 1 from the table below.
+7. Hal presses "Next session" and "End it and draw codes", swaps the labels as the new key says, and presses "Open session 2". Ann and Bo measure again.
+8. Hal presses "Close the study" and "Close and decode". All three of them now see the report.
+
+| Session | Measurer | Torn | Spotted | Curled |
+|-|-|-|-|-|
+| 1 | Ann | 61.4 | 54.8 | 58.2 |
+| 1 | Bo | 62.7 | 55.8 | 60.0 |
+| 2 | Ann | 56.9 | 51.4 | 53.6 |
+| 2 | Bo | 58.6 | 51.9 | 56.2 |
+
+The report says that **11.5%** of the variation comes from the people measuring. It rates that Good, and gives it a 90% range of 0.7% to 53.1%. The leaves shrank, so it finds a gap of 4.05 mm between the sessions, and doesn't blame the people for that. To tell two leaves apart, it says to look for a difference of 1.55 mm if one person measured both, or 3.19 mm if different people did. It also says to average 2 people's readings.
+
+Below that, charts show how the leaves differ, who reads high or low, who is inconsistent and whether anything drifted. A table lists every reading, and "Download CSV" saves them all.
 
 ## How far to trust a report
 **Drift,** such as leaves drying between sessions, is taken out unless the reader unticks "Allow for drift". It's worked out from repeats, where one person measured one specimen in several sessions. It can't be taken out, and the verdict says why, if:
@@ -22,17 +42,18 @@ An account can be the helper of up to 200 studies, open or closed. The number of
 
 With readings in only one session, there's no drift to take out.
 
-**A slip** is found only where other readings outvote it, and the order in which people joined makes no difference. If two readings disagree and nothing shows which is wrong, both are set aside. So:
+**A slip,** such as a lost decimal point, is flagged so that the reader can leave it out. It's found only where other readings outvote it, and the order in which people joined makes no difference. If two readings disagree and nothing shows which is wrong, both are set aside. So:
 - If a slip is one of a session's only two readings, that session gets no shift, and drift isn't taken out, even once the slip is left out. It takes three repeats in a session to tell which is its slip.
-- A session's only reading, or a person's, can't be checked, and is taken for drift or for a habit.
+- A session's only reading, or a person's, can't be checked, and is taken for drift or for their tendency to read high or low.
 - In a very small study, or one with many gaps, a slip can still go unflagged, or get good readings flagged with it.
+- Among whole-number readings, a slip that has a decimal can get a difference of just one step flagged too.
 
 **The 90% range** under the headline speaks for these same people, on other specimens like these, and not for people in general. It's a generalized confidence interval, which assumes roughly normal sizes and errors. It takes the sessions' shifts as known, so it's too narrow if people measured in different sessions and only two or three repeats link those.
 
-**"What to do next"** gives the smallest difference between two specimens that can be trusted, and how many people's readings to average.
+**"What to do next"** gives the smallest difference between two specimens that can be trusted, and how many people's readings to average. Its "You can trust that at 95%" says too much for a small study. In simulated studies of one session by two people, equal leaves passed that difference about 19% of the time with 3 leaves, and 8% of the time with 10.
 
 ## What's proved, and what's only tested
-NOTES.md has the rules in full. A *key* says which code is which specimen in one session. A measurer *answers* for a code by entering a reading or skipping it.
+What's proved holds for every input, and what's tested has been tried on some. NOTES.md has the rules in full. A measurer *answers* for a code by entering a reading or skipping it.
 
 The proofs cover what the server saves and sends, and a few steps of the report. **Every screen is only tested,** including that it shows what it's sent, and sends what you typed or saw. So are the printed labels and the CSV file's text. That no label is split between pages was checked only by eye, in Chromium. The proofs assume that sign-in finds the right user, and that Stet's store works as it says.
 
@@ -81,9 +102,9 @@ The server also checks these as it saves each change, except for what's inside a
 - While a study is open, its keys and its specimens' names make no difference to what anyone but the helper is sent for its screen, or for the form that starts another like it. Nor do they change how such a person is refused its settings or labels, or is stopped from editing its specimens, discarding its codes, opening a session or closing it.
 - That no other reply gives a secret away is only tested, by running the app twice with a reading, the names or the key changed (src/access.tests). Nothing covers how long a reply takes.
 
-**Only checked at run time:** that only staff can set someone else's name.
+That only staff can set someone else's name isn't proved, but is checked on every change.
 
-**Also only tested:**
+**These are also only tested:**
 - The statistics, the charts and the advice, and how the report joins its steps up. That includes when drift can be taken out, which readings look like slips, that neither depends on who joined first, that a flagged one moves no shift, and that the range is the same each time and holds the true share about nine times in ten.
 - That new studies, invitations and the helper's steps are accepted when they should be, and that a closed study's results always open.
 - That an invitation is hard to guess, and is replaced when someone is removed or turned away.
@@ -92,17 +113,33 @@ The server also checks these as it saves each change, except for what's inside a
 
 The statistics are compared with answers worked out separately, with the textbook's formulas, and with generated studies whose drift, slips and true share are known. Other tests cover out-of-date screens, races, lost replies, strangers and crashes, and test/largest_study.py runs 12,000 readings through the built server.
 
-**What the app can't stop.** A helper can tell, or measure under a second account, and a measurer may recognize a leaf. A helper who copies an open study and closes the copy first shows the copy's measurers the specimens' names. If the specimens wear both studies' labels, that gives away the open study's key too. Whoever can read the server's disk can read everything.
+## Starting another study like one
+To try again, swap roles or measure something else, a study's helper or a measurer presses "Start another like this", at any stage. That fills in the form, and carries the specimens over to a new study, whose helper they are. A measurer gets the specimens only once the old study is closed, since until then their names are secret, and the form says so.
+
+Two studies can give one code to different specimens, so each printed label also has its study's title and what's measured. That doesn't help with handwritten labels, or if two studies have the same title and measure the same thing.
+
+## Limits
+- A study has 2 to 100 specimens, up to 10 sessions, and up to 12 measurers and people waiting together.
+- An account can be the helper of up to 200 studies, open or closed, including those that it starts like another. Deleting one frees its place, and measuring in one takes none. An account that already has more keeps them.
+- The number of accounts isn't limited, so someone who makes many can still fill a public server. To have staff invite everyone instead, see share/joining.stet.
+- Nobody can close a study while its helper's account is disabled, so its readings stay sealed.
+- On a slow connection, a correction that's typed just after Enter can be sealed for the next code.
+- A printed report has only one page of the table of readings. The CSV file has them all.
+- The report doesn't mark the reader's own row, so two people who have the same name need to know who joined first.
+
+The app can't stop every way of learning a secret. A helper can give the key away, or measure under a second account, and a measurer may recognize a leaf. A helper who copies an open study and closes the copy first shows the copy's measurers the specimens' names. If the specimens wear both studies' labels, that gives away the open study's key too. Whoever can read the server's disk can read everything.
 
 ## Where things are
 - src/ is the server. Start with study.stet and entry.stet for the data, state.stet and changes.stet for its rules, and access.stet for who may see what. The helper sees a *desk*, and a measurer a *sheet*. keys.stet, sealed.stet and privacy.stet are only for proofs.
-- site/src/ is the page. analysis/ has the statistics, and report/ draws them.
-- Anyone can make an account, unless share/joining.stet says otherwise. Staff can invite and disable members. Admins give roles, and can demote or disable each other. Neither role shows anyone a study.
+- site/src/ is the page. analysis/ has the statistics, which analysis.stet joins up, and report/ draws them.
+- `stet test` runs the tests, and `stet prove` the proofs. The tests in src/ run the page against the server, and share the helpers in lab.tests. Those of the report are in src/report/, and walkthrough.tests follows the study above. The statistics' tests get their studies from site/src/analysis/grid.tests.
 
-The page uses Stet's look, data_table, dialog, toasts, avatar and icons. Stet has no part for charts, so those are written here. It leaves data_table's editable grid, since readings go in one at a time and mustn't stay on the screen, and tabs and tooltips, so that the whole report can be printed, or read on a phone.
+The page uses Stet's look, data_table, dialog, toasts, avatar and icons. Stet has no part for charts, so those are written here. It leaves data_table's editable grid, since readings go in one at a time and mustn't stay on the screen. It also leaves tabs and tooltips, which would hide parts of the report on paper or on a phone.
 
 ## Putting it online
 Stet's pages are experimental, and `stet doc KNOWN.pages` lists their known bugs.
+
+Anyone can make an account, unless share/joining.stet says otherwise. Staff can invite and disable members. Admins give roles, and can demote or disable each other. Neither role shows anyone a study. The built server starts with no settings, but nobody can sign up until it has the mail settings below, or SMTP=log.
 
 For a hosting service, run `stet release --verify --target x86_64-linux-gnu` and then `stet deploy docker`, which adds a Dockerfile and out/backup. Ship everything in out/, and give it these settings. `stet doc DEPLOY BACKUPS` has the rest.
 - HOST=0.0.0.0 serves other machines, and PORT is 8080 by default. HOSTS lists the names that people call it by, separated by commas, such as notes.example.com or a router's nas.lan or nas.fritz.box. The server refuses any other, apart from an address or a local name such as localhost.

@@ -1,7 +1,7 @@
 // Readings that several of these files pass to `lab_with`.
 import ../lab { Round }
 
-// README.md runs this study as its example.
+// The leaves are Torn, Spotted and Curled, as in the study that README.md walks through.
 pub const three_leaves: List<(Round, Round)> = [
   ([61.4, 54.8, 58.2], [62.7, 55.8, 60.0]),
   ([56.9, 51.4, 53.6], [58.6, 51.9, 56.2]),

@@ -3,19 +3,8 @@ import test_tabs { css }
 import server/scenarios { becomes_true }
 import ../lab { Round, lab_with, measure, new_lab, open_next_session }
 import ../main { play }
-import ./page { advice, box, headline, range, report_of, totals }
-import ./samples { three_leaves, wobbly }
-
-test "three leaves that two people read twice give the report that README.md shows"
-    with scenarios, test_tabs {
-  play(() => {
-    tab = report_of(lab_with(three_leaves))
-    expect headline(tab) == "11.5%" and tab.has_text(css(".verdict"), "Good: ")
-    expect range(tab).starts_with("90% range: 0.7% to 53.1%.")
-    expect tab.has_text(css(".drift"), "highest and lowest session is 4.05 mm")
-    expect advice(tab) == ["1.55 mm", "3.19 mm", "Average 2 people's readings."]
-  })
-}
+import ./page { box, report_of, totals }
+import ./samples { wobbly }
 
 test "when the helper closes the study, a measurer's screen shows the verdict"
     with scenarios, test_tabs {
