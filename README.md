@@ -44,7 +44,7 @@ With readings in only one session, there's no drift to take out.
 
 **A slip,** such as a lost decimal point, is flagged so that the reader can leave it out. It's found only where other readings outvote it, and the order in which people joined makes no difference. If two readings disagree and nothing shows which is wrong, both are set aside. So:
 - If a slip is one of a session's only two readings, that session gets no shift, and drift isn't taken out, even once the slip is left out. It takes three repeats in a session to tell which is its slip.
-- A session's only reading, or a person's, can't be checked, and is taken for drift or for their tendency to read high or low.
+- A session's only reading is never flagged while drift is taken out, since it's taken for drift. A person's only reading is likewise taken for their tendency to read high or low.
 - In a very small study, or one with many gaps, a slip can still go unflagged, or get good readings flagged with it.
 - Among whole-number readings, a slip that has a decimal can get a difference of just one step flagged too.
 
